@@ -1,0 +1,60 @@
+test "a width can be typed as it's read off a tape" {
+  typed =
+    each("7 5/8", "7-5/8", " 7  5/8 ", "7.625", "7 5/8\"", "7 5/8”", "7 5/8 Inches", "7.625in")
+  expect read_length(typed) == 7.625
+}
+
+test "a long run can be typed in feet" {
+  typed = each("8 ft 6", "8' 6\"", "8'-6\"", "8’6”", "8.5 feet", "8 1/2 ft", "8 foot 6 in", "102")
+  expect read_length(typed) == 102
+}
+
+test "small and metric lengths are read" {
+  expect read_length("5/8") == 0.625
+  expect read_length(".5") == 0.5
+  expect read_length("254 mm") == 10
+  expect read_length("19.4cm") == 7.6378
+}
+
+test "text that could be misread is refused" {
+  typed = each(
+    "75/8",
+    "11/2",
+    "7 5",
+    "7,5",
+    "-7",
+    "-5/8",
+    "7 5/",
+    "1/0",
+    "1e2",
+    "nan",
+    "in",
+    "ft",
+    "2 m",
+    "7.5 1/2",
+  )
+  expect read_length(typed) fails :unreadable
+}
+
+test "a length has to be there, and within the shop's range" {
+  expect read_length("  ") fails :blank
+  expect read_length("0") fails :too_small
+  expect read_length("1/16") == 0.0625
+  expect read_length("100 ft") == 1200
+  expect read_length("100 ft 1/16") fails :too_large
+  expect read_length("9".repeat(30)) fails :too_large
+}
+
+test "a length is shown as a fraction only when that's what it is" {
+  expect on_tape(7.625) == "7 5/8 in"
+  expect on_tape(0.0625) == "1/16 in"
+  expect on_tape(12) == "12 in"
+  expect on_tape(read_length("3 1/32")) == "3 1/32 in"
+  expect on_tape(7.63) == "7.63 in"
+  expect in_decimal(7.625) == "7.6250 in"
+}
+
+test "every length reads back as it's shown" (length: Length) {
+  expect read_length(on_tape(length)) == length
+  expect read_length(in_decimal(length)) == length
+}
