@@ -69,7 +69,36 @@ pub fn Flange.straight(self, stock: Stock) -> Inches {
   @outside(stock) - (@start?.setback(stock) else 0) - (@end?.setback(stock) else 0)
 }
 
+// Whether the flanges make one strip, with an edge at each end and a shared bend at each joint.
+pub spec fn is_strip(flanges: [Flange]) -> Bool {
+  flanges.size >= 2
+    and flanges[0].start is none
+    and flanges[flanges.size - 1].end is none
+    and every i in 1..flanges.size {
+      flanges[i].start is not none and flanges[i].start == flanges[i - 1].end
+    }
+}
+
 // The length of the flat blank, across its bends.
 pub fn blank_length(flanges: [Flange], stock: Stock) -> Inches {
-  flanges.sum(flange => flange.straight(stock) + (flange.end?.allowance(stock) else 0))
+  proved require is_strip(flanges)
+
+  // Adding up straights and curves agrees with taking deductions off the outside dimensions.
+  claim result == flanges.sum(it => it.outside(stock)) - total_deduction(flanges, stock)
+
+  var length: Inches = 0
+  for at, flange in flanges {
+    invariant length
+      == flanges[..at].sum(it => it.outside(stock))
+        - total_deduction(flanges[..at], stock)
+        + (if at == 0 { 0 } else { flanges[at - 1].end?.setback(stock) else 0 })
+
+    length += flange.straight(stock) + (flange.end?.allowance(stock) else 0)
+  }
+
+  length
+}
+
+pub spec fn total_deduction(flanges: [Flange], stock: Stock) -> Inches {
+  flanges.sum(it => it.end?.deduction(stock) else 0)
 }

@@ -28,11 +28,7 @@ const kick = Bend { angle: :shallow, turn: :away }
 
 // The flanges in order, from one edge of the blank to the other.
 pub fn Piece.flanges(self) -> List<Flange> {
-  // They make one strip, with an edge at each end.
-  claim result.size >= 2 and result[0].start is none and result[result.size - 1].end is none
-  claim every i in 1..result.size {
-    result[i].start is not none and result[i].start == result[i - 1].end
-  }
+  claim bending.is_strip(result)
 
   match self {
     :cap(cap) => cap.flanges()

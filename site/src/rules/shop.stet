@@ -38,7 +38,8 @@ pub fn Metal.stocks(self) -> List<Stock> { Stock.all.filter(stock => stock.metal
 
 pub fn Stock.label(self) -> Text { "{@gauge} {@metal.label.lower_ascii()}" }
 
-// The longest piece that the brake takes.
+// The shortest and the longest piece that the brake takes.
+pub const least_length: Inches = 2
 pub const brake_length: Inches = 120
 
 // The widest blank that can be cut from a sheet.

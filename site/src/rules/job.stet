@@ -1,0 +1,54 @@
+// A whole order, and what could stop the shop from making it.
+import ./bending { Flange, Part, blank_length }
+import ./inches { Inches, Length }
+import ./pieces { Piece }
+import ./shop { Stock, least_length, sheet_width }
+
+pub type Quantity = Int where 1 <= it <= 99
+
+pub table Color | label: Str {
+  red           | "Barn red"
+  yellow        | "Marigold"
+  green         | "Forest green"
+  blue          | "Harbor blue"
+  white         | "Bone white"
+  black         | "Charcoal"
+}
+
+pub type Finish = bare | clear | powder(Color)
+
+// Only a piece that goes outdoors has a finish.
+pub type Setting = indoors | outdoors(Finish)
+
+// `run` is the length of the wall, the recess or the corner, and `quantity` is how many there are.
+pub data Job {
+  piece: Piece,
+  run: Length,
+  stock: Stock,
+  quantity: Quantity = 1,
+  setting: Setting = :indoors,
+  customer: Text = "",
+  note: Text = "",
+}
+
+pub type Snag = short_flange(Part) | wide_blank | short_run
+
+pub fn Job.snags(self) -> List<Snag> {
+  short_parts = Part.all.filter(part => @short_flange(part) is not none)
+  var snags = short_parts.map(part => Snag.short_flange(part))
+  if @blank_length() > sheet_width { snags.push(:wide_blank) }
+  if @metal_run() < least_length { snags.push(:short_run) }
+  snags
+}
+
+// A flange of this part that's too short for the brake to grip, if there is one.
+pub fn Job.short_flange(self, part: Part) -> Flange? {
+  @piece.flanges().first_where(it => it.part == part and it.outside(@stock) < @stock.least_flange)
+}
+
+pub fn Job.blank_length(self) -> Inches { blank_length(@piece.flanges(), @stock) }
+
+// How much metal goes along the object. A liner has its clearance at each end too.
+pub fn Job.metal_run(self) -> Inches {
+  if @piece is :liner(liner) { @run - liner.clearance * 2 } else { @run }
+}

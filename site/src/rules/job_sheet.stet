@@ -1,0 +1,87 @@
+// The figures that the shop works from.
+import ./bending { Bend, Flange }
+import ./inches { Inches }
+import ./job { Job }
+import ./shop { Stock, brake_length }
+
+pub data SizedFlange { flange: Flange, inside: Inches, outside: Inches }
+
+// `mark` is the distance from the blank's first edge to the middle of the bend.
+pub data BendLine { bend: Bend, deduction: Inches, mark: Inches }
+
+// Only `JobSheet.of` can make one, so no view can show a sheet for a job that has a snag.
+pub type JobSheet {
+  pub readonly job: Job,
+  pub readonly flanges: List<SizedFlange>,
+  pub readonly bends: List<BendLine>,
+  pub readonly blank_length: Inches,
+  pub readonly sections: Sections,
+}
+  claim every row in @flanges { row.outside >= @job.stock.least_flange }
+  claim every row in @flanges { 0 < row.inside < row.outside }
+  claim @blank_length <= 48 and 2 <= @sections.length <= 120
+
+pub fn JobSheet.of(job: Job) -> JobSheet? {
+  spec flanges = job.piece.flanges()
+  spec is_bendable = every flange in flanges { flange.outside(job.stock) >= job.stock.least_flange }
+
+  claim (result is not none) == (is_bendable and job.blank_length() <= 48 and job.metal_run() >= 2)
+  claim if result is some(sheet) {
+    sheet.job == job
+      and sheet.flanges.map(row => row.flange) == flanges
+      and every row in sheet.flanges {
+        row.inside == row.flange.inside(job.stock) and row.outside == row.flange.outside(job.stock)
+      }
+  }
+
+  // The blank is worked out from straights and curves, but the shop will check it this way.
+  claim if result is some(sheet) {
+    sheet.blank_length
+      == sheet.flanges.sum(row => row.outside) - sheet.bends.sum(line => line.deduction)
+  }
+
+  if not job.snags().is_empty() { return none }
+  strip = job.piece.flanges()
+  JobSheet {
+    job,
+    flanges: strip.map(flange => with_sizes(flange, job.stock)),
+    bends: bend_lines(strip, job.stock),
+    blank_length: job.blank_length(),
+    sections: Sections.of(job.metal_run()),
+  }
+}
+
+pub fn JobSheet.blank_count(self) -> Int { @job.quantity * @sections.count }
+
+fn with_sizes(flange: Flange, stock: Stock) -> SizedFlange {
+  SizedFlange { flange, inside: flange.inside(stock), outside: flange.outside(stock) }
+}
+
+fn bend_lines(flanges: [Flange], stock: Stock) -> List<BendLine> {
+  claim result.sum(line => line.deduction) == bending.total_deduction(flanges, stock)
+
+  var lines = List<BendLine>(), used: Inches = 0
+  for flange in flanges {
+    bend = flange.end else continue
+    used += flange.straight(stock)
+    mark = used + bend.allowance(stock).div(2, :half_up)
+    lines.push(BendLine { bend, deduction: bend.deduction(stock), mark })
+    used += bend.allowance(stock)
+  }
+
+  lines
+}
+
+// A run that's too long for the brake is made in equal sections, which butt together.
+pub data Sections { count: Int, length: Inches }
+
+fn Sections.of(run: Inches) -> Sections {
+  require run > 0
+
+  // They're as few as possible, never longer than the run, and short of it only by rounding.
+  claim brake_length * (result.count - 1) < run
+  claim result.length * result.count <= run < (result.length + 0.0001) * result.count
+
+  count = run.units.ceil_div(brake_length.units)
+  Sections { count, length: Inches.units(run.units / count) }
+}

@@ -1,0 +1,55 @@
+import ./inches { Length }
+import ./pieces { Cap, Guard, Liner }
+
+fn sheet_for(job: Job) -> JobSheet { JobSheet.of(job) else panic("the job has a snag") }
+
+fn inside_guard(left: Length, right: Length = 2, run: Length = 48) -> Job {
+  Job { piece: :guard(Guard { corner: :inside_square, left, right }), run, stock: :aluminum_125 }
+}
+
+test "a cap's blank and bend marks, worked by hand" {
+  cap = Cap { wall_width: 8, cover: 3, front_drip: none, back_drip: none }
+  sheet = sheet_for(Job { piece: :cap(cap), run: 96, stock: :aluminum_125 })
+
+  // The outsides are 3.125, 8.375 and 3.125, and each bend takes off 0.253.
+  expect sheet.blank_length == 14.119
+  expect sheet.bends.map(line => line.mark) == [2.9985, 11.1205]
+}
+
+test "a flange at the limit is bent, and one a hair under it blocks the sheet" {
+  expect JobSheet.of(inside_guard(1)) is not none
+  expect JobSheet.of(inside_guard(0.9999)) is none
+  expect inside_guard(0.9999).snags() == [:short_flange(:left_wing)]
+}
+
+test "a blank has to come out of one sheet" {
+  expect sheet_for(inside_guard(24, right: 24.253)).blank_length == 48
+  expect inside_guard(24, right: 24.2531).snags() == [:wide_blank]
+}
+
+test "a clearance that's larger than its recess is a snag" {
+  liner = Liner { opening: 0.25, depth: 0.125, clearance: 0.25, lip: 1 }
+  expect Job { piece: :liner(liner), run: 0.25, stock: :copper_16 }.snags()
+    == [:short_flange(:floor), :short_flange(:side), :short_run]
+}
+
+test "a run that's too long for the brake is made in equal sections" {
+  expect sheet_for(inside_guard(2, run: 120)).sections == Sections { count: 1, length: 120 }
+  expect sheet_for(inside_guard(2, run: 121)).sections == Sections { count: 2, length: 60.5 }
+  expect sheet_for(Job { ..inside_guard(2, run: 300), quantity: 2 }).blank_count() == 6
+}
+
+test "a liner has clearance at its ends" {
+  liner = Liner { opening: 10, depth: 4, clearance: 0.25, lip: none }
+  expect sheet_for(Job { piece: :liner(liner), run: 30, stock: :copper_16 }).sections.length == 29.5
+}
+
+test "each bend mark is where the outsides and deductions put it" (job: Job) {
+  sheet = JobSheet.of(job) else return
+  var corner: Inches = 0
+  for i, line in sheet.bends {
+    corner += sheet.flanges[i].outside
+    expect (line.mark * 2 - (corner * 2 - line.deduction)).abs() <= 0.0001
+    corner -= line.deduction
+  }
+}
