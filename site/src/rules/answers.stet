@@ -1,0 +1,221 @@
+// All that a customer has said, including on branches that they've since left. A Job is made from
+// the branches that they're on now, and the sheet is made from the Job alone.
+import ./inches { Length, read_length }
+import ./job { Color, Job, Quantity, Setting }
+import ./job_sheet { JobSheet }
+import ./pieces { Cap, Corner, Guard, Liner, Piece }
+import ./questions { Clearance, Coating, DripSize, Drips, Measure, Place, Purpose, Rim }
+import ./shop { Stock }
+
+pub data Answers {
+  purpose: Purpose? = none,
+  cap: CapAnswers = CapAnswers {},
+  liner: LinerAnswers = LinerAnswers {},
+  guard: GuardAnswers = GuardAnswers {},
+  stock: Stock = :galvanized_24,
+  place: Place? = none,
+  coating: Coating = :bare,
+  color: Color = :red,
+  quantity: Quantity = 1,
+  customer: Text = "",
+  note: Text = "",
+}
+
+// Lengths are kept as they were typed. The object's own start blank, so that no default can reach
+// the sheet as if it had been measured.
+pub data CapAnswers {
+  wall_width: Text = "",
+  wall_length: Text = "",
+  cover: Text = "3",
+  drips: Drips = :both,
+  drip_size: DripSize = :usual,
+}
+
+pub data LinerAnswers {
+  opening: Text = "",
+  depth: Text = "",
+  recess_length: Text = "",
+  clearance: Clearance = :easy,
+  rim: Rim = :flush,
+  lip: Text = "1",
+}
+
+pub data GuardAnswers {
+  corner: Corner = :outside_square,
+  corner_height: Text = "",
+  left_cover: Text = "2",
+  right_cover: Text = "2",
+}
+
+pub type Answer =
+  | purpose(Purpose)
+  | measure(Measure, Text)
+  | drips(Drips)
+  | drip_size(DripSize)
+  | clearance(Clearance)
+  | rim(Rim)
+  | corner(Corner)
+  | stock(Stock)
+  | place(Place)
+  | coating(Coating)
+  | color(Color)
+  | quantity(Quantity)
+  | customer(Text)
+  | note(Text)
+
+pub fn Answers.give(edit self, answer: Answer) {
+  // Taking a branch changes nothing but that choice, so going back finds everything as it was.
+  claim match answer {
+    :purpose(purpose) => self == Answers { ..old self, purpose }
+    :place(place) => self == Answers { ..old self, place }
+    :coating(coating) => self == Answers { ..old self, coating }
+    :drips(drips) => self == Answers { ..old self, cap: CapAnswers { ..old @cap, drips } }
+    :rim(rim) => self == Answers { ..old self, liner: LinerAnswers { ..old @liner, rim } }
+    else => true
+  }
+
+  // Nor does anything that's answered meanwhile touch the branch that was left.
+  claim answer.branch() == :cap or @cap == old @cap
+  claim answer.branch() == :liner or @liner == old @liner
+  claim answer.branch() == :guard or @guard == old @guard
+  claim answer is :coating(_) or @coating == old @coating
+  claim answer is :color(_) or @color == old @color
+  claim answer is :drip_size(_) or @cap.drip_size == old @cap.drip_size
+  claim answer is :measure(:lip, _) or @liner.lip == old @liner.lip
+
+  match answer {
+    :purpose(purpose) => @purpose = purpose
+    :measure(measure, text) => @typed(measure) = text
+    :drips(drips) => @cap.drips = drips
+    :drip_size(size) => @cap.drip_size = size
+    :clearance(clearance) => @liner.clearance = clearance
+    :rim(rim) => @liner.rim = rim
+    :corner(corner) => @guard.corner = corner
+    :stock(stock) => @stock = stock
+    :place(place) => @place = place
+    :coating(coating) => @coating = coating
+    :color(color) => @color = color
+    :quantity(quantity) => @quantity = quantity
+    :customer(name) => @customer = name
+    :note(note) => @note = note
+  }
+}
+
+spec fn Answer.branch(self) -> Purpose? {
+  match self {
+    :measure(measure, _) => measure.purpose
+    :drips(_) | :drip_size(_) => :cap
+    :clearance(_) | :rim(_) => :liner
+    :corner(_) => :guard
+    else => none
+  }
+}
+
+pub fn Answers.after(take self, answer: Answer) -> Answers {
+  @give(answer)
+  self
+}
+
+pub fn Answers.typed(self, measure: Measure) -> edit Text {
+  match measure {
+    :wall_width => @cap.wall_width
+    :wall_length => @cap.wall_length
+    :cover => @cap.cover
+    :opening => @liner.opening
+    :depth => @liner.depth
+    :recess_length => @liner.recess_length
+    :lip => @liner.lip
+    :corner_height => @guard.corner_height
+    :left_cover => @guard.left_cover
+    :right_cover => @guard.right_cover
+  }
+}
+
+pub fn Answers.length(self, measure: Measure) -> Length? { try_length(@typed(measure)) }
+
+fn try_length(typed: Str) -> Length? {
+  read_length(typed) catch _ { return none }
+}
+
+// This is none until the form is filled in, and for as long as the job has a snag.
+pub fn Answers.sheet(self) -> JobSheet? {
+  if @place is none { return none }
+  JobSheet.of(try @job())
+}
+
+// The job so far, which is none until everything on the customer's branch has been measured.
+pub fn Answers.job(self) -> Job? {
+  (piece, run) = try match try @purpose {
+    :cap => @cap.piece_and_run()
+    :liner => @liner.piece_and_run()
+    :guard => @guard.piece_and_run()
+  }
+
+  Job {
+    piece,
+    run,
+    stock: @stock,
+    quantity: @quantity,
+    setting: @setting(),
+    customer: @customer,
+    note: @note,
+  }
+}
+
+fn Answers.setting(self) -> Setting {
+  if @place != :outdoors { return :indoors }
+  match @coating {
+    :bare => :outdoors(:bare)
+    :clear => :outdoors(:clear)
+    :powder => :outdoors(:powder(@color))
+  }
+}
+
+fn CapAnswers.piece_and_run(self) -> (Piece, Length)? {
+  cap = Cap {
+    wall_width: try try_length(@wall_width),
+    cover: try try_length(@cover),
+    front_drip: if @drips == :neither { none } else { @drip_size.length },
+    back_drip: if @drips == :both { @drip_size.length } else { none },
+  }
+
+  (:cap(cap), try try_length(@wall_length))
+}
+
+fn LinerAnswers.piece_and_run(self) -> (Piece, Length)? {
+  liner = Liner {
+    opening: try try_length(@opening),
+    depth: try try_length(@depth),
+    clearance: @clearance.gap,
+    lip: if @rim == :lips { try try_length(@lip) } else { none },
+  }
+
+  (:liner(liner), try try_length(@recess_length))
+}
+
+fn GuardAnswers.piece_and_run(self) -> (Piece, Length)? {
+  guard = Guard {
+    corner: @corner,
+    left: try try_length(@left_cover),
+    right: try try_length(@right_cover),
+  }
+
+  (:guard(guard), try try_length(@corner_height))
+}
+
+// Whatever was said on the branches that the customer has left, the job is the same.
+pub proof fn abandoned_answers_are_ignored(answers: Answers, other: Answers) {
+  spec job = answers.job()
+  claim answers.purpose == :cap or job == Answers { ..answers, cap: other.cap }.job()
+  claim answers.purpose == :liner or job == Answers { ..answers, liner: other.liner }.job()
+  claim answers.purpose == :guard or job == Answers { ..answers, guard: other.guard }.job()
+  claim answers.place == :outdoors
+    or job == Answers { ..answers, coating: other.coating, color: other.color }.job()
+  claim answers.coating == :powder or job == Answers { ..answers, color: other.color }.job()
+
+  spec cap = CapAnswers { ..answers.cap, drip_size: other.cap.drip_size }
+  claim answers.cap.drips != :neither or job == Answers { ..answers, cap }.job()
+
+  spec liner = LinerAnswers { ..answers.liner, lip: other.liner.lip }
+  claim answers.liner.rim == :lips or job == Answers { ..answers, liner }.job()
+}
