@@ -1,0 +1,53 @@
+// What a customer is told about a snag: what's wrong, and what would work.
+import ./answers { Answers }
+import ./bending { Part }
+import ./fixes { Fix, fixes_for, least_answer, up_to_tape }
+import ./inches { on_tape }
+import ./job { Job, Snag }
+import ./shop { least_length, sheet_width }
+
+pub data Advice { key title: Text, reason: Text, remedy: Text, fixes: List<Fix> = [] }
+
+pub fn advise(answers: Answers) -> List<Advice> {
+  job = answers.job() else return []
+  job.snags().map(snag => Advice { ..explain(answers, job, snag), fixes: fixes_for(answers, snag) })
+}
+
+fn explain(answers: Answers, job: Job, snag: Snag) -> Advice {
+  match snag {
+    :short_flange(part) => Advice {
+      title: "{subject(part)} to bend",
+      reason: "Our brake needs {on_tape(job.stock.least_flange)} of {job.stock.label()} to grip.",
+      remedy: flange_remedy(answers, job, part),
+    }
+    :wide_blank => Advice {
+      title: "That's more than one sheet of metal",
+      reason: "Flat, it's {on_tape(job.blank_length())} across. A sheet is {on_tape(sheet_width)}.",
+      remedy: "{on_tape(up_to_tape(job.blank_length() - sheet_width))} less in all would work.",
+    }
+    :short_run => Advice {
+      title: "The piece is too short to hold",
+      reason: "Our brake takes pieces from {on_tape(least_length)} long.",
+      remedy: "A run of {on_tape(up_to_tape(job.run + least_length - job.metal_run()))} or more would work.",
+    }
+  }
+}
+
+table subject(part: Part) -> Str {
+  :top        => "The top is too narrow"
+  :leg        => "The legs are too short"
+  :drip       => "The drip edge is too short"
+  :floor      => "The floor is too narrow"
+  :side       => "The sides are too short"
+  :lip        => "The lips are too short"
+  :left_wing  => "The left wing is too short"
+  :right_wing => "The right wing is too short"
+}
+
+fn flange_remedy(answers: Answers, job: Job, part: Part) -> Text {
+  if least_answer(answers, job, part) is some((measure, least)) {
+    "{measure.label}: {on_tape(least)} or more would work."
+  } else {
+    "A drip edge of {on_tape(job.stock.least_flange)} or more would work."
+  }
+}
