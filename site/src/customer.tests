@@ -1,0 +1,36 @@
+// What the page tests' customers have in common.
+import test_tabs { BrowserTab, css, open_tab }
+
+// Each of these stops on the step after the object has been measured.
+pub fn with_wall(width: Str = "7 5/8", length: Str = "8 ft") -> BrowserTab {
+  tab = open_tab("/")
+  tab.click("Cap a wall")
+  tab.type("Wall width", width)
+  tab.type("Wall length", length)
+  tab.click("Next")
+  tab
+}
+
+pub fn with_recess(opening: Str = "10", depth: Str = "4") -> BrowserTab {
+  tab = open_tab("/")
+  tab.click("Line a recess")
+  tab.type("Opening width", opening)
+  tab.type("Recess depth", depth)
+  tab.type("Recess length", "30")
+  tab.click("Next")
+  tab
+}
+
+pub fn with_corner(shape: Str) -> BrowserTab {
+  tab = open_tab("/")
+  click_each(tab, ["Guard a corner", shape])
+  tab.type("Corner height", "4 ft")
+  tab.click("Next")
+  tab
+}
+
+pub fn click_each(tab: BrowserTab, labels: [Str]) {
+  for label in labels { tab.click(label) }
+}
+
+pub fn question(tab: BrowserTab) -> Text { tab.texts(css("h1")).join("") }

@@ -1,0 +1,27 @@
+// The row of steps, and the buttons that move along it.
+import icons { Icon }
+import ../visit
+
+pub view Progress() {
+  <nav aria-label="Steps">
+    <ol>
+      for step in visit.path {
+        <li>
+          <button
+            aria-current={if step == visit.step { "step" }}
+            disabled={not visit.reachable.has(step)}
+            on.click={visit.go_to(step)}
+          >
+            {step.label}
+          </button>
+        </li>
+      }
+    </ol>
+  </nav>
+}
+
+pub view BackButton() {
+  <button type="button" class="chunky" on.click={visit.go_back()}>
+    <Icon name={icons.arrow_left}/>"Back"
+  </button>
+}

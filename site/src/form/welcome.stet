@@ -1,0 +1,24 @@
+// The first step, which asks what the piece has to do.
+import ../rules/questions { Purpose }
+import ../visit
+
+pub view Welcome() {
+  <p class="promise">"You measure the thing you already have. We work out the metal."</p>
+  <div class="purposes">
+    for purpose in Purpose.all {
+      <button
+        class="plain purpose"
+        aria-label={purpose.label}
+        aria-description={purpose.blurb}
+        aria-pressed={visit.given.purpose == purpose}
+        on.click={
+          visit.give(:purpose(purpose))
+          visit.go_on()
+        }
+      >
+        <strong>{purpose.label}</strong>
+        <span>{purpose.blurb}</span>
+      </button>
+    }
+  </div>
+}

@@ -1,0 +1,50 @@
+// One customer's visit to the counter: their answers, and the step that they're on.
+import router
+import ./rules/answers { Answer, Answers }
+import ./rules/steps { Step }
+
+pub var given = Answers {}
+
+// The step on which Next was pressed too soon, where whatever is missing is then pointed out.
+var refused_step: Step? = none
+
+pub live path = steps.path(@given)
+pub live reachable = steps.reachable(@given)
+
+// The step is in the address, so that the tablet's Back button goes back one step.
+live asked_step = Step.from_name(router.query("step") else "") else Step.purpose
+
+pub live step = if @reachable.has(@asked_step) {
+  @asked_step
+} else {
+  @reachable.last() else Step.purpose
+}
+
+pub live shows_what_is_missing = @refused_step == @step
+
+pub fn give(answer: Answer) {
+  // If the address is ahead of the answers, the form mustn't leap there in the middle of typing.
+  if @step != @asked_step { router.replace("?step={@step.name}") }
+  @given.give(answer)
+}
+
+pub fn go_to(next: Step) {
+  @refused_step = none
+  if next != @step { router.push("?step={next.name}") }
+}
+
+pub fn go_on() {
+  if @step.is_answered(@given) {
+    move_by(1)
+  } else {
+    @refused_step = @step
+    if @step.first_unmeasured(@given) is some(measure) { Window.focus("measure-{measure.name}") }
+  }
+}
+
+pub fn go_back() { move_by(-1) }
+
+fn move_by(count: Int) {
+  position = @path.find(@step) else panic("the step that's shown is on the path")
+  if @path.get(position + count) is some(next) { go_to(next) }
+}
