@@ -14,6 +14,10 @@
   --butter: #ffefb3;
   --sun: #ffd23f;
   --alarm: #c4261d;
+
+  /* Inside and outside dimensions have these colors wherever they appear. */
+  --inside: #0b7a75;
+  --outside: #7b3fc4;
 }
 
 :root, .light { --background: var(--paper); --foreground: var(--ink); }

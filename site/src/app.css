@@ -22,5 +22,6 @@ footer { display: flex; justify-content: space-between; margin-top: 0.5rem; padd
 
 @media (max-width: 54rem) {
   .workbench { grid-template-columns: minmax(0, 1fr); max-width: 40rem; margin-inline: auto; }
+  .workbench :global(figure) { order: -1; }
   header :global(nav) { order: 1; width: 100%; }
 }

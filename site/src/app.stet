@@ -3,6 +3,7 @@ import icons { Icon }
 import ./form/object_steps {
   ClearanceStep, CornerStep, EdgesStep, OpeningStep, WallStep, WingsStep,
 }
+import ./form/preview { Preview }
 import ./form/progress { BackButton, Progress }
 import ./form/welcome { Welcome }
 import ./visit
@@ -19,7 +20,7 @@ view Page() {
           <Heading/>
           <Welcome/>
         }
-        else => <div class="workbench"><Questions key={visit.step}/></div>
+        else => <div class="workbench"><Questions key={visit.step}/><Preview/></div>
       }
     </main>
   </div>

@@ -29,7 +29,7 @@ test "half a fraction isn't a mistake until the field is left" {
 test "a branch's answers return when the customer does" {
   tab = with_wall()
   click_each(tab, ["3/4 in", "No drip edges"])
-  expect not tab.is_visible("3/4 in")
+  expect not tab.is_visible(role(:radio, "3/4 in"))
 
   click_each(tab, ["Job", "Line a recess"])
   expect tab.value("Opening width") == ""

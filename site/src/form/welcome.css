@@ -20,5 +20,5 @@
 
 .purpose:hover { translate: 0 -4px; box-shadow: 0 10px 0 var(--ink); }
 .purpose[aria-pressed="true"] { background: var(--butter); }
-.purpose strong { margin-top: 1rem; font-size: 1.5rem; }
+.purpose strong { padding-top: 1rem; border-top: 3px solid var(--ink); font-size: 1.5rem; }
 .purpose span { padding-inline: 0.75rem; color: var(--soft-ink); }

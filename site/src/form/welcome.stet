@@ -1,4 +1,6 @@
 // The first step, which asks what the piece has to do.
+import ../drawing/picture { Picture }
+import ../rules/answers { Answers, LinerAnswers }
 import ../rules/questions { Purpose }
 import ../visit
 
@@ -16,9 +18,16 @@ pub view Welcome() {
           visit.go_on()
         }
       >
+        <Picture answers={example(purpose)} is_labeled={false}/>
         <strong>{purpose.label}</strong>
         <span>{purpose.blurb}</span>
       </button>
     }
   </div>
+}
+
+table example(purpose: Purpose) -> Answers {
+  :cap   => Answers { purpose, stock: :galvanized_16, place: :outdoors }
+  :liner => Answers { purpose, stock: :stainless_14, liner: LinerAnswers { rim: :lips } }
+  :guard => Answers { purpose, stock: :copper_48, place: :indoors }
 }

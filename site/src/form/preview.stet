@@ -1,0 +1,30 @@
+// The picture beside the questions, with a sentence on how the piece keeps its fit.
+import ../drawing/picture { Picture }
+import ../rules/questions { Purpose }
+import ../visit
+
+pub view Preview() {
+  purpose = visit.given.purpose else return
+
+  <figure>
+    <Picture answers={visit.given}/>
+    <figcaption>
+      <strong>{promise(purpose)}</strong>
+      <small>
+        "{viewpoint(purpose)} Thickness, gaps and small edges are drawn larger than life."
+      </small>
+    </figcaption>
+  </figure>
+}
+
+table promise(purpose: Purpose) -> Str {
+  :cap   => "Thicker metal grows outward, so it always fits your wall."
+  :liner => "Thicker metal grows inward, so it always fits your opening."
+  :guard => "Thicker metal grows away from the wall, so it always sits flat."
+}
+
+table viewpoint(purpose: Purpose) -> Str {
+  :cap   => "Seen from the end, with the front on the left."
+  :liner => "Seen from the end."
+  :guard => "Seen from above."
+}
