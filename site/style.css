@@ -34,3 +34,5 @@ button.chunky {
 
 button.chunky:not(.primary) { background: white; }
 button.chunky:active { translate: 0 3px; box-shadow: none; }
+
+.complaint { color: var(--alarm); font-size: 0.9rem; font-weight: 600; line-height: 1.25; }

@@ -3,6 +3,7 @@ import icons { Icon }
 import ./form/object_steps {
   ClearanceStep, CornerStep, EdgesStep, OpeningStep, WallStep, WingsStep,
 }
+import ./form/order_steps { CustomerStep, FinishStep, MetalStep, PlaceStep }
 import ./form/preview { Preview }
 import ./form/progress { BackButton, Progress }
 import ./form/welcome { Welcome }
@@ -41,7 +42,11 @@ view Questions() {
       :clearance => <ClearanceStep/>
       :corner => <CornerStep/>
       :wings => <WingsStep/>
-      else => {}
+      :metal => <MetalStep/>
+      :place => <PlaceStep/>
+      :finish => <FinishStep/>
+      :customer => <CustomerStep/>
+      :purpose | :sheet => {}
     }
     <footer>
       <BackButton/>

@@ -57,3 +57,30 @@ test "an address can't skip a measurement, or snatch the field away once it's be
   tab.type("Wall width", "1")
   expect question(tab) == "How big is the wall?"
 }
+
+test "only outdoor use leads to finishes, which are remembered" {
+  tab = with_wall()
+  click_each(tab, ["Place", "Next"])
+  expect tab.texts(role(:alert)) == ["Please pick one."]
+
+  click_each(tab, ["Outdoors", "Next", "Powder coat", "Harbor blue", "Back", "Indoors", "Next"])
+  expect question(tab) == "Who is it for?"
+
+  click_each(tab, ["Back", "Outdoors", "Next"])
+  expect tab.is_checked("Powder coat") and tab.is_checked("Harbor blue")
+}
+
+test "the quantity stops at one" {
+  tab = with_wall()
+  click_each(tab, ["Place", "Indoors", "Next", "One more"])
+  expect tab.texts(css("output")) == ["2"]
+  tab.click("One fewer")
+  expect tab.is_disabled("One fewer")
+}
+
+test "going back in the history to a step that's been abandoned goes to the one before it" {
+  tab = with_wall()
+  click_each(tab, ["Place", "Outdoors", "Next", "Place", "Indoors"])
+  tab.back()
+  expect question(tab) == "Where will it live?"
+}

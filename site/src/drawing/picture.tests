@@ -35,3 +35,32 @@ test "a cap is drawn over its wall, and round both sides" {
   expect cap.x < wall.x and wall.x + wall.width < cap.x + cap.width
   expect cap.y < wall.y < cap.y + cap.height
 }
+
+test "thicker metal grows a cap outward, and leaves its inside alone" {
+  tab = with_wall()
+  click_each(tab, ["No drip edges", "Next", "Aluminum"])
+  (wall, thin) = (tab.bounding_box(css(".object")), tab.bounding_box(css(".metal")))
+
+  tab.click(".125 sheet")
+  expect labels(tab)[..2] == ["Inside 7 3/4 in", "Outside 8 in"]
+  expect tab.bounding_box(css(".metal")).width > thin.width
+  expect tab.bounding_box(css(".object")) == wall
+}
+
+test "thicker metal grows a liner inward, and leaves its outside alone" {
+  tab = with_recess()
+  click_each(tab, ["Next", "Aluminum"])
+  thin = tab.bounding_box(css(".metal"))
+
+  tab.click(".125 sheet")
+  expect labels(tab)[..2] == ["Inside 9 1/2 in", "Outside 9 3/4 in"]
+  expect tab.bounding_box(css(".metal")) == thin
+}
+
+test "the metal wears its powder coat only outdoors" {
+  tab = with_wall()
+  click_each(tab, ["Next", "Copper", "Next", "Outdoors", "Next", "Powder coat", "Harbor blue"])
+  expect tab.attribute(css(".metal"), "fill") == "#2165c9"
+  click_each(tab, ["Back", "Indoors"])
+  expect tab.attribute(css(".metal"), "fill") == "#dd7a3c"
+}

@@ -16,4 +16,3 @@ input::placeholder { font-size: 1rem; font-weight: 400; }
 input[aria-invalid="true"] { border-color: var(--alarm); }
 
 .reading { align-self: center; }
-.complaint { color: var(--alarm); font-size: 0.9rem; font-weight: 600; line-height: 1.25; }

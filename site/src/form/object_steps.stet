@@ -1,4 +1,5 @@
 // The steps about the customer's wall, recess or corner.
+import ../drawing/corner_icon { CornerIcon }
 import ../rules/inches { on_tape }
 import ../rules/pieces { Corner }
 import ../rules/questions { Clearance, DripSize, Drips, Rim }
@@ -89,7 +90,9 @@ pub view CornerStep() {
         blurb="{180 - corner.angle.degrees}°"
         is_chosen={visit.given.guard.corner == corner}
         on.choose={visit.give(:corner(corner))}
-      />
+      >
+        <CornerIcon corner={corner}/>
+      </Choice>
     }
   </Choices>
   <MeasureField measure={:corner_height} hint="As far up as it needs guarding, like 4 ft"/>
