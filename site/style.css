@@ -22,6 +22,8 @@
 
 :root, .light { --background: var(--paper); --foreground: var(--ink); }
 
+h1, p { margin: 0; }
+
 button.chunky {
   min-height: 3.25rem;
   padding-inline: 1.4rem;

@@ -16,12 +16,19 @@ header { display: flex; flex-wrap: wrap; align-items: center; justify-content: s
 h1 { font-size: 1.65rem; font-weight: 800; line-height: 1.15; outline: none; }
 .step-purpose h1 { margin-block: clamp(1rem, 7vh, 4rem) 0.5rem; font-size: clamp(1.9rem, 4.5vw, 3rem); text-align: center; }
 
-.workbench { display: grid; grid-template-columns: minmax(0, 10fr) minmax(0, 11fr); align-items: start; gap: 1.25rem 2rem; }
-form { display: flex; flex-direction: column; align-items: stretch; gap: 1rem; max-width: none; }
+.workbench {
+  display: grid;
+  grid-template: "form picture" auto "form snags" 1fr / minmax(0, 10fr) minmax(0, 12fr);
+  align-items: start;
+  gap: 1.25rem 2rem;
+}
+
+.workbench :global(figure) { grid-area: picture; }
+.workbench :global(.snags) { grid-area: snags; }
+form { grid-area: form; display: flex; flex-direction: column; align-items: stretch; gap: 1rem; max-width: none; }
 footer { display: flex; justify-content: space-between; margin-top: 0.5rem; padding: 0; border: 0; }
 
 @media (max-width: 54rem) {
-  .workbench { grid-template-columns: minmax(0, 1fr); max-width: 40rem; margin-inline: auto; }
-  .workbench :global(figure) { order: -1; }
+  .workbench { grid-template: "picture" "form" "snags" / minmax(0, 1fr); max-width: 34rem; margin-inline: auto; }
   header :global(nav) { order: 1; width: 100%; }
 }

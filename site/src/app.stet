@@ -6,6 +6,7 @@ import ./form/object_steps {
 import ./form/order_steps { CustomerStep, FinishStep, MetalStep, PlaceStep }
 import ./form/preview { Preview }
 import ./form/progress { BackButton, Progress }
+import ./form/snags { Snags }
 import ./form/welcome { Welcome }
 import ./visit
 
@@ -21,7 +22,7 @@ view Page() {
           <Heading/>
           <Welcome/>
         }
-        else => <div class="workbench"><Questions key={visit.step}/><Preview/></div>
+        else => <div class="workbench"><Questions key={visit.step}/><Preview/><Snags/></div>
       }
     </main>
   </div>

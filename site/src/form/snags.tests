@@ -1,0 +1,39 @@
+import test_tabs { css }
+import ../customer { click_each, with_corner, with_wall }
+
+with test_tabs
+
+test "a drip edge that's too short for thick metal is marked, and each fix clears it" {
+  tab = with_wall()
+  click_each(tab, ["Next", "16 gauge"])
+  expect tab.count(css(".trouble")) == 2
+  expect tab.texts(css(".snag h2, .snag p")) == [
+    "The drip edge is too short to bend",
+    "Our brake needs 3/4 in of 16 gauge galvanized steel to grip.",
+    "A drip edge of 3/4 in or more would work.",
+  ]
+
+  tab.click(
+    each(
+      "Use a 3/4 in drip edge",
+      "Switch to 20 gauge galvanized steel",
+      "Leave off the drip edges",
+    )
+  )
+  expect tab.count(css(".snag, .trouble")) == 0
+}
+
+test "a fix for one wing fills in its field, and leaves the other wing's snag" {
+  tab = with_corner("Tucks in, square")
+  tab.type("Cover on the left wall", "1/4")
+  tab.type("Cover on the right wall", "1/8")
+  tab.click(css(".snag:first-child button"))
+  expect tab.value("Cover on the left wall") == "3/8 in"
+  expect tab.texts(css(".snag h2")) == ["The right wing is too short to bend"]
+}
+
+test "a wall that's too thin for any stock is told what would work" {
+  tab = with_wall(width: "1/8")
+  expect tab.is_visible("Wall width: 1/4 in or more would work.")
+  expect tab.count(css(".snag button")) == 0
+}
