@@ -23,6 +23,7 @@
 :root, .light { --background: var(--paper); --foreground: var(--ink); }
 
 h1, p { margin: 0; }
+h1 { font-size: 1.65rem; font-weight: 800; line-height: 1.15; outline: none; }
 
 button.chunky {
   min-height: 3.25rem;
@@ -38,3 +39,7 @@ button.chunky:not(.primary) { background: white; }
 button.chunky:active { translate: 0 3px; box-shadow: none; }
 
 .complaint { color: var(--alarm); font-size: 0.9rem; font-weight: 600; line-height: 1.25; }
+
+@media print {
+  :root { --paper: white; font-size: 13px; }
+}

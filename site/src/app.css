@@ -13,8 +13,7 @@ header { display: flex; flex-wrap: wrap; align-items: center; justify-content: s
   stroke-width: 3;
 }
 
-h1 { font-size: 1.65rem; font-weight: 800; line-height: 1.15; outline: none; }
-.step-purpose h1 { margin-block: clamp(1rem, 7vh, 4rem) 0.5rem; font-size: clamp(1.9rem, 4.5vw, 3rem); text-align: center; }
+.step-purpose :global(h1) { margin-block: clamp(1rem, 7vh, 4rem) 0.5rem; font-size: clamp(1.9rem, 4.5vw, 3rem); text-align: center; }
 
 .workbench {
   display: grid;
@@ -31,4 +30,9 @@ footer { display: flex; justify-content: space-between; margin-top: 0.5rem; padd
 @media (max-width: 54rem) {
   .workbench { grid-template: "picture" "form" "snags" / minmax(0, 1fr); max-width: 34rem; margin-inline: auto; }
   header :global(nav) { order: 1; width: 100%; }
+}
+
+@media print {
+  .counter { padding: 0; }
+  header { display: none; }
 }

@@ -5,9 +5,10 @@ import ./form/object_steps {
 }
 import ./form/order_steps { CustomerStep, FinishStep, MetalStep, PlaceStep }
 import ./form/preview { Preview }
-import ./form/progress { BackButton, Progress }
+import ./form/progress { BackButton, Heading, Progress }
 import ./form/snags { Snags }
 import ./form/welcome { Welcome }
+import ./sheet/sheet_step { SheetStep }
 import ./visit
 
 view Page() {
@@ -19,23 +20,19 @@ view Page() {
     <main class="step-{visit.step.name}">
       match visit.step {
         :purpose => {
-          <Heading/>
+          <Heading text={visit.step.question}/>
           <Welcome/>
         }
+        :sheet => <SheetStep/>
         else => <div class="workbench"><Questions key={visit.step}/><Preview/><Snags/></div>
       }
     </main>
   </div>
 }
 
-// It takes the focus, so that a screen reader begins each step with its question.
-view Heading() {
-  <h1 tabindex="-1" autofocus>{visit.step.question}</h1>
-}
-
 view Questions() {
   <form on.submit={visit.go_on()}>
-    <Heading/>
+    <Heading text={visit.step.question}/>
     match visit.step {
       :wall => <WallStep/>
       :edges => <EdgesStep/>

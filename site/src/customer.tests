@@ -33,4 +33,6 @@ pub fn click_each(tab: BrowserTab, labels: [Str]) {
   for label in labels { tab.click(label) }
 }
 
+pub fn finish_indoors(tab: BrowserTab) { click_each(tab, ["Place", "Indoors", "Sheet"]) }
+
 pub fn question(tab: BrowserTab) -> Text { tab.texts(css("h1")).join("") }

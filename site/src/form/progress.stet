@@ -1,4 +1,4 @@
-// The row of steps, and the buttons that move along it.
+// The row of steps, and the parts that every step has.
 import icons { Icon }
 import ../visit
 
@@ -18,6 +18,11 @@ pub view Progress() {
       }
     </ol>
   </nav>
+}
+
+// It takes the focus, so that a screen reader begins each step with its question.
+pub view Heading(text: Str) {
+  <h1 tabindex="-1" autofocus>{text}</h1>
 }
 
 pub view BackButton() {

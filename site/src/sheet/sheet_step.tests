@@ -1,0 +1,121 @@
+import test_tabs { BrowserTab, css }
+import ../customer { click_each, finish_indoors, question, with_corner, with_recess, with_wall }
+
+with test_tabs
+
+fn flanges(tab: BrowserTab) -> List<Text> { rows(tab.texts(css(".flanges td")), 3) }
+
+fn bends(tab: BrowserTab) -> List<Text> { rows(tab.texts(css(".bends td")), 5) }
+
+fn rows(cells: [Text], width: Int) -> List<Text> {
+  List.filled_by(cells.size / width, row => cells[row * width..(row + 1) * width].join(" | "))
+}
+
+test "a painted cap for two long walls, from the first step to the last" {
+  tab = with_wall(length: "15 ft")
+  click_each(tab, ["Next", "Next", "Outdoors", "Next", "Powder coat", "Forest green", "Next"])
+  tab.type("Your name and phone", "Rosa 555-0142")
+  tab.type("Anything else the shop should know?", "By Friday")
+  click_each(tab, ["One more", "Next"])
+
+  // The metal is 0.0276 thick, which adds that much at a square bend and 0.0114 at a shallow one.
+  expect flanges(tab) == [
+    "A · Front drip | 0.4886 | 0.5000",
+    "B · Front leg | 2.9886 | 3.0276",
+    "C · Top | 7.7500 | 7.8052",
+    "D · Back leg | 2.9886 | 3.0276",
+    "E · Back drip | 0.4886 | 0.5000",
+  ]
+
+  // The setbacks are 0.0576 and 0.0239, and the allowances 0.0653 and 0.0327.
+  expect bends(tab) == [
+    "A–B | 45° up | 0.0300 | 0.0151 | 0.4925",
+    "B–C | 90° down | 0.0300 | 0.0499 | 3.4876",
+    "C–D | 90° down | 0.0300 | 0.0499 | 11.2429",
+    "D–E | 45° up | 0.0300 | 0.0151 | 14.2380",
+  ]
+
+  expect tab.texts(css("dd")) == [
+    "24 gauge galvanized steel", "0.0276 in thick",
+    "14.7304 in", "by 90.0000 in along the bends",
+    "4 pieces", "2 butt together for each run",
+    "Outdoors, forest green powder coat",
+  ]
+
+  expect tab.texts(css("h2, .customer, .hold, .measured, .note")) == [
+    "Wall cap",
+    "Rosa 555-0142",
+    "Hold C at 7.7500 in INSIDE",
+    "Fits a wall 7 5/8 in wide and 180 in long, with 1/16 in to spare on each side. "
+      + "Covers 3 in of each face, with drip edges.",
+    "Note: By Friday",
+  ]
+}
+
+test "a liner's sheet holds its outside" {
+  tab = with_recess()
+  click_each(tab, ["Snug", "Next", "Aluminum", ".125 sheet"])
+  finish_indoors(tab)
+
+  expect flanges(tab) == [
+    "A · Left side | 3.8750 | 4.0000",
+    "B · Floor | 9.6250 | 9.8750",
+    "C · Right side | 3.8750 | 4.0000",
+  ]
+
+  expect bends(tab)
+    == ["A–B | 90° up | 0.1900 | 0.2530 | 3.8735", "B–C | 90° up | 0.1900 | 0.2530 | 13.4955"]
+  expect tab.texts(css("dd"))[2..]
+    == ["17.3690 in", "by 29.8750 in along the bends", "1 piece", "Indoors"]
+  expect tab.texts(css(".fit p")) == [
+    "Hold B at 9.8750 in OUTSIDE",
+    "Fits a recess 10 in wide, 4 in deep and 30 in long, "
+      + "with 1/16 in of clearance at each side and end. Ends flush.",
+  ]
+}
+
+test "a guard's sheet holds whichever face touches the walls" {
+  tab = with_corner("Sticks out, square")
+  tab.type("Cover on the left wall", "3")
+  finish_indoors(tab)
+  expect tab.texts(css(".fit p")) == [
+    "Hold A at 3.0000 in INSIDE and B at 2.0000 in INSIDE",
+    "Fits a 90° outside corner, 48 in high. Covers 3 in on the left and 2 in on the right.",
+  ]
+
+  click_each(tab, ["Corner", "Tucks in, wide", "Sheet"])
+  expect tab.texts(css(".fit p")) == [
+    "Hold A at 3.0000 in OUTSIDE and B at 2.0000 in OUTSIDE",
+    "Fits a 135° inside corner, 48 in high. Covers 3 in on the left and 2 in on the right.",
+  ]
+}
+
+test "a short flange blocks the sheet until it's fixed" {
+  tab = with_wall()
+  tab.type("Cover down each face", "1/4")
+  finish_indoors(tab)
+  expect question(tab) == "We can't bend this one yet"
+  expect tab.count(css("article")) == 0 and not tab.is_visible("Print")
+  expect tab.is_visible("Cover down each face: 3/8 in or more would work.")
+
+  tab.click("Cover 3/8 in")
+  expect tab.is_visible("Print")
+  expect flanges(tab)[1] == "B · Front leg | 0.3636 | 0.4026"
+}
+
+test "wandering down other branches leaves no trace on the sheet" {
+  tab = with_recess()
+  finish_indoors(tab)
+  before = tab.texts(css("article"))
+
+  click_each(tab, ["Clearance", "With lips"])
+  tab.type("Cover past each edge", "2")
+  click_each(tab, ["Place", "Outdoors", "Next", "Powder coat", "Marigold", "Sheet"])
+  expect tab.has_text(css(".measured"), "Lips cover 2 in past each edge.")
+
+  click_each(tab, ["Job", "Cap a wall"])
+  tab.type("Wall width", "13")
+  click_each(tab, ["Job", "Line a recess", "Clearance", "Flush"])
+  finish_indoors(tab)
+  expect tab.texts(css("article")) == before
+}

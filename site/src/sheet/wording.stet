@@ -1,0 +1,80 @@
+// The words on a job sheet. They come from the sheet alone, and never from the answers, so nothing
+// on an abandoned branch can get into them.
+import ../rules/bending { Part }
+import ../rules/inches { in_decimal, on_tape }
+import ../rules/job { Job, Setting }
+import ../rules/job_sheet { JobSheet }
+import ../rules/pieces { Cap, Piece }
+import ../rules/shop { cap_slip }
+
+pub fn title(piece: Piece) -> Str {
+  match piece {
+    :cap(_) => "Wall cap"
+    :liner(_) => "Recess liner"
+    :guard(_) => "Corner guard"
+  }
+}
+
+// Flanges are lettered from the blank's first edge.
+pub fn letter(index: Int) -> Text { "ABCDE"[index..index + 1] }
+
+pub fn finish(setting: Setting) -> Text {
+  match setting {
+    :indoors => "Indoors"
+    :outdoors(:bare) => "Outdoors, bare metal"
+    :outdoors(:clear) => "Outdoors, clear coat"
+    :outdoors(:powder(color)) => "Outdoors, {color.label.lower_ascii()} powder coat"
+  }
+}
+
+// The dimension that makes the piece fit, which the shop has to get right above all.
+pub fn hold(sheet: JobSheet) -> Text {
+  match sheet.job.piece {
+    :cap(_) => "Hold {held(sheet, :top, is_inside: true)}"
+    :liner(_) => "Hold {held(sheet, :floor, is_inside: false)}"
+    :guard(guard) => {
+      is_inside = guard.corner.turn == :toward
+      "Hold {held(sheet, :left_wing, is_inside)} and {held(sheet, :right_wing, is_inside)}"
+    }
+  }
+}
+
+fn held(sheet: JobSheet, part: Part, is_inside: Bool) -> Text {
+  index = sheet.flanges.find_where(row => row.flange.part == part)
+    else panic("the piece has no such part")
+  row = sheet.flanges[index]
+  size = if is_inside {
+    "{in_decimal(row.inside)} INSIDE"
+  } else {
+    "{in_decimal(row.outside)} OUTSIDE"
+  }
+
+  "{letter(index)} at {size}"
+}
+
+// What the customer measured and chose, for them to check before they sign.
+pub fn as_measured(job: Job) -> Text {
+  run = on_tape(job.run)
+  match job.piece {
+    :cap(cap) => {
+      "Fits a wall {on_tape(cap.wall_width)} wide and {run} long, "
+        + "with {on_tape(cap_slip)} to spare on each side. "
+        + "Covers {on_tape(cap.cover)} of each face{drips(cap)}."
+    }
+    :liner(liner) => {
+      "Fits a recess {on_tape(liner.opening)} wide, {on_tape(liner.depth)} deep and {run} long, "
+        + "with {on_tape(liner.clearance)} of clearance at each side and end. "
+        + (liner.lip.map(lip => "Lips cover {on_tape(lip)} past each edge.") else "Ends flush.")
+    }
+    :guard(guard) => {
+      kind = if guard.corner.turn == :toward { "outside" } else { "inside" }
+      "Fits a {180 - guard.corner.angle.degrees}° {kind} corner, {run} high. "
+        + "Covers {on_tape(guard.left)} on the left and {on_tape(guard.right)} on the right."
+    }
+  }
+}
+
+fn drips(cap: Cap) -> Str {
+  if cap.front_drip is none { return "" }
+  if cap.back_drip is none { ", with a drip edge in front" } else { ", with drip edges" }
+}
