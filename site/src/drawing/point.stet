@@ -12,6 +12,8 @@ pub fn Point.moved(self, direction: Point, distance: F64) -> Point {
   @plus(direction.times(distance))
 }
 
+pub fn Point.dot(self, other: Point) -> F64 { @x * other.x + @y * other.y }
+
 pub fn Point.halfway_to(self, other: Point) -> Point { @plus(other).times(0.5) }
 
 // The point as it's written in an SVG path.

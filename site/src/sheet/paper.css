@@ -8,7 +8,6 @@ article {
   background: white;
   box-shadow: 0 6px 0 var(--ink);
   overflow-wrap: anywhere;
-  --background: white;
 }
 
 header { display: flex; flex-wrap: wrap; align-items: baseline; gap: 0.25rem 1rem; padding-bottom: 0.6rem; border-bottom: 3px solid var(--ink); }
@@ -26,6 +25,7 @@ dd.detail { font-size: 0.85rem; font-weight: 400; }
 .measured { font-size: 0.95rem; }
 
 .halves { display: grid; grid-template-columns: repeat(auto-fit, minmax(min(23rem, 100%), 1fr)); gap: 1rem 1.5rem; }
+.halves :global(:is(th, td)) { background: white; white-space: nowrap; }
 .halves :global(.flanges :is(th, td):nth-child(2)) { color: var(--inside); font-weight: 700; }
 .halves :global(.flanges :is(th, td):nth-child(3)) { color: var(--outside); font-weight: 700; }
 

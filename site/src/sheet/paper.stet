@@ -2,6 +2,8 @@
 import locale
 import ../rules/inches { in_decimal }
 import ../rules/job_sheet { JobSheet }
+import ./blank_drawing { BlankDrawing }
+import ./profile_drawing { ProfileDrawing }
 import ./tables { BendTable, FlangeTable }
 import ./wording
 
@@ -20,14 +22,23 @@ pub view Paper(sheet: JobSheet) {
       <p class="measured">{wording.as_measured(sheet.job)}</p>
     </div>
     <div class="halves">
-      <section><h3>"Profile"</h3><FlangeTable sheet={sheet}/></section>
-      <section><h3>"Flat blank"</h3><BendTable sheet={sheet}/></section>
+      <section>
+        <h3>"Profile"</h3>
+        <ProfileDrawing sheet={sheet}/>
+        <FlangeTable sheet={sheet}/>
+      </section>
+      <section>
+        <h3>"Flat blank"</h3>
+        <BlankDrawing sheet={sheet}/>
+        <BendTable sheet={sheet}/>
+      </section>
     </div>
     if not sheet.job.note.is_blank() {
       <p class="note"><strong>"Note: "</strong>{sheet.job.note.trim()}</p>
     }
     <p class="small-print">
-      "Sizes are in inches. Inside and outside run to the sharp corner on that side of each bend. "
+      "Sizes are in inches, and the drawings aren't to scale. The profile's lines are outside sizes. "
+      "Inside and outside run to the sharp corner on that side of each bend. "
       "Lay the blank with the side that shows facing up, and mark from the edge of A to the middle "
       "of each bend. Radii are inside, and the K-factor is {sheet.job.stock.metal.k_factor}. "
       "The blank is the outside sizes less the deductions."

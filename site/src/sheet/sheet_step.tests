@@ -119,3 +119,17 @@ test "wandering down other branches leaves no trace on the sheet" {
   finish_indoors(tab)
   expect tab.texts(css("article")) == before
 }
+
+test "the drawings of a lopsided piece have its figures in the right places" {
+  tab = with_corner("Sticks out, square")
+  tab.type("Cover on the left wall", "3")
+  finish_indoors(tab)
+
+  expect tab.texts(css(".profile text"))
+    == ["A", "3.0000 inside", "3.0276 outside", "B", "2.0000 inside", "2.0276 outside"]
+  expect tab.texts(css(".blank text"))
+    == ["A", "B", "0", "3.0027", "90° down", "5.0053 flat", "48.0000"]
+
+  (blank, fold) = (tab.bounding_box(css(".blank rect")), tab.bounding_box(css(".blank .bend")))
+  expect fold.x > blank.x + blank.width / 2.0
+}

@@ -47,13 +47,12 @@ fn flange_rows(sheet: JobSheet) -> List<FlangeRow> {
   })
 }
 
-// The blank lies with its fit face down, so a bend toward the object goes down.
 fn bend_rows(sheet: JobSheet) -> List<BendRow> {
   List.filled_by(sheet.bends.size, i => {
     line = sheet.bends[i]
     BendRow {
       bend: "{letter(i)}–{letter(i + 1)}",
-      angle: "{line.bend.angle.degrees}° {if line.bend.turn == :toward { "down" } else { "up" }}",
+      angle: wording.fold(line.bend),
       radius: "{sheet.job.stock.radius}",
       deduction: "{line.deduction}",
       mark: "{line.mark}",

@@ -1,6 +1,6 @@
 // The words on a job sheet. They come from the sheet alone, and never from the answers, so nothing
 // on an abandoned branch can get into them.
-import ../rules/bending { Part }
+import ../rules/bending { Bend, Part }
 import ../rules/inches { in_decimal, on_tape }
 import ../rules/job { Job, Setting }
 import ../rules/job_sheet { JobSheet }
@@ -17,6 +17,11 @@ pub fn title(piece: Piece) -> Str {
 
 // Flanges are lettered from the blank's first edge.
 pub fn letter(index: Int) -> Text { "ABCDE"[index..index + 1] }
+
+// The blank lies with its fit face down, so a bend toward the object goes down.
+pub fn fold(bend: Bend) -> Text {
+  "{bend.angle.degrees}° {if bend.turn == :toward { "down" } else { "up" }}"
+}
 
 pub fn finish(setting: Setting) -> Text {
   match setting {
