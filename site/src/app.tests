@@ -84,3 +84,13 @@ test "going back in the history to a step that's been abandoned goes to the one 
   tab.back()
   expect question(tab) == "Where will it live?"
 }
+
+test "each metal remembers its thickness" {
+  tab = with_recess()
+  click_each(tab, ["Next", "16 gauge", "Copper"])
+  expect tab.is_checked("20 ounce")
+  click_each(tab, ["48 ounce", "Galvanized steel"])
+  expect tab.is_checked("16 gauge")
+  tab.click("Copper")
+  expect tab.is_checked("48 ounce")
+}

@@ -18,7 +18,7 @@ pub view MetalStep() {
         label={metal.label}
         blurb={metal.blurb}
         is_chosen={@chosen.metal == metal}
-        on.choose={visit.give(:stock(metal.usual))}
+        on.choose={visit.give(:metal(metal))}
       >
         <span class="swatch shiny" style.background-color={metal_color(metal)}></span>
       </Choice>

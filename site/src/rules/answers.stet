@@ -5,7 +5,7 @@ import ./job { Color, Job, Quantity, Setting }
 import ./job_sheet { JobSheet }
 import ./pieces { Cap, Corner, Guard, Liner, Piece }
 import ./questions { Clearance, Coating, DripSize, Drips, Measure, Place, Purpose, Rim }
-import ./shop { Stock }
+import ./shop { Metal, Stock }
 
 pub data Answers {
   purpose: Purpose? = none,
@@ -13,6 +13,8 @@ pub data Answers {
   liner: LinerAnswers = LinerAnswers {},
   guard: GuardAnswers = GuardAnswers {},
   stock: Stock = :galvanized_24,
+  // For each metal that the customer has left, the thickness that they last had it in.
+  earlier_stocks: List<Stock> = [],
   place: Place? = none,
   coating: Coating = :bare,
   color: Color = :red,
@@ -55,6 +57,7 @@ pub type Answer =
   | clearance(Clearance)
   | rim(Rim)
   | corner(Corner)
+  | metal(Metal)
   | stock(Stock)
   | place(Place)
   | coating(Coating)
@@ -91,7 +94,14 @@ pub fn Answers.give(edit self, answer: Answer) {
     :clearance(clearance) => @liner.clearance = clearance
     :rim(rim) => @liner.rim = rim
     :corner(corner) => @guard.corner = corner
-    :stock(stock) => @stock = stock
+    :metal(metal) => {
+      @remember_stock()
+      @stock = @earlier_stocks.first_where(it => it.metal == metal) else metal.usual
+    }
+    :stock(stock) => {
+      @remember_stock()
+      @stock = stock
+    }
     :place(place) => @place = place
     :coating(coating) => @coating = coating
     :color(color) => @color = color
@@ -99,6 +109,12 @@ pub fn Answers.give(edit self, answer: Answer) {
     :customer(name) => @customer = name
     :note(note) => @note = note
   }
+}
+
+fn Answers.remember_stock(edit self) {
+  metal = @stock.metal
+  @earlier_stocks.retain(it => it.metal != metal)
+  @earlier_stocks.push(@stock)
 }
 
 spec fn Answer.branch(self) -> Purpose? {
