@@ -1,6 +1,7 @@
 .counter { max-width: 78rem; margin-inline: auto; padding: 1rem clamp(0.75rem, 2.5vw, 2rem) 1.5rem; }
 
 header { display: flex; flex-wrap: wrap; align-items: center; justify-content: space-between; gap: 0.75rem; margin-bottom: 1.25rem; }
+header button { min-height: 2.75rem; }
 .shop-name { display: flex; align-items: center; gap: 0.5rem; font-size: 1.1rem; font-weight: 800; }
 
 .shop-name :global(svg) {

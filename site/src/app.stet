@@ -1,5 +1,6 @@
 // The frame of the page, and the step that it shows.
 import icons { Icon }
+import widgets/dialog
 import ./form/object_steps {
   ClearanceStep, CornerStep, EdgesStep, OpeningStep, WallStep, WingsStep,
 }
@@ -11,11 +12,28 @@ import ./form/welcome { Welcome }
 import ./sheet/sheet_step { SheetStep }
 import ./visit
 
+action ask_to_start_over() {
+  skip if running
+
+  is_sure = await dialog.confirm(
+    "Start a new job?",
+    detail: "This clears every answer. Print the job sheet first if you need it.",
+    accept: "Clear it all",
+    decline: "Keep this job",
+    is_destructive: true,
+  )
+  if is_sure { visit.start_over() }
+}
+
 view Page() {
   <div class="counter light">
     <header>
       <p class="shop-name"><Icon name={icons.corner_down_right}/>"Get It Bent to Fit"</p>
       <Progress/>
+      <button class="ghost" disabled={visit.given.purpose is none} on.click={ask_to_start_over()}>
+        <Icon name={icons.rotate_ccw}/>
+        "New job"
+      </button>
     </header>
     <main class="step-{visit.step.name}">
       match visit.step {
@@ -27,6 +45,7 @@ view Page() {
         else => <div class="workbench"><Questions key={visit.step}/><Preview/><Snags/></div>
       }
     </main>
+    <dialog.ConfirmDialog/>
   </div>
 }
 

@@ -1,5 +1,5 @@
 import test_tabs { css, open_tab, role }
-import ./customer { click_each, question, with_corner, with_recess, with_wall }
+import ./customer { click_each, finish_indoors, question, with_corner, with_recess, with_wall }
 
 with test_tabs
 
@@ -93,4 +93,50 @@ test "each metal remembers its thickness" {
   expect tab.is_checked("16 gauge")
   tab.click("Copper")
   expect tab.is_checked("48 ounce")
+}
+
+test "a reload keeps the step and the answers, even those on an abandoned branch" {
+  tab = with_wall()
+  click_each(tab, ["Job", "Line a recess"])
+  tab.type("Opening width", "9 1/")
+  tab.reload()
+  expect tab.value("Opening width") == "9 1/"
+  click_each(tab, ["Job", "Cap a wall"])
+  expect tab.value("Wall width") == "7 5/8"
+}
+
+test "the form still works if nothing can be saved" {
+  tab = with_wall()
+  tab.set_storage_full(true)
+  tab.type("Cover down each face", "4")
+  finish_indoors(tab)
+  expect tab.has_text(css(".measured"), "Covers 4 in of each face")
+}
+
+test "two tabs keep their customers apart" {
+  (first, second) = (with_wall(width: "6"), with_wall(width: "9"))
+  finish_indoors(first)
+  finish_indoors(second)
+  expect first.is_visible("Hold C at 6.1250 in INSIDE")
+  expect second.is_visible("Hold C at 9.1250 in INSIDE")
+}
+
+test "a new job asks first, and then leaves nothing of the last customer" {
+  tab = with_wall()
+  finish_indoors(tab)
+  click_each(tab, ["New job", "Keep this job"])
+  expect question(tab) == "Your job sheet"
+
+  click_each(tab, ["New job", "Clear it all"])
+  tab.back()
+  expect question(tab) == "What does your piece need to do?"
+  tab.click("Cap a wall")
+  expect tab.value("Wall width") == ""
+}
+
+test "random taps never break the page" {
+  set_time_limit(120s)
+  tab = with_wall()
+  finish_indoors(tab)
+  tab.run_random_steps(150)
 }

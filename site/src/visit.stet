@@ -1,9 +1,12 @@
 // One customer's visit to the counter: their answers, and the step that they're on.
 import router
+import storage
 import ./rules/answers { Answer, Answers }
 import ./rules/steps { Step }
 
-pub var given = Answers {}
+// The answers outlast a reload. Each tab has its own, so that two customers can't mix theirs up.
+live saved = storage.slot("answers", Answers {}, area: :session)
+pub live given = @saved.value
 
 // The step on which Next was pressed too soon, where whatever is missing is then pointed out.
 var refused_step: Step? = none
@@ -20,7 +23,12 @@ pub live shows_what_is_missing = @refused_step == @step
 pub fn give(answer: Answer) {
   // If the address is ahead of the answers, the form mustn't leap there in the middle of typing.
   if @step != @asked_step { router.replace("?step={@step.name}") }
-  @given.give(answer)
+  @saved.change(answers => answers.give(answer))
+}
+
+pub fn start_over() {
+  go_to(:purpose)
+  @saved.set(Answers {})
 }
 
 pub fn go_to(next: Step) {

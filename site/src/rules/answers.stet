@@ -1,5 +1,6 @@
 // All that a customer has said, including on branches that they've since left. A Job is made from
 // the branches that they're on now, and the sheet is made from the Job alone.
+import json { Json }
 import ./inches { Length, read_length }
 import ./job { Color, Job, Quantity, Setting }
 import ./job_sheet { JobSheet }
@@ -22,6 +23,8 @@ pub data Answers {
   customer: Text = "",
   note: Text = "",
 }
+
+pub Answers is Json
 
 // Lengths are kept as they were typed. The object's own start blank, so that no default can reach
 // the sheet as if it had been measured.
