@@ -26,6 +26,13 @@ test "half a fraction isn't a mistake until the field is left" {
   expect tab.is_visible("That's 102 in")
 }
 
+test "the tape beside a field points at what was typed" {
+  tab = with_wall()
+  tab.type("Cover down each face", "2 1/2")
+  expect tab.texts(css(".tape text")) == ["2", "3"]
+  expect tab.attribute(css(".tape text", text: "2"), "x") == "-48"
+}
+
 test "a branch's answers return when the customer does" {
   tab = with_wall()
   click_each(tab, ["3/4 in", "No drip edges"])

@@ -16,3 +16,4 @@ input::placeholder { font-size: 1rem; font-weight: 400; }
 input[aria-invalid="true"] { border-color: var(--alarm); }
 
 .reading { align-self: center; }
+.echo { max-width: 15rem; font-size: 0.9rem; line-height: 1.4; text-align: center; }

@@ -1,4 +1,5 @@
 // A field for one length. It says how it read what was typed, so a slip is seen at once.
+import ../drawing/tape { Tape }
 import ../rules/inches { LengthError, on_tape, read_length }
 import ../rules/questions { Measure }
 import ../visit
@@ -34,7 +35,8 @@ pub view MeasureField(measure: Measure, hint: Str) {
       if @error is some(error) {
         <p class="complaint" role="alert">{complaint(error)}</p>
       } else if visit.given.length(measure) is some(length) {
-        <p>"That's {on_tape(length)}"</p>
+        <Tape reading={length}/>
+        <p class="echo">"That's {on_tape(length)}"</p>
       }
     </div>
   </div>
