@@ -38,6 +38,8 @@ button.chunky {
 button.chunky:not(.primary) { background: white; }
 button.chunky:active { translate: 0 3px; box-shadow: none; }
 
+dialog button { min-height: 3rem; }
+
 .complaint { color: var(--alarm); font-size: 0.9rem; font-weight: 600; line-height: 1.25; }
 
 @media print {

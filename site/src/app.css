@@ -29,7 +29,8 @@ form { grid-area: form; display: flex; flex-direction: column; align-items: stre
 footer { display: flex; justify-content: space-between; margin-top: 0.5rem; padding: 0; border: 0; }
 
 @media (max-width: 54rem) {
-  .workbench { grid-template: "picture" "form" "snags" / minmax(0, 1fr); max-width: 34rem; margin-inline: auto; }
+  .workbench { grid-template: "picture" "form" "snags" / minmax(0, 1fr); max-width: 40rem; margin-inline: auto; }
+  .workbench :global(figure) { width: min(100%, 25rem); justify-self: center; }
   header :global(nav) { order: 1; width: 100%; }
 }
 

@@ -147,3 +147,16 @@ test "random taps never break the page" {
   finish_indoors(tab)
   tab.run_random_steps(150)
 }
+
+test "every step fits a phone, and a tablet held either way" {
+  set_time_limit(120s)
+  tab = with_recess()
+  tab.resize(each(390, 768, 1024), 800)
+  click_each(tab, ["With lips", "Place", "Outdoors", "Next", "Powder coat"])
+  for step in ["Job", "Opening", "Clearance", "Metal", "Place", "Finish", "Name", "Sheet"] {
+    tab.click(role(:button, step))
+    expect not tab.overflows_horizontally(css("html"))
+  }
+
+  expect not tab.overflows_horizontally(css(".bends"))
+}

@@ -19,7 +19,7 @@ pub view Picture(answers: Answers, is_labeled: Bool = true) {
     role="img"
     aria-label={describe(purpose, callouts)}
   >
-    <Backdrop purpose={purpose} place={answers.place}/>
+    <Backdrop place={answers.place} light={shown.light}/>
     <Texture purpose={purpose}/>
     <path class="object" d="{path_through(shown.object)} Z" fill={texture_fill(purpose)}/>
     <Smile at={shown.smile} is_worried={not snags.is_empty()}/>
@@ -56,7 +56,7 @@ view CalloutLine(callout: Callout) {
 }
 
 view CalloutLabel(callout: Callout) {
-  middle = callout.from.halfway_to(callout.to).plus(callout.offset)
+  middle = callout.from.halfway_to(callout.to).plus(callout.offset).plus(callout.label_shift)
   half_width = F64(callout.text.size) * 4.1 + 10.0
   x = middle.x.clamp(half_width + 4.0, scene.width - half_width - 4.0)
 

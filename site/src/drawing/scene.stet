@@ -25,7 +25,14 @@ pub data Callout {
   label_shift: Point = Point(0.0, 0.0),
 }
 
-pub data Scene { profile: Profile, object: List<Point>, smile: Point, callouts: List<Callout> }
+// `light` is a spot in the open, for the sun or a lamp.
+pub data Scene {
+  profile: Profile,
+  object: List<Point>,
+  smile: Point,
+  light: Point,
+  callouts: List<Callout>,
+}
 
 // The job as it can be drawn now, with a sample in place of whatever hasn't been measured.
 pub fn sketch(answers: Answers) -> Job? {
@@ -47,14 +54,16 @@ pub fn Scene.new(job: Job, answers: Answers) -> Scene {
 
 const right = Point(1.0, 0.0)
 const down = Point(0.0, 1.0)
+const top_left = Point(54.0, 52.0)
 
 fn capped_wall(job: Job, answers: Answers) -> Scene {
   profile = Profile(job.piece, job.stock, Point(300.0, 230.0), Point(310.0, 190.0))
   (top, leg) = (profile.face(:top), profile.face(:leg))
   (front, back) = (top.from.moved(right, 4.0), top.to.moved(right, -4.0))
+  cover = tape(answers, :cover, "Cover", leg.from, leg.to, right.times(72.0))
   tapes = [
     tape(answers, :wall_width, "Wall", front, back, down.times(38.0)),
-    tape(answers, :cover, "Cover", leg.from, leg.to, right.times(80.0)),
+    Callout { ..cover, label_shift: Point(14.0, leg.from.y - leg.middle().y - 16.0) },
   ]
 
   above = -profile.thickness
@@ -62,6 +71,7 @@ fn capped_wall(job: Job, answers: Answers) -> Scene {
     profile,
     object: [Point(front.x, height + 9.0), front, back, Point(back.x, height + 9.0)],
     smile: Point(top.middle().x, top.from.y + 125.0),
+    light: top_left,
     callouts: widths(answers, :wall_width, profile, :top, above - 28.0, above - 66.0) + tapes,
   }
 }
@@ -76,7 +86,7 @@ fn lined_recess(job: Job, liner: Liner, answers: Answers) -> Scene {
 
   var callouts = widths(answers, :opening, profile, :floor, -profile.thickness - 24.0, 42.0)
   callouts.push(tape(answers, :opening, "Opening", left_rim, right_rim, down.times(-82.0)))
-  callouts.push(tape(answers, :depth, "Depth", left_rim, left_foot, right.times(-68.0)))
+  callouts.push(tape(answers, :depth, "Depth", left_rim, left_foot, right.times(-80.0)))
   if liner.lip is not none {
     lip = tape(answers, :lip, "Cover", right_rim, profile.face(:lip).to, down.times(16.0))
     callouts.push(Callout { ..lip, label_shift: Point(48.0, 25.0) })
@@ -90,6 +100,7 @@ fn lined_recess(job: Job, liner: Liner, answers: Answers) -> Scene {
       Point(width + 9.0, right_rim.y), Point(width + 9.0, height + 9.0),
     ],
     smile: Point(300.0, floor.to.y + 110.0),
+    light: top_left,
     callouts,
   }
 }
@@ -110,6 +121,7 @@ fn guarded_corner(job: Job, answers: Answers) -> Scene {
     profile,
     object: [Point(left_end.x, -900.0), left_end, corner, right_end, Point(right_end.x, -900.0)],
     smile: corner.moved(down, -100.0),
+    light: Point(if is_inside { corner.x - 16.0 } else { 50.0 }, 412.0),
     callouts: [
       tape(answers, :left_cover, "Left", left_wing.from, corner, left_wing.out.times(reach)),
       tape(answers, :right_cover, "Right", corner, right_wing.to, right_wing.out.times(reach)),

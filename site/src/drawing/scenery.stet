@@ -3,23 +3,20 @@ import ../rules/questions { Place, Purpose }
 import ./point { Point }
 import ./scene
 
-pub view Backdrop(purpose: Purpose, place: Place?) {
-  // A corner's walls fill the top of its picture.
-  corner_y = if purpose == :guard { 408.0 } else { 52.0 }
-
+pub view Backdrop(place: Place?, light: Point) {
   <rect class="air" class.indoors={place == :indoors} width={scene.width} height={scene.height}/>
   if place == :outdoors {
     for column in 0..14 {
       <path class="rain" d="M{column * 52},{-(column * 37 % 70)} l-110,560"/>
     }
   }
-  <g transform="translate(54 {corner_y})">
+  <g transform="translate({light.x} {light.y})">
     if place == :indoors { <Bulb/> } else { <Sun/> }
   </g>
   if place != :indoors {
     <path
       class="cloud"
-      d="M505,{corner_y + 20.0} a15,15 0 0 1 2,-30 a22,22 0 0 1 42,-6 a18,18 0 0 1 12,36 Z"
+      d="M{light.x + 8.0},{light.y + 36.0} a15,15 0 0 1 2,-30 a22,22 0 0 1 42,-6 a18,18 0 0 1 12,36 Z"
     />
   }
 }

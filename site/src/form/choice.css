@@ -3,6 +3,8 @@ legend { padding: 0; margin-bottom: 0.4rem; font-size: 1rem; font-weight: 700; }
 
 .tiles { display: grid; grid-template-columns: repeat(auto-fit, minmax(4.2rem, 1fr)); gap: 0.5rem; }
 
+.tiles:has(> :nth-child(6)) { grid-template-columns: repeat(3, 1fr); }
+
 .tile {
   position: relative;
   display: flex;

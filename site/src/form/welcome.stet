@@ -28,6 +28,6 @@ pub view Welcome() {
 
 table example(purpose: Purpose) -> Answers {
   :cap   => Answers { purpose, stock: :galvanized_16, place: :outdoors }
-  :liner => Answers { purpose, stock: :stainless_14, liner: LinerAnswers { rim: :lips } }
+  :liner => Answers { purpose, stock: :aluminum_125, liner: LinerAnswers { rim: :lips } }
   :guard => Answers { purpose, stock: :copper_48, place: :indoors }
 }

@@ -34,6 +34,10 @@ dd.detail { font-size: 0.85rem; font-weight: 400; }
 .signatures { display: none; }
 .signatures p { flex: 1; border-top: 1px solid var(--ink); font-size: 0.8rem; }
 
+@media (max-width: 30rem) {
+  .halves :global(:is(th, td)) { font-size: 0.8rem; }
+}
+
 @media print {
   article { padding: 0; border: 0; box-shadow: none; }
   .signatures { display: flex; gap: 2rem; margin-top: 2.5rem; }

@@ -51,7 +51,7 @@ fn label_center(profile: Profile, face: Face) -> Point {
   }
 
   (side, distance) = clear_side(profile, face)
-  face.middle().moved(side, distance + side.x.abs() * 68.0 + side.y.abs() * 32.0)
+  face.middle().moved(side, distance + side.x.abs() * 72.0 + side.y.abs() * 35.0)
 }
 
 // A line that runs between the flange's outside corners, with a leader from each.

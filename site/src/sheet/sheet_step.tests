@@ -133,3 +133,11 @@ test "the drawings of a lopsided piece have its figures in the right places" {
   (blank, fold) = (tab.bounding_box(css(".blank rect")), tab.bounding_box(css(".blank .bend")))
   expect fold.x > blank.x + blank.width / 2.0
 }
+
+test "a printout has the sheet and room to sign, and none of the buttons" {
+  tab = with_wall()
+  finish_indoors(tab)
+  expect tab.is_visible("Print") and tab.is_visible("New job") and not tab.is_visible("Bent by")
+  tab.set_printing(true)
+  expect not tab.is_visible("Print") and not tab.is_visible("New job") and tab.is_visible("Bent by")
+}
