@@ -11,7 +11,7 @@ pub view Picture(answers: Answers, is_labeled: Bool = true) {
   job = sketch(answers) else return
   shown = Scene(job, answers)
   callouts = if is_labeled { shown.callouts } else { [] }
-  snags = answers.job()?.snags() else []
+  snags = answers.snags()
 
   <svg
     class="picture"

@@ -9,7 +9,11 @@ pub view Preview() {
   <figure>
     <Picture answers={visit.given}/>
     <figcaption>
-      <strong>{promise(purpose)}</strong>
+      if visit.given.snags().is_empty() {
+        <strong>{promise(purpose)}</strong>
+      } else {
+        <p class="complaint">"We can't bend this yet. The red box says what would work."</p>
+      }
       <small>
         "{viewpoint(purpose)} Thickness, gaps and small edges are drawn larger than life."
       </small>

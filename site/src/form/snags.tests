@@ -7,9 +7,10 @@ test "a drip edge that's too short for thick metal is marked, and each fix clear
   tab = with_wall()
   click_each(tab, ["Next", "16 gauge"])
   expect tab.count(css(".trouble")) == 2
+  expect tab.is_visible("We can't bend this yet. The red box says what would work.")
   expect tab.texts(css(".snag h2, .snag p")) == [
     "The drip edge is too short to bend",
-    "Our brake needs 3/4 in of 16 gauge galvanized steel to grip.",
+    "To bend 16 gauge galvanized steel, we need 3/4 in to grip.",
     "A drip edge of 3/4 in or more would work.",
   ]
 
@@ -20,7 +21,7 @@ test "a drip edge that's too short for thick metal is marked, and each fix clear
       "Leave off the drip edges",
     )
   )
-  expect tab.count(css(".snag, .trouble")) == 0
+  expect tab.count(css(".snag, .trouble, .complaint")) == 0
 }
 
 test "a fix for one wing fills in its field, and leaves the other wing's snag" {

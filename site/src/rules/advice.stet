@@ -17,7 +17,7 @@ fn explain(answers: Answers, job: Job, snag: Snag) -> Advice {
   match snag {
     :short_flange(part) => Advice {
       title: "{subject(part)} to bend",
-      reason: "Our brake needs {on_tape(job.stock.least_flange)} of {job.stock.label()} to grip.",
+      reason: "To bend {job.stock.label()}, we need {on_tape(job.stock.least_flange)} to grip.",
       remedy: flange_remedy(answers, job, part),
     }
     :wide_blank => Advice {
@@ -27,7 +27,7 @@ fn explain(answers: Answers, job: Job, snag: Snag) -> Advice {
     }
     :short_run => Advice {
       title: "The piece is too short to hold",
-      reason: "Our brake takes pieces from {on_tape(least_length)} long.",
+      reason: "Our machine takes pieces from {on_tape(least_length)} long.",
       remedy: "A run of {on_tape(up_to_tape(job.run + least_length - job.metal_run()))} or more would work.",
     }
   }

@@ -2,7 +2,7 @@
 // the branches that they're on now, and the sheet is made from the Job alone.
 import json { Json }
 import ./inches { Length, read_length }
-import ./job { Color, Job, Quantity, Setting }
+import ./job { Color, Job, Quantity, Setting, Snag }
 import ./job_sheet { JobSheet }
 import ./pieces { Cap, Corner, Guard, Liner, Piece }
 import ./questions { Clearance, Coating, DripSize, Drips, Measure, Place, Purpose, Rim }
@@ -161,6 +161,8 @@ pub fn Answers.sheet(self) -> JobSheet? {
   if @place is none { return none }
   JobSheet.of(try @job())
 }
+
+pub fn Answers.snags(self) -> List<Snag> { @job()?.snags() else [] }
 
 // The job so far, which is none until everything on the customer's branch has been measured.
 pub fn Answers.job(self) -> Job? {
