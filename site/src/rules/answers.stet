@@ -166,6 +166,8 @@ pub fn Answers.snags(self) -> List<Snag> { @job()?.snags() else [] }
 
 // The job so far, which is none until everything on the customer's branch has been measured.
 pub fn Answers.job(self) -> Job? {
+  claim if result is some(job) { job.stock == @stock and is_as_measured(job, self) }
+
   (piece, run) = try match try @purpose {
     :cap => @cap.piece_and_run()
     :liner => @liner.piece_and_run()
@@ -180,6 +182,25 @@ pub fn Answers.job(self) -> Job? {
     setting: @setting(),
     customer: @customer,
     note: @note,
+  }
+}
+
+spec fn is_as_measured(job: Job, answers: Answers) -> Bool {
+  match job.piece {
+    :cap(cap) => answers.purpose == :cap
+      and answers.length(:wall_width) == cap.wall_width
+      and answers.length(:wall_length) == job.run
+      and answers.length(:cover) == cap.cover
+    :liner(liner) => answers.purpose == :liner
+      and answers.length(:opening) == liner.opening
+      and answers.length(:depth) == liner.depth
+      and answers.length(:recess_length) == job.run
+      and answers.liner.clearance.gap == liner.clearance
+    :guard(guard) => answers.purpose == :guard
+      and answers.length(:left_cover) == guard.left
+      and answers.length(:right_cover) == guard.right
+      and answers.length(:corner_height) == job.run
+      and answers.guard.corner == guard.corner
   }
 }
 

@@ -67,7 +67,8 @@ test "a liner's sheet holds its outside" {
     == ["A–B | 90° up | 0.1900 | 0.2530 | 3.8735", "B–C | 90° up | 0.1900 | 0.2530 | 13.4955"]
   expect tab.texts(css("dd"))[2..]
     == ["17.3690 in", "by 29.8750 in along the bends", "1 piece", "Indoors"]
-  expect tab.texts(css(".fit p")) == [
+  expect tab.texts(css("h2, .fit p")) == [
+    "Recess liner",
     "Hold B at 9.8750 in OUTSIDE",
     "Fits a recess 10 in wide, 4 in deep and 30 in long, "
       + "with 1/16 in of clearance at each side and end. Ends flush.",
@@ -78,7 +79,8 @@ test "a guard's sheet holds whichever face touches the walls" {
   tab = with_corner("Sticks out, square")
   tab.type("Cover on the left wall", "3")
   finish_indoors(tab)
-  expect tab.texts(css(".fit p")) == [
+  expect tab.texts(css("h2, .fit p")) == [
+    "Corner guard",
     "Hold A at 3.0000 in INSIDE and B at 2.0000 in INSIDE",
     "Fits a 90° outside corner, 48 in high. Covers 3 in on the left and 2 in on the right.",
   ]
@@ -140,4 +142,18 @@ test "a printout has the sheet and room to sign, and none of the buttons" {
   expect tab.is_visible("Print") and tab.is_visible("New job") and not tab.is_visible("Bent by")
   tab.set_printing(true)
   expect not tab.is_visible("Print") and not tab.is_visible("New job") and tab.is_visible("Bent by")
+}
+
+test "a clear-coated cap with one large drip edge" {
+  tab = with_wall()
+  click_each(tab, ["Front only", "1 in", "Place", "Outdoors", "Next", "Clear coat", "Sheet"])
+  expect flanges(tab) == [
+    "A · Front drip | 0.9886 | 1.0000",
+    "B · Front leg | 2.9886 | 3.0276",
+    "C · Top | 7.7500 | 7.8052",
+    "D · Back leg | 3.0000 | 3.0276",
+  ]
+
+  expect tab.has_text(css(".measured"), "with a drip edge in front.")
+  expect tab.is_visible("Outdoors, clear coat")
 }
