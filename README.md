@@ -29,7 +29,7 @@ It's written in Stet, whose pages are experimental, and it has only been tried i
 
 **Answers on an abandoned branch stay off the sheet, and come back.** It's proved that the job doesn't depend on another purpose's answers, or on a finish, color, drip size or lip size that no longer applies. It's also proved that taking a branch changes no other answer, and that answers given elsewhere leave those alone. That each metal remembers its thickness is only tested.
 
-**A flange too short to bend blocks the sheet, and the page says what would work.** It's proved that a job gets a sheet exactly when every flange is long enough, the blank is at most 48 in across and the run is at least 2 in. It's proved that each fix on offer clears its problem, causes no new one, and never changes the size of the customer's object. That the useful fixes are found, and that the size in the advice is the least that works, are only tested.
+**A flange too short to bend blocks the sheet, and the page says what would work.** It's proved that a job gets a sheet exactly when every flange is long enough, the blank is at most 48 in across and the piece is at least 2 in long. It's proved that each fix on offer clears its problem, causes no new one, and never changes the size of the customer's object. That the right flange is named, that the useful fixes are found, and that the size in the advice is the least that works, are only tested.
 
 **The sheet adds up.** It's proved that the flat blank is the outside dimensions less the deductions, and that a long run's sections fit the brake and total no more than the run.
 

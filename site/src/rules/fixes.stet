@@ -19,6 +19,9 @@ pub fn fixes_for(answers: Answers, snag: Snag) -> List<Fix> {
 
   // It never does so by pretending that the customer's object is a different size.
   claim every fix in result { not (fix.answer is :measure(measure, _) and measure.is_fact) }
+  claim every fix in result {
+    if fix.answer is :measure(measure, _) { measure is :cover | :lip | :left_cover | :right_cover }
+  }
 
   job = answers.job() else return []
   ideas(answers, job, snag).filter_map(group => {

@@ -34,6 +34,8 @@ pub fn JobSheet.of(job: Job) -> JobSheet? {
       }
   }
 
+  claim if result is some(sheet) { sheet.sections.length * sheet.sections.count <= job.run }
+
   // The blank is worked out from straights and curves, but the shop will check it this way.
   claim if result is some(sheet) {
     sheet.blank_length
