@@ -166,7 +166,8 @@ pub fn Answers.snags(self) -> List<Snag> { @job()?.snags() else [] }
 
 // The job so far, which is none until everything on the customer's branch has been measured.
 pub fn Answers.job(self) -> Job? {
-  claim if result is some(job) { job.stock == @stock and is_as_measured(job, self) }
+  claim (result is not none) == @is_measured()
+  claim if result is some(job) { is_as_measured(job, self) and is_as_ordered(job, self) }
 
   (piece, run) = try match try @purpose {
     :cap => @cap.piece_and_run()
@@ -185,23 +186,70 @@ pub fn Answers.job(self) -> Job? {
   }
 }
 
+// Whether every length on the customer's branch can be read, whatever has been typed elsewhere.
+pub spec fn Answers.is_measured(self) -> Bool {
+  match @purpose {
+    none => false
+    some(:cap) => @has(:wall_width) and @has(:wall_length) and @has(:cover)
+    some(:liner) => @has(:opening)
+      and @has(:depth)
+      and @has(:recess_length)
+      and (@liner.rim == :flush or @has(:lip))
+    some(:guard) => @has(:corner_height) and @has(:left_cover) and @has(:right_cover)
+  }
+}
+
+spec fn Answers.has(self, measure: Measure) -> Bool { @length(measure) is not none }
+
 spec fn is_as_measured(job: Job, answers: Answers) -> Bool {
   match job.piece {
     :cap(cap) => answers.purpose == :cap
       and answers.length(:wall_width) == cap.wall_width
       and answers.length(:wall_length) == job.run
       and answers.length(:cover) == cap.cover
+      and has_chosen_drips(cap, answers.cap)
     :liner(liner) => answers.purpose == :liner
       and answers.length(:opening) == liner.opening
       and answers.length(:depth) == liner.depth
       and answers.length(:recess_length) == job.run
       and answers.liner.clearance.gap == liner.clearance
+      and if answers.liner.rim == :lips {
+        answers.length(:lip) == liner.lip
+      } else {
+        liner.lip is none
+      }
     :guard(guard) => answers.purpose == :guard
       and answers.length(:left_cover) == guard.left
       and answers.length(:right_cover) == guard.right
       and answers.length(:corner_height) == job.run
       and answers.guard.corner == guard.corner
   }
+}
+
+spec fn has_chosen_drips(cap: Cap, chosen: CapAnswers) -> Bool {
+  size = chosen.drip_size.length
+  match chosen.drips {
+    :both => cap.front_drip == size and cap.back_drip == size
+    :front => cap.front_drip == size and cap.back_drip is none
+    :neither => cap.front_drip is none and cap.back_drip is none
+  }
+}
+
+spec fn is_as_ordered(job: Job, answers: Answers) -> Bool {
+  is_outdoors = answers.place == :outdoors
+  has_chosen_finish = match job.setting {
+    :indoors => not is_outdoors
+    :outdoors(:bare) => is_outdoors and answers.coating == :bare
+    :outdoors(:clear) => is_outdoors and answers.coating == :clear
+    :outdoors(:powder(color)) =>
+      is_outdoors and answers.coating == :powder and answers.color == color
+  }
+
+  has_chosen_finish
+    and job.stock == answers.stock
+    and job.quantity == answers.quantity
+    and job.customer == answers.customer
+    and job.note == answers.note
 }
 
 fn Answers.setting(self) -> Setting {
