@@ -70,17 +70,33 @@ pub type Answer =
   | note(Text)
 
 pub fn Answers.give(edit self, answer: Answer) {
-  // Taking a branch changes nothing but that choice, so going back finds everything as it was.
+  // An answer is recorded, and changes nothing else. So after taking a branch, going back finds
+  // everything as it was.
   claim match answer {
     :purpose(purpose) => self == Answers { ..old self, purpose }
+    :measure(measure, text) => @typed(measure) == text and has_same_choices(self, old self)
+    :drips(drips) => self == Answers { ..old self, cap: CapAnswers { ..old @cap, drips } }
+    :drip_size(drip_size) => self
+      == Answers { ..old self, cap: CapAnswers { ..old @cap, drip_size } }
+    :clearance(clearance) => self
+      == Answers { ..old self, liner: LinerAnswers { ..old @liner, clearance } }
+    :rim(rim) => self == Answers { ..old self, liner: LinerAnswers { ..old @liner, rim } }
+    :corner(corner) => self == Answers { ..old self, guard: GuardAnswers { ..old @guard, corner } }
+    :metal(metal) => @stock.metal == metal and differs_only_in_stock(self, old self)
+    :stock(stock) => @stock == stock and differs_only_in_stock(self, old self)
     :place(place) => self == Answers { ..old self, place }
     :coating(coating) => self == Answers { ..old self, coating }
-    :drips(drips) => self == Answers { ..old self, cap: CapAnswers { ..old @cap, drips } }
-    :rim(rim) => self == Answers { ..old self, liner: LinerAnswers { ..old @liner, rim } }
-    else => true
+    :color(color) => self == Answers { ..old self, color }
+    :quantity(quantity) => self == Answers { ..old self, quantity }
+    :customer(customer) => self == Answers { ..old self, customer }
+    :note(note) => self == Answers { ..old self, note }
   }
 
-  // Nor does anything that's answered meanwhile touch the branch that was left.
+  claim every other: Measure {
+    (answer is :measure(measure, _) and measure == other) or @typed(other) == old @typed(other)
+  }
+
+  // In particular, nothing that's answered meanwhile touches the branch that was left.
   claim answer.branch() == :cap or @cap == old @cap
   claim answer.branch() == :liner or @liner == old @liner
   claim answer.branch() == :guard or @guard == old @guard
@@ -118,6 +134,17 @@ fn Answers.remember_stock(edit self) {
   metal = @stock.metal
   @earlier_stocks.retain(it => it.metal != metal)
   @earlier_stocks.push(@stock)
+}
+
+spec fn has_same_choices(one: Answers, other: Answers) -> Bool {
+  one == Answers { ..other, cap: one.cap, liner: one.liner, guard: one.guard }
+    and (one.cap.drips, one.cap.drip_size) == (other.cap.drips, other.cap.drip_size)
+    and (one.liner.clearance, one.liner.rim) == (other.liner.clearance, other.liner.rim)
+    and one.guard.corner == other.guard.corner
+}
+
+spec fn differs_only_in_stock(one: Answers, other: Answers) -> Bool {
+  one == Answers { ..other, stock: one.stock, earlier_stocks: one.earlier_stocks }
 }
 
 spec fn Answer.branch(self) -> Purpose? {
@@ -308,4 +335,12 @@ pub proof fn abandoned_answers_are_ignored(answers: Answers, other: Answers) {
 
   spec liner = LinerAnswers { ..answers.liner, lip: other.liner.lip }
   claim answers.liner.rim == :lips or job == Answers { ..answers, liner }.job()
+}
+
+// The thickness that choosing a metal brings back is the last that it had, whatever came between.
+pub proof fn each_metal_remembers_its_thickness(answers: Answers, answer: Answer, metal: Metal) {
+  spec remembered = answers.after(:metal(metal)).stock
+  spec later = answers.after(answer)
+  claim if answers.stock.metal == metal { remembered == answers.stock }
+  claim if later.stock.metal != metal { later.after(:metal(metal)).stock == remembered }
 }
