@@ -20,6 +20,18 @@ pub type JobSheet {
   claim every row in @flanges { row.outside >= @job.stock.least_flange }
   claim every row in @flanges { 0 < row.inside < row.outside }
   claim @blank_length <= 48 and 2 <= @sections.length <= 120
+  // Butted together, the sections come to within a thousandth of what they have to cover, and are
+  // never longer. One section fewer wouldn't fit the brake.
+  claim 0 <= run_to_cover(@job) - @sections.length * @sections.count < 0.001
+  claim brake_length * (@sections.count - 1) < run_to_cover(@job)
+
+// A cap or a guard goes from end to end, and a liner stops short of each by its clearance.
+spec fn run_to_cover(job: Job) -> Inches {
+  match job.piece {
+    :cap(_) | :guard(_) => job.run
+    :liner(liner) => job.run - liner.clearance * 2
+  }
+}
 
 pub fn JobSheet.of(job: Job) -> JobSheet? {
   spec flanges = job.piece.flanges()

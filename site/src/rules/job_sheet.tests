@@ -39,6 +39,12 @@ test "a run that's too long for the brake is made in equal sections" {
   expect sheet_for(Job { ..inside_guard(2, run: 300), quantity: 2 }).blank_count() == 6
 }
 
+test "sections that don't divide their run are rounded down" {
+  expect sheet_for(inside_guard(2, run: 120.0001)).sections == Sections { count: 2, length: 60 }
+  expect sheet_for(inside_guard(2, run: 1199.9999)).sections
+    == Sections { count: 10, length: 119.9999 }
+}
+
 test "a liner has clearance at its ends" {
   liner = Liner { opening: 10, depth: 4, clearance: 0.25, lip: none }
   expect sheet_for(Job { piece: :liner(liner), run: 30, stock: :copper_16 }).sections.length == 29.5
