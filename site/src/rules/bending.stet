@@ -36,7 +36,7 @@ fn Bend.growth(self, stock: Stock) -> Inches {
 }
 
 // How far back from the outside corner the curve begins.
-fn Bend.setback(self, stock: Stock) -> Inches {
+pub fn Bend.setback(self, stock: Stock) -> Inches {
   times_millionths(stock.radius + stock.thickness, @angle.half_tangent)
 }
 
