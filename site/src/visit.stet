@@ -14,10 +14,9 @@ var refused_step: Step? = none
 pub live path = steps.path(@given)
 pub live reachable = steps.reachable(@given)
 
-// The step is in the address, so that the tablet's Back button goes back one step. If that
-// step is out of reach, or on an abandoned branch, the nearest one before it is shown.
+// The step is in the address, so that the tablet's Back button goes back one step.
 live asked_step = Step.from_name(router.query("step") else "") else Step.purpose
-pub live step = @reachable.last_where(it => Int(it) <= Int(@asked_step)) else Step.purpose
+pub live step = steps.shown(@given, @asked_step)
 pub live shows_what_is_missing = @refused_step == @step
 
 pub fn give(answer: Answer) {

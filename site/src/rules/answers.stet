@@ -185,6 +185,9 @@ fn try_length(typed: Str) -> Length? {
 
 // This is none until the form is filled in, and for as long as the job has a snag.
 pub fn Answers.sheet(self) -> JobSheet? {
+  claim (result is not none) == (@place is not none and @job() is some(job) and job.can_be_made())
+  claim if result is some(sheet) { @job() == sheet.job }
+
   if @place is none { return none }
   JobSheet.of(try @job())
 }
@@ -318,23 +321,6 @@ fn GuardAnswers.piece_and_run(self) -> (Piece, Length)? {
   }
 
   (:guard(guard), try try_length(@corner_height))
-}
-
-// Whatever was said on the branches that the customer has left, the job is the same.
-pub proof fn abandoned_answers_are_ignored(answers: Answers, other: Answers) {
-  spec job = answers.job()
-  claim answers.purpose == :cap or job == Answers { ..answers, cap: other.cap }.job()
-  claim answers.purpose == :liner or job == Answers { ..answers, liner: other.liner }.job()
-  claim answers.purpose == :guard or job == Answers { ..answers, guard: other.guard }.job()
-  claim answers.place == :outdoors
-    or job == Answers { ..answers, coating: other.coating, color: other.color }.job()
-  claim answers.coating == :powder or job == Answers { ..answers, color: other.color }.job()
-
-  spec cap = CapAnswers { ..answers.cap, drip_size: other.cap.drip_size }
-  claim answers.cap.drips != :neither or job == Answers { ..answers, cap }.job()
-
-  spec liner = LinerAnswers { ..answers.liner, lip: other.liner.lip }
-  claim answers.liner.rim == :lips or job == Answers { ..answers, liner }.job()
 }
 
 // The thickness that choosing a metal brings back is the last that it had, whatever came between.

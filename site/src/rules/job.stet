@@ -31,9 +31,26 @@ pub data Job {
   note: Text = "",
 }
 
+// The shop's limits as the claims state them, with no help from the code that looks for snags.
+pub spec fn Job.can_be_made(self) -> Bool {
+  is_bendable = every flange in @piece.flanges() { flange.outside(@stock) >= @stock.least_flange }
+  is_bendable and @blank_length() <= 48 and @metal_run() >= 2
+}
+
+pub spec fn Job.is_too_short(self, part: Part) -> Bool {
+  any flange in @piece.flanges() {
+    flange.part == part and flange.outside(@stock) < @stock.least_flange
+  }
+}
+
 pub type Snag = short_flange(Part) | wide_blank | short_run
 
 pub fn Job.snags(self) -> List<Snag> {
+  claim result.is_empty() == @can_be_made()
+  claim every part: Part { result.has(:short_flange(part)) == @is_too_short(part) }
+  claim result.has(:wide_blank) == (@blank_length() > 48)
+  claim result.has(:short_run) == (@metal_run() < 2)
+
   short_parts = Part.all.filter(part => @short_flange(part) is not none)
   var snags = short_parts.map(part => Snag.short_flange(part))
   if @blank_length() > sheet_width { snags.push(:wide_blank) }

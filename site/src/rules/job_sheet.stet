@@ -56,10 +56,7 @@ spec fn run_to_cover(job: Job) -> Inches {
 }
 
 pub fn JobSheet.of(job: Job) -> JobSheet? {
-  spec flanges = job.piece.flanges()
-  spec is_bendable = every flange in flanges { flange.outside(job.stock) >= job.stock.least_flange }
-
-  claim (result is not none) == (is_bendable and job.blank_length() <= 48 and job.metal_run() >= 2)
+  claim (result is not none) == job.can_be_made()
   claim if result is some(sheet) { sheet.job == job }
   claim if result is some(sheet) { sheet.sections.length * sheet.sections.count <= job.run }
 

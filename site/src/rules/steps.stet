@@ -24,6 +24,7 @@ pub fn path(answers: Answers) -> List<Step> {
   claim result.has(:corner) == (answers.purpose == :guard)
     and result.has(:wings) == result.has(:corner)
   claim result.has(:finish) == (answers.place == :outdoors)
+  claim are_in_order(result)
 
   var steps: List<Step> = match answers.purpose {
     none => [:purpose]
@@ -38,11 +39,32 @@ pub fn path(answers: Answers) -> List<Step> {
   steps
 }
 
+spec fn are_in_order(steps: [Step]) -> Bool {
+  every later in 0..steps.size {
+    every earlier in 0..later { Int(steps[earlier]) < Int(steps[later]) }
+  }
+}
+
 // The steps that can be opened, which end with the first that still needs an answer.
 pub fn reachable(answers: Answers) -> List<Step> {
+  claim result.is_prefix_of(path(answers)) and result.has(:purpose) and are_in_order(result)
+
+  // Only the lengths on the customer's own branch, and the place, can hold them up.
+  claim result.has(:metal) == answers.is_measured()
+  claim result.has(:sheet) == (answers.is_measured() and answers.place is not none)
+
   var steps = path(answers)
   if steps.find_where(step => not step.is_answered(answers)) is some(at) { steps.truncate(at + 1) }
   steps
+}
+
+// If the step that's asked for is out of reach, or on an abandoned branch, the nearest one before
+// it is shown.
+pub fn shown(answers: Answers, asked: Step) -> Step {
+  claim reachable(answers).has(result)
+  claim if reachable(answers).has(asked) { result == asked }
+
+  reachable(answers).last_where(it => Int(it) <= Int(asked)) else Step.purpose
 }
 
 pub fn Step.is_answered(self, answers: Answers) -> Bool {

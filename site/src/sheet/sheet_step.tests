@@ -122,6 +122,16 @@ test "wandering down other branches leaves no trace on the sheet" {
   expect tab.texts(css("article")) == before
 }
 
+test "a lip that's unreadable or too short stops holding up the sheet once it's left off" {
+  tab = with_recess()
+  click_each(tab, ["Place", "Indoors", "Clearance", "With lips"])
+  tab.type("Cover past each edge", each("", "about so big", "1/16"))
+  expect tab.is_disabled("Sheet") or tab.is_visible("The lips are too short to bend")
+
+  click_each(tab, ["Flush", "Sheet"])
+  expect tab.is_visible("Hold B at 9.7500 in OUTSIDE")
+}
+
 test "the drawings of a lopsided piece have its figures in the right places" {
   tab = with_corner("Sticks out, square")
   tab.type("Cover on the left wall", "3")
