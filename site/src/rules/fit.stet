@@ -1,5 +1,9 @@
 // The promise that the form exists to keep, proved for every size and every stock: the thickness
 // never changes the fit.
+import ./answers { Answer, Answers }
+import ./inches { Inches }
+import ./job { Job }
+import ./job_sheet { JobSheet, SizedFlange }
 import ./pieces { Cap, Guard, Liner, Piece }
 import ./shop { Stock }
 
@@ -47,4 +51,50 @@ pub proof fn a_guard_grows_away_from_its_walls(guard: Guard, stock: Stock) {
   } else {
     wings[0].outside(stock) == guard.left and wings[1].outside(stock) == guard.right
   }
+}
+
+// Every row of a sheet has the size that the customer's object calls for, on the face that meets
+// it.
+pub proof fn every_sheet_fits(sheet: JobSheet) {
+  claim every row in sheet.flanges { fits(row, sheet.job.piece, sheet.job.stock) }
+}
+
+spec fn fits(row: SizedFlange, piece: Piece, stock: Stock) -> Bool {
+  // A leg hangs below its top, and a side below its lip, and each outside takes in that thickness.
+  hang = row.outside - stock.thickness
+  match (piece, row.flange.part) {
+    (:cap(cap), :top) =>
+      row.inside == cap.wall_width + 0.125 and row.outside == row.inside + stock.thickness * 2
+    (:cap(cap), :leg) => hang == cap.cover
+    (:cap(cap), :drip) => row.outside
+      == if row.flange.start is none { cap.front_drip } else { cap.back_drip }
+    (:liner(liner), :floor) => row.outside == liner.opening - liner.clearance * 2
+      and row.inside == row.outside - stock.thickness * 2
+    (:liner(liner), :side) if liner.lip is none => row.outside == liner.depth
+    (:liner(liner), :side) => hang == liner.depth - liner.clearance
+    (:liner(liner), :lip) => liner.lip is some(cover) and row.inside == liner.clearance + cover
+    (:guard(guard), :left_wing) => against_walls(row, guard) == guard.left
+    (:guard(guard), :right_wing) => against_walls(row, guard) == guard.right
+    else => false
+  }
+}
+
+spec fn against_walls(row: SizedFlange, guard: Guard) -> Inches {
+  if guard.corner is :outside_square | :outside_wide { row.inside } else { row.outside }
+}
+
+// When the customer picks another metal or thickness, the new sheet is in that stock, and fits the
+// same object.
+pub proof fn a_change_of_stock_keeps_the_fit(answers: Answers, change: Answer, sheet: JobSheet) {
+  require change is :metal(_) | :stock(_)
+
+  spec changed = answers.after(change)
+  claim change == :stock(changed.stock) or change == :metal(changed.stock.metal)
+  claim changed.job() == answers.job().map(job => Job { ..job, stock: changed.stock })
+  claim if answers.job() is some(before) and changed.sheet() == sheet {
+    sheet.job == Job { ..before, stock: changed.stock }
+      and every row in sheet.flanges { fits(row, before.piece, changed.stock) }
+  }
+
+  every_sheet_fits(sheet)
 }

@@ -1,5 +1,6 @@
 import test_tabs { BrowserTab, css }
 import ../customer { click_each, finish_indoors, question, with_corner, with_recess, with_wall }
+import ../rules/shop { Stock }
 
 with test_tabs
 
@@ -90,6 +91,18 @@ test "a guard's sheet holds whichever face touches the walls" {
     "Hold A at 3.0000 in OUTSIDE and B at 2.0000 in OUTSIDE",
     "Fits a 135° inside corner, 48 in high. Covers 3 in on the left and 2 in on the right.",
   ]
+}
+
+test "every metal and thickness reaches the sheet, and leaves the size to hold alone" {
+  stock = each(Stock.all)
+  tab = with_wall()
+  tab.click("No drip edges")
+  finish_indoors(tab)
+  click_each(tab, ["Metal", stock.metal.label, stock.gauge, "Sheet"])
+
+  expect tab.texts(css("dd"))[..2] == [stock.label(), "{stock.thickness} in thick"]
+  expect tab.texts(css(".hold")) == ["Hold B at 7.7500 in INSIDE"]
+  expect flanges(tab)[1] == "B · Top | 7.7500 | {stock.thickness * 2 + 7.75}"
 }
 
 test "a short flange blocks the sheet until it's fixed" {

@@ -34,6 +34,8 @@ pub fn finish(setting: Setting) -> Text {
 
 // The dimension that makes the piece fit, which the shop has to get right above all.
 pub fn hold(sheet: JobSheet) -> Text {
+  claim result == line_to_hold(sheet.job.piece)
+
   match sheet.job.piece {
     :cap(_) => "Hold {held(sheet, :top, is_inside: true)}"
     :liner(_) => "Hold {held(sheet, :floor, is_inside: false)}"
@@ -41,6 +43,20 @@ pub fn hold(sheet: JobSheet) -> Text {
       is_inside = guard.corner.turn == :toward
       "Hold {held(sheet, :left_wing, is_inside)} and {held(sheet, :right_wing, is_inside)}"
     }
+  }
+}
+
+// What the line has to say follows from the customer's object, with no mention of the stock.
+spec fn line_to_hold(piece: Piece) -> [u8] {
+  match piece {
+    :cap(cap) if cap.front_drip is none => "Hold B at {cap.wall_width + 0.125} in INSIDE"
+    :cap(cap) => "Hold C at {cap.wall_width + 0.125} in INSIDE"
+    :liner(liner) if liner.lip is none =>
+      "Hold B at {liner.opening - liner.clearance * 2} in OUTSIDE"
+    :liner(liner) => "Hold C at {liner.opening - liner.clearance * 2} in OUTSIDE"
+    :guard(guard) if guard.corner is :outside_square | :outside_wide =>
+      "Hold A at {guard.left} in INSIDE and B at {guard.right} in INSIDE"
+    :guard(guard) => "Hold A at {guard.left} in OUTSIDE and B at {guard.right} in OUTSIDE"
   }
 }
 
