@@ -11,7 +11,7 @@ test "a drip edge that's too short for thick metal is marked, and each fix clear
   expect tab.texts(css(".snag h2, .snag p")) == [
     "The drip edge is too short to bend",
     "To bend 16 gauge galvanized steel, we need 3/4 in to grip.",
-    "A drip edge of 3/4 in or more would work.",
+    "Drip edge size: 3/4 in or more would work, up to 1 in.",
   ]
 
   tab.click(
@@ -35,6 +35,6 @@ test "a fix for one wing fills in its field, and leaves the other wing's snag" {
 
 test "a wall that's too thin for any stock is told what would work" {
   tab = with_wall(width: "1/8")
-  expect tab.is_visible("Wall width: 1/4 in or more would work.")
+  expect tab.is_visible("Wall width: 1/4 in or more would work, up to 40 7/8 in.")
   expect tab.count(css(".snag button")) == 0
 }

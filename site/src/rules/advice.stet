@@ -1,29 +1,30 @@
 // What a customer is told about a snag: what's wrong, and what would work.
 import ./answers { Answers }
 import ./bending { Part }
-import ./fixes { Fix, fixes_for, least_answer, up_to_tape }
-import ./inches { on_tape }
+import ./fixes { Fix, fixes_for }
+import ./inches { on_tape, up_to_tape }
 import ./job { Job, Snag }
 import ./shop { least_length, sheet_width }
+import ./sizes { excess_width, measure_for, remedy_for }
 
 pub data Advice { key title: Text, reason: Text, remedy: Text, fixes: List<Fix> = [] }
 
 pub fn advise(answers: Answers) -> List<Advice> {
   job = answers.job() else return []
-  job.snags().map(snag => Advice { ..explain(answers, job, snag), fixes: fixes_for(answers, snag) })
+  job.snags().map(snag => Advice { ..explain(job, snag), fixes: fixes_for(answers, snag) })
 }
 
-fn explain(answers: Answers, job: Job, snag: Snag) -> Advice {
+fn explain(job: Job, snag: Snag) -> Advice {
   match snag {
     :short_flange(part) => Advice {
       title: "{subject(part)} to bend",
       reason: "To bend {job.stock.label()}, we need {on_tape(job.stock.least_flange)} to grip.",
-      remedy: flange_remedy(answers, job, part),
+      remedy: flange_remedy(job, part),
     }
     :wide_blank => Advice {
       title: "That's more than one sheet of metal",
       reason: "Flat, it's {on_tape(job.blank_length())} across. A sheet is {on_tape(sheet_width)}.",
-      remedy: "{on_tape(up_to_tape(job.blank_length() - sheet_width))} less in all would work.",
+      remedy: "{on_tape(excess_width(job))} less in all would work.",
     }
     :short_run => Advice {
       title: "The piece is too short to hold",
@@ -44,10 +45,15 @@ table subject(part: Part) -> Str {
   :right_wing => "The right wing is too short"
 }
 
-fn flange_remedy(answers: Answers, job: Job, part: Part) -> Text {
-  if least_answer(answers, job, part) is some((measure, least)) {
-    "{measure.label}: {on_tape(least)} or more would work."
-  } else {
-    "A drip edge of {on_tape(job.stock.least_flange)} or more would work."
+fn flange_remedy(job: Job, part: Part) -> Text {
+  question = measure_for(part)?.label else "Drip edge size"
+  match remedy_for(job, part) else panic("a short flange has a remedy") {
+    :between(least, most) if least == most => "{question}: only {on_tape(least)} would work."
+    :between(least, most) =>
+      "{question}: {on_tape(least)} or more would work, up to {on_tape(most)}."
+    :too_wide(least) => {
+      "{question}: {on_tape(least)} is needed, and then it's more than one sheet of metal. "
+        + "With {on_tape(excess_width(job))} less elsewhere, it would work."
+    }
   }
 }

@@ -14,10 +14,11 @@ test "a job that can be bent needs no advice" {
 
 test "short legs can cover more, or be thinner" {
   // A leg is its cover and one thickness, so 11/16 + 0.0635 just reaches the 3/4 that's needed.
+  // The rest of the blank is 8.252 + 2 × 0.0635 - 2 × 0.1237, which leaves 19.9342 for each face.
   cap = CapAnswers { ..wall, cover: "1/2", drips: :neither }
   expect told(Answers { purpose: :cap, cap, stock: :galvanized_16 }) == [
     "The legs are too short to bend",
-    "Cover down each face: 11/16 in or more would work.",
+    "Cover down each face: 11/16 in or more would work, up to 19 7/8 in.",
     "Cover 11/16 in",
     "Switch to 20 gauge galvanized steel",
   ]
@@ -26,7 +27,7 @@ test "short legs can cover more, or be thinner" {
 test "a short drip edge can be larger, thinner or left off" {
   expect told(Answers { purpose: :cap, cap: wall, stock: :copper_48 }) == [
     "The drip edge is too short to bend",
-    "A drip edge of 5/8 in or more would work.",
+    "Drip edge size: 3/4 in or more would work, up to 1 in.",
     "Use a 3/4 in drip edge",
     "Switch to 32 ounce copper",
     "Leave off the drip edges",
@@ -37,7 +38,7 @@ test "a narrow opening is explained, but no button widens it" {
   liner = LinerAnswers { opening: "11/16", depth: "1", recess_length: "12" }
   expect told(Answers { purpose: :liner, liner, stock: :stainless_20 }) == [
     "The floor is too narrow to bend",
-    "Opening width: 3/4 in or more would work.",
+    "Opening width: 3/4 in or more would work, up to 46 3/8 in.",
     "Tighten the clearance to 1/16 in",
     "Switch to 24 gauge stainless steel",
   ]
@@ -59,6 +60,37 @@ test "the other limits say what would work too" {
   ]
 }
 
+fn wide_cap(wall_width: Str) -> Answers {
+  Answers { purpose: :cap, cap: CapAnswers { ..wall, wall_width, cover: "1/4", drips: :neither } }
+}
+
+test "a size that would take the blank past a sheet's width isn't said to work by itself" {
+  // With 3/8 of cover, the blank is the wall's width and 0.8856.
+  expect told(wide_cap("47.2")) == [
+    "The legs are too short to bend",
+    "Cover down each face: 3/8 in is needed, and then it's more than one sheet of metal. "
+      + "With 1/8 in less elsewhere, it would work.",
+  ]
+
+  expect told(wide_cap("47.1145"))[1].ends_with("With 1/16 in less elsewhere, it would work.")
+  expect told(wide_cap("47.1144"))[1..]
+    == ["Cover down each face: only 3/8 in would work.", "Cover 3/8 in"]
+  expect told(wide_cap("46.9"))[1]
+    == "Cover down each face: 3/8 in or more would work, up to 7/16 in."
+}
+
+test "what has to come off a wide blank allows for lengthening its short legs" {
+  expect told(wide_cap("50")).last() == "2 15/16 in less in all would work."
+}
+
+test "two short parts aren't both promised the same spare metal" {
+  // The blank is 47.4604 now. The legs need 3/8 more between them, and the drip edges 1/2.
+  cap = CapAnswers { ..wall, wall_width: "45.4", cover: "1/2" }
+  advice = advise(Answers { purpose: :cap, cap, stock: :galvanized_16 })
+  expect advice.size == 2
+  expect advice.all(it => it.remedy.ends_with("With 3/8 in less elsewhere, it would work."))
+}
+
 // Sizes near the brake's limits, so that most generated jobs have a short flange.
 type Small = Inches where 0.0625 <= it <= 1.5
 
@@ -78,7 +110,8 @@ test "the size that's advised works, and a sixteenth less doesn't" (
       continue
     }
 
-    (measure, least) = least_answer(answers, job, part) else panic("a short flange has no advice")
+    measure = measure_for(part) else panic("only a drip edge has no measure")
+    least = sizes.least_size(job, part) else panic("a short flange has no advice")
     expect not has_snag(answers.after(:measure(measure, on_tape(least))), snag)
     expect has_snag(answers.after(:measure(measure, on_tape(least - sixteenth))), snag)
   }

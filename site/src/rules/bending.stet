@@ -31,7 +31,7 @@ fn times_millionths(length: Inches, millionths: Int) -> Inches {
 }
 
 // How far the bend's outside corner lies past its inside corner.
-fn Bend.growth(self, stock: Stock) -> Inches {
+pub fn Bend.growth(self, stock: Stock) -> Inches {
   times_millionths(stock.thickness, @angle.half_tangent)
 }
 

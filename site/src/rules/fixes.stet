@@ -1,11 +1,12 @@
 // The changes that a customer is offered for a snag. Likely ones are proposed, and each is then
 // tried on a copy of their answers, so that only those that really work are shown.
 import ./answers { Answer, Answers }
-import ./bending { Flange, Part }
-import ./inches { Inches, on_tape, sixteenth }
+import ./bending { Part }
+import ./inches { on_tape }
 import ./job { Job, Snag }
-import ./questions { Clearance, DripSize, Measure }
+import ./questions { Clearance, DripSize }
 import ./shop { Stock }
+import ./sizes { least_size, measure_for }
 
 pub data Fix { key label: Text, answer: Answer }
 
@@ -24,7 +25,7 @@ pub fn fixes_for(answers: Answers, snag: Snag) -> List<Fix> {
   }
 
   job = answers.job() else return []
-  ideas(answers, job, snag).filter_map(group => {
+  ideas(job, snag).filter_map(group => {
     group.first_where(fix => works(answers, job, snag, fix.answer))
   })
 }
@@ -36,11 +37,11 @@ fn works(answers: Answers, before: Job, snag: Snag, answer: Answer) -> Bool {
 }
 
 // Each group is one idea, with its smallest change first.
-fn ideas(answers: Answers, job: Job, snag: Snag) -> List<List<Fix>> {
+fn ideas(job: Job, snag: Snag) -> List<List<Fix>> {
   match snag {
     :short_flange(:drip) => [larger_drips(), other_stocks(job.stock), [no_drips]]
     :short_flange(:floor | :side) => [tighter_fits(), other_stocks(job.stock), [no_lips]]
-    :short_flange(part) => [more_cover(answers, job, part), other_stocks(job.stock), [no_lips]]
+    :short_flange(part) => [more_cover(job, part), other_stocks(job.stock), [no_lips]]
     :wide_blank => [[no_drips], [no_lips]]
     :short_run => [tighter_fits()]
   }
@@ -67,36 +68,8 @@ fn other_stocks(chosen: Stock) -> List<Fix> {
   by_likeness.map(stock => Fix { label: "Switch to {stock.label()}", answer: :stock(stock) })
 }
 
-fn more_cover(answers: Answers, job: Job, part: Part) -> List<Fix> {
-  (measure, least) = least_answer(answers, job, part) else return []
+fn more_cover(job: Job, part: Part) -> List<Fix> {
+  measure = measure_for(part) else return []
+  least = least_size(job, part) else return []
   [Fix { label: "Cover {on_tape(least)}", answer: :measure(measure, on_tape(least)) }]
 }
-
-// For a part that's too short, returns the question that sizes it and the least answer that works.
-pub fn least_answer(answers: Answers, job: Job, part: Part) -> (Measure, Inches)? {
-  measure = try measure_for(part)
-  (measure, lengthened(try answers.length(measure), try job.short_flange(part), job.stock))
-}
-
-// A drip edge comes in set sizes, so nothing is measured for it.
-pub table measure_for(part: Part) -> Measure? {
-  :top        => :wall_width
-  :leg        => :cover
-  :drip       => none
-  :floor      => :opening
-  :side       => :depth
-  :lip        => :lip
-  :left_wing  => :left_cover
-  :right_wing => :right_cover
-}
-
-// A flange grows by as much as the answer that sizes it does.
-fn lengthened(given: Inches, flange: Flange, stock: Stock) -> Inches {
-  // The result is enough, and one mark less on the tape isn't.
-  spec outside = flange.outside(stock) + result - given
-  claim outside - 0.0625 < stock.least_flange <= outside
-
-  up_to_tape(given + stock.least_flange - flange.outside(stock))
-}
-
-pub fn up_to_tape(length: Inches) -> Inches { sixteenth * length.units.ceil_div(sixteenth.units) }

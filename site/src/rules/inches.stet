@@ -8,6 +8,12 @@ pub type Length = Inches where 0.0625 <= it <= 1200
 // The finest mark on a tape measure.
 pub const sixteenth: Inches = 0.0625
 
+pub fn up_to_tape(length: Inches) -> Inches { sixteenth * length.units.ceil_div(sixteenth.units) }
+
+pub fn down_to_tape(length: Inches) -> Inches {
+  sixteenth * length.units.floor_div(sixteenth.units)
+}
+
 pub type LengthError = blank | unreadable | too_small | too_large
 
 // Reads a length such as `7 5/8`, `7.625"`, `8 ft 6 in` or `194 mm`. A bare number is in inches.

@@ -1,0 +1,244 @@
+// The sizes that would work in place of one that's too short to bend.
+import ./answers { Answers }
+import ./bending { Part }
+import ./formulas
+import ./inches { Inches, Length, down_to_tape, up_to_tape }
+import ./job { Job }
+import ./pieces { Cap, Guard, Liner, Piece }
+import ./questions { DripSize, Measure }
+import ./shop { sheet_width }
+
+// `too_wide` means that even the least size takes the blank past a sheet's width.
+pub type Remedy = between(least: Length, most: Inches) | too_wide(least: Length)
+
+// Each remedy leaves room for the job's other short parts to be lengthened too.
+pub fn remedy_for(job: Job, part: Part) -> Remedy? {
+  claim (result is not none) == job.is_too_short(part)
+  claim if result is some(:between(least, _) | :too_wide(least)) { least_size(job, part) == least }
+
+  // Whoever follows the advice isn't then told that a flange is too short, or the blank too wide.
+  claim if result is some(:between(least, most)) {
+    least <= most and every size: Length {
+      if least <= size <= most { has_workable_profile(resized(lengthened(job), part, size)) }
+    }
+  }
+
+  // Nothing that would work is left out.
+  claim if result is some(:between(_, most)) {
+    every size: Length {
+      if size > most and is_choice(part, size) {
+        formulas.blank(resized(lengthened(job), part, size)) > 48
+      }
+    }
+  }
+
+  claim if result is some(:too_wide(_)) { lengthened(job).blank_length() > 48 }
+
+  least = try least_size(job, part)
+  bendable = lengthened(job)
+  if bendable.blank_length() > sheet_width { return :too_wide(least) }
+
+  proof formulas.agree_with(job)
+  prove resized(bendable, part, least) == bendable
+  :between(least, greatest_size(bendable, part, least))
+}
+
+// How far a part can grow from the size that it has, before the blank is wider than a sheet.
+fn greatest_size(job: Job, part: Part, given: Length) -> Inches {
+  proved require has_workable_profile(job) and resized(job, part, given) == job
+  proved require formulas.copies(job.piece, part) > 0 and is_choice(part, given)
+
+  claim result >= given
+  claim every size: Length {
+    if given <= size <= result { has_workable_profile(resized(job, part, size)) }
+  }
+
+  claim every size: Length {
+    if size > result and is_choice(part, size) { formulas.blank(resized(job, part, size)) > 48 }
+  }
+
+  spare = sheet_width - job.blank_length()
+  count = job.piece.flanges().count(flange => flange.part == part)
+  limit = given + Inches.units(spare.units / count)
+
+  proof formulas.agree_with(job)
+  prove count == 1 or count == 2
+  prove every size: Length {
+    if given <= size <= limit { has_workable_profile(resized(job, part, size)) }
+  } by {
+    growing_uses_spare_metal(job, part, given, size)
+  }
+
+  prove every size: Length {
+    if size > limit { formulas.blank(resized(job, part, size)) > 48 }
+  } by {
+    growing_uses_spare_metal(job, part, given, size)
+  }
+
+  down_to_choice(part, limit)
+}
+
+proof fn growing_uses_spare_metal(job: Job, part: Part, given: Length, size: Length) {
+  spec grown = resized(job, part, size)
+  spec is_growing = resized(job, part, given) == job and size >= given
+  claim if is_growing {
+    every other: Part { job.is_too_short(other) or not grown.is_too_short(other) }
+  }
+
+  claim grown.blank_length() == formulas.blank(grown)
+  claim if is_growing {
+    formulas.blank(grown) == formulas.blank(job) + (size - given) * formulas.copies(job.piece, part)
+  }
+
+  formulas.agree_with(job)
+  formulas.agree_with(grown)
+}
+
+spec fn has_workable_profile(job: Job) -> Bool {
+  job.blank_length() <= 48 and every part: Part { not job.is_too_short(part) }
+}
+
+// How much has to come off the blank, once every part is long enough, for it to fit a sheet.
+pub fn excess_width(job: Job) -> Inches {
+  claim 48 - 0.0625 < lengthened(job).blank_length() - result <= 48
+
+  up_to_tape(lengthened(job).blank_length() - sheet_width)
+}
+
+// For a part that's too short, returns the least answer that makes it long enough.
+pub fn least_size(job: Job, part: Part) -> Length? {
+  claim (result is not none) == job.is_too_short(part)
+  claim if result is some(least) {
+    is_choice(part, least) and every size: Length {
+      if size >= least {
+        not resized(job, part, size).is_too_short(part)
+      } else {
+        not is_choice(part, size) or resized(job, part, size).is_too_short(part)
+      }
+    }
+  }
+
+  claim if result is some(least) { not formulas.is_short(resized(job, part, least), part) }
+
+  if job.short_flange(part) is none { return none }
+
+  // A flange grows by as much as the answer that sizes it does, so any one size tells the rest.
+  sample = resized(job, part, 1).piece.flanges().first_where(flange => flange.part == part)
+    else panic("resizing a part doesn't remove it")
+  prove every size: Length {
+    resized(job, part, size).is_too_short(part)
+      == (sample.outside(job.stock) + size - 1 < job.stock.least_flange)
+  } by {
+    a_flange_grows_with_its_size(job, part, size)
+  }
+
+  least = Length(up_to_choice(part, 1 + job.stock.least_flange - sample.outside(job.stock)))
+  proof formulas.agree_with(resized(job, part, least))
+  least
+}
+
+proof fn a_flange_grows_with_its_size(job: Job, part: Part, size: Length) {
+  claim every sample in resized(job, part, 1).piece.flanges() {
+    if sample.part == part {
+      resized(job, part, size).is_too_short(part)
+        == (sample.outside(job.stock) + size - 1 < job.stock.least_flange)
+    }
+  }
+
+  cases part
+}
+
+// A drip edge comes in set sizes, and the rest are advised by the marks on a tape.
+spec fn is_choice(part: Part, size: Inches) -> Bool {
+  if part == :drip {
+    any drip: DripSize { drip.length == size }
+  } else {
+    size.units % 625 == 0
+  }
+}
+
+fn up_to_choice(part: Part, size: Inches) -> Inches {
+  if part != :drip { return up_to_tape(size) }
+  DripSize.all.first_where(drip => drip.length >= size)?.length
+    else panic("every stock has a drip edge that it can bend")
+}
+
+fn down_to_choice(part: Part, size: Inches) -> Inches {
+  claim is_choice(part, result) and result <= size
+  claim every other: Length {
+    if result < other <= size { not is_choice(part, other) }
+  }
+
+  if part != :drip { return down_to_tape(size) }
+  DripSize.all.last_where(drip => drip.length <= size)?.length
+    else panic("the least drip edge that works has room")
+}
+
+// The job with each short part at its least size.
+fn lengthened(job: Job) -> Job {
+  claim every part: Part { not result.is_too_short(part) }
+
+  // A part that was long enough is left as it was.
+  claim result == Job { ..job, piece: result.piece }
+  claim every part: Part {
+    formulas.sizes(result.piece, part) == formulas.sizes(job.piece, part) or job.is_too_short(part)
+  }
+
+  bendable = with_sizes(job, (part, given) => least_size(job, part) else given)
+  proof formulas.agree_with(job)
+  proof formulas.agree_with(bendable)
+  bendable
+}
+
+fn resized(job: Job, part: Part, size: Length) -> Job {
+  with_sizes(job, (other, given) => if other == part { size } else { given })
+}
+
+fn with_sizes(job: Job, size_of: fn(Part, Length) -> Length) -> Job {
+  piece: Piece = match job.piece {
+    :cap(cap) => :cap(Cap {
+      wall_width: size_of(:top, cap.wall_width),
+      cover: size_of(:leg, cap.cover),
+      front_drip: cap.front_drip.map(given => size_of(:drip, given)),
+      back_drip: cap.back_drip.map(given => size_of(:drip, given)),
+    })
+    :liner(liner) => :liner(Liner {
+      opening: size_of(:floor, liner.opening),
+      depth: size_of(:side, liner.depth),
+      clearance: liner.clearance,
+      lip: liner.lip.map(given => size_of(:lip, given)),
+    })
+    :guard(guard) => :guard(Guard {
+      corner: guard.corner,
+      left: size_of(:left_wing, guard.left),
+      right: size_of(:right_wing, guard.right),
+    })
+  }
+
+  Job { ..job, piece }
+}
+
+// A drip edge comes in set sizes, so nothing is measured for it.
+pub table measure_for(part: Part) -> Measure? {
+  :top        => :wall_width
+  :leg        => :cover
+  :drip       => none
+  :floor      => :opening
+  :side       => :depth
+  :lip        => :lip
+  :left_wing  => :left_cover
+  :right_wing => :right_cover
+}
+
+// Resizing a part is just what the customer does by answering the question that the advice names.
+pub proof fn an_answer_resizes_its_part(answers: Answers, part: Part, typed: Text, drip: DripSize) {
+  claim if answers.job() is some(job)
+      and measure_for(part) is some(measure)
+      and answers.after(:measure(measure, typed)).length(measure) is some(size) {
+    answers.after(:measure(measure, typed)).job() == resized(job, part, size)
+  }
+
+  claim if answers.job() is some(job) {
+    answers.after(:drip_size(drip)).job() == resized(job, :drip, drip.length)
+  }
+}
