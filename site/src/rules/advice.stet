@@ -2,14 +2,18 @@
 import ./answers { Answers }
 import ./bending { Part }
 import ./fixes { Fix, fixes_for }
-import ./inches { on_tape, up_to_tape }
+import ./inches { on_tape }
 import ./job { Job, Snag }
 import ./shop { least_length, sheet_width }
-import ./sizes { excess_width, measure_for, remedy_for }
+import ./sizes { excess_width, least_run, measure_for, remedy_for }
 
 pub data Advice { key title: Text, reason: Text, remedy: Text, fixes: List<Fix> = [] }
 
 pub fn advise(answers: Answers) -> List<Advice> {
+  // Every snag is explained, with the fixes that are for it.
+  claim result.size == answers.snags().size
+  claim every i, snag in answers.snags() { result[i].fixes == fixes_for(answers, snag) }
+
   job = answers.job() else return []
   job.snags().map(snag => Advice { ..explain(job, snag), fixes: fixes_for(answers, snag) })
 }
@@ -29,7 +33,7 @@ fn explain(job: Job, snag: Snag) -> Advice {
     :short_run => Advice {
       title: "The piece is too short to hold",
       reason: "Our machine takes pieces from {on_tape(least_length)} long.",
-      remedy: "A run of {on_tape(up_to_tape(job.run + least_length - job.metal_run()))} or more would work.",
+      remedy: "A run of {on_tape(least_run(job))} or more would work.",
     }
   }
 }

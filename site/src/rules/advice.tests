@@ -1,6 +1,7 @@
-import ./answers { CapAnswers, LinerAnswers }
-import ./inches { Inches, sixteenth }
-import ./questions { Measure, Purpose }
+import ./answers { Answer, CapAnswers, LinerAnswers }
+import ./inches { Inches, read_length, sixteenth }
+import ./questions { DripSize, Measure, Purpose }
+import ./shop { Stock }
 
 const wall = CapAnswers { wall_width: "8", wall_length: "96" }
 
@@ -119,4 +120,99 @@ test "the size that's advised works, and a sixteenth less doesn't" (
 
 fn has_snag(answers: Answers, snag: Snag) -> Bool {
   (answers.job() else panic("the advice can't be typed in")).snags().has(snag)
+}
+
+// For each purpose, the question about the object's length, and one that sizes just one flange.
+table run_and_width(purpose: Purpose) -> (Measure, Measure) {
+  :cap   => (:wall_length, :wall_width)
+  :liner => (:recess_length, :opening)
+  :guard => (:corner_height, :left_cover)
+}
+
+// How far the blank is from a sheet's width, to either side.
+type Spare = Inches where -1 <= it <= 4
+
+test "a customer who does just what the advice says gets a sheet" (
+  chosen: Answers,
+  purpose: Purpose,
+  size: Small,
+  spare: Spare,
+) {
+  var answers = Answers { ..chosen, purpose, place: :indoors }
+  for measure in Measure.all { answers.give(:measure(measure, "{size}")) }
+  (run, width) = run_and_width(purpose)
+  blank = answers.job()?.blank_length() else panic("everything has been measured")
+  wide = 48 - spare - blank + size
+  answers.give(:measure(width, "{wide}"))
+
+  // The spare metal can only be used once, so at most one part takes its greatest size.
+  takes_the_most = each(false, true)
+  for i, advice in advise(answers) {
+    words = advice.remedy
+    if quoted(words, "A run of ", " or more") is some(length) {
+      answers.give(:measure(run, length))
+    }
+
+    if (quoted(words, "With ", " less elsewhere") else quoted(words, "", " less in all"))
+        is some(excess) {
+      answers.give(:measure(width, "{wide - read_length(excess)}"))
+    }
+
+    (question, some(rest)) = words.cut(':') else continue
+    least =
+      quoted(rest.strip_prefix(" only") else rest, " ", " in") else panic("no size is advised")
+    most = quoted(rest, "up to ", " in") else least
+    fill_in(edit answers, question, if takes_the_most and i == 0 { most } else { least })
+  }
+
+  expect answers.sheet() is not none
+}
+
+fn quoted(words: Str, before: Str, after: Str) -> Str? {
+  rest = if before.is_empty() { words } else { try words.cut_text(before).1 }
+  (inside, some(_)) = rest.cut_text(after) else return none
+  inside
+}
+
+fn fill_in(edit answers: Answers, question: Str, size: Str) {
+  if Measure.all.first_where(it => it.label == question) is some(measure) {
+    answers.give(:measure(measure, size))
+  } else {
+    length = read_length(size)
+    drip =
+      DripSize.all.first_where(it => it.length == length) else panic("that size isn't on offer")
+    answers.give(:drip_size(drip))
+  }
+}
+
+test "a stock that would bend a short flange is offered, in the same metal if that can be" (
+  chosen: Answers,
+  purpose: Purpose,
+  size: Small,
+) {
+  var answers = Answers { ..chosen, purpose }
+  for measure in Measure.all { answers.give(:measure(measure, "{size}")) }
+  snags = answers.snags()
+
+  for snag in snags.filter(it => it is :short_flange(_)) {
+    cures = Stock.all.filter(stock => {
+      answers.after(:stock(stock)).snags().all(left => left != snag and snags.has(left))
+    })
+
+    alike = cures.filter(stock => stock.metal == answers.stock.metal)
+    best = (if alike.is_empty() { cures } else { alike }).max_by(stock => stock.thickness)
+    offered = fixes_for(answers, snag).first_where(fix => fix.answer is :stock(_))
+    expect offered?.answer == best.map(stock => Answer.stock(stock))
+    expect offered?.label == best.map(stock => "Switch to {stock.label()}")
+  }
+}
+
+test "leaving off the lips is offered for short lips, short sides and a wide blank" {
+  liner = LinerAnswers { opening: "10", depth: "4", recess_length: "30", rim: :lips }
+  expect told(Answers { purpose: :liner, liner: LinerAnswers { ..liner, lip: "1/8" } })[2..]
+    == ["Cover 1/4 in", "Leave off the lips"]
+  expect told(Answers { purpose: :liner, liner: LinerAnswers { ..liner, depth: "7/16" } })[2..]
+    == ["Tighten the clearance to 1/16 in", "Leave off the lips"]
+  expect told(Answers { purpose: :liner, liner: LinerAnswers { ..liner, opening: "39" } })[2..]
+    == ["Leave off the lips"]
 }

@@ -54,6 +54,22 @@ test "a length is shown as a fraction only when that's what it is" {
   expect in_decimal(7.625) == "7.6250 in"
 }
 
+// The advice is proved of numbers, and the customer types back what they were shown.
+test "every mark on the tape, up to a sheet's width, reads back as it's shown" {
+  for marks in 1..=48 * 16 {
+    expect read_length(on_tape(sixteenth * marks)) == sixteenth * marks
+  }
+}
+
+type Feet = Int where 1 <= it <= 98
+type UnderAFoot = Int where 0 <= it <= 11
+type Sixteenths = Int where 1 <= it <= 15
+
+test "feet, inches and a fraction all count" (feet: Feet, whole: UnderAFoot, marks: Sixteenths) {
+  typed = "{feet}{each(" ft ", "'", "'-", " feet ")}{whole}{each(" ", "-")}{marks}/16{each("", " in")}"
+  expect read_length(typed) == sixteenth * ((feet * 12 + whole) * 16 + marks)
+}
+
 test "every length reads back as it's shown" (length: Length) {
   expect read_length(on_tape(length)) == length
   expect read_length(in_decimal(length)) == length

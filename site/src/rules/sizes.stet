@@ -6,7 +6,7 @@ import ./inches { Inches, Length, down_to_tape, up_to_tape }
 import ./job { Job }
 import ./pieces { Cap, Guard, Liner, Piece }
 import ./questions { DripSize, Measure }
-import ./shop { sheet_width }
+import ./shop { least_length, sheet_width }
 
 // `too_wide` means that even the least size takes the blank past a sheet's width.
 pub type Remedy = between(least: Length, most: Inches) | too_wide(least: Length)
@@ -103,6 +103,14 @@ pub fn excess_width(job: Job) -> Inches {
   claim 48 - 0.0625 < lengthened(job).blank_length() - result <= 48
 
   up_to_tape(lengthened(job).blank_length() - sheet_width)
+}
+
+// The shortest wall, recess or corner that the brake can take a piece for.
+pub fn least_run(job: Job) -> Inches {
+  claim every run: Length { if run >= result { Job { ..job, run }.metal_run() >= 2 } }
+  claim every run: Length { if run <= result - 0.0625 { Job { ..job, run }.metal_run() < 2 } }
+
+  up_to_tape(job.run + least_length - job.metal_run())
 }
 
 // For a part that's too short, returns the least answer that makes it long enough.
