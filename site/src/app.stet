@@ -12,6 +12,10 @@ import ./form/welcome { Welcome }
 import ./sheet/sheet_step { SheetStep }
 import ./visit
 
+// Answers are only cleared once the customer has agreed, and otherwise only change one at a time.
+claim before visit.start_over() { dialog.confirm returned true }
+claim never uses Storage.set except [visit.give, visit.start_over]
+
 action ask_to_start_over() {
   skip if running
 

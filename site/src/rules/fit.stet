@@ -1,6 +1,7 @@
 // The promise that the form exists to keep, proved for every size and every stock: the thickness
 // never changes the fit.
 import ./answers { Answer, Answers }
+import ./bending { Bend, Part }
 import ./inches { Inches }
 import ./job { Job }
 import ./job_sheet { JobSheet, SizedFlange }
@@ -50,6 +51,39 @@ pub proof fn a_guard_grows_away_from_its_walls(guard: Guard, stock: Stock) {
     wings[0].inside(stock) == guard.left and wings[1].inside(stock) == guard.right
   } else {
     wings[0].outside(stock) == guard.left and wings[1].outside(stock) == guard.right
+  }
+}
+
+// A piece has just the flanges that were asked for, and each bends the way that its object needs.
+pub proof fn a_piece_has_its_shape(piece: Piece) {
+  spec parts = piece.flanges().map(flange => flange.part)
+  claim match piece {
+    :cap(cap) => match (cap.front_drip, cap.back_drip) {
+      (none, none) => parts == [:leg, :top, :leg]
+      (some(_), none) => parts == [:drip, :leg, :top, :leg]
+      (none, some(_)) => parts == [:leg, :top, :leg, :drip]
+      (some(_), some(_)) => parts == [:drip, :leg, :top, :leg, :drip]
+    }
+    :liner(liner) if liner.lip is none => parts == [:side, :floor, :side]
+    :liner(_) => parts == [:lip, :side, :floor, :side, :lip]
+    :guard(_) => parts == [:left_wing, :right_wing]
+  }
+
+  claim every flange in piece.flanges() {
+    (flange.start is none or is_bend_of(piece, flange.part, flange.start))
+      and (flange.end is none or is_bend_of(piece, flange.part, flange.end))
+  }
+}
+
+spec fn is_bend_of(piece: Piece, part: Part, bend: Bend?) -> Bool {
+  match part {
+    :top | :lip => bend == Bend { angle: :square, turn: :toward }
+    :floor => bend == Bend { angle: :square, turn: :away }
+    :drip => bend == Bend { angle: :shallow, turn: :away }
+    :left_wing | :right_wing => piece is :guard(guard)
+      and bend == Bend { angle: guard.corner.angle, turn: guard.corner.turn }
+    // These share each of their bends with one of the above.
+    :leg | :side => true
   }
 }
 

@@ -66,7 +66,8 @@ type UnderAFoot = Int where 0 <= it <= 11
 type Sixteenths = Int where 1 <= it <= 15
 
 test "feet, inches and a fraction all count" (feet: Feet, whole: UnderAFoot, marks: Sixteenths) {
-  typed = "{feet}{each(" ft ", "'", "'-", " feet ")}{whole}{each(" ", "-")}{marks}/16{each("", " in")}"
+  typed =
+    "{feet}{each(" ft ", "'", "'-", " feet ")}{whole}{each(" ", "-")}{marks}/16{each("", " in")}"
   expect read_length(typed) == sixteenth * ((feet * 12 + whole) * 16 + marks)
 }
 

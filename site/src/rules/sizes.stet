@@ -107,8 +107,13 @@ pub fn excess_width(job: Job) -> Inches {
 
 // The shortest wall, recess or corner that the brake can take a piece for.
 pub fn least_run(job: Job) -> Inches {
-  claim every run: Length { if run >= result { Job { ..job, run }.metal_run() >= 2 } }
-  claim every run: Length { if run <= result - 0.0625 { Job { ..job, run }.metal_run() < 2 } }
+  claim every run: Length {
+    if run >= result { Job { ..job, run }.metal_run() >= 2 }
+  }
+
+  claim every run: Length {
+    if run <= result - 0.0625 { Job { ..job, run }.metal_run() < 2 }
+  }
 
   up_to_tape(job.run + least_length - job.metal_run())
 }

@@ -94,15 +94,16 @@ test "a guard's sheet holds whichever face touches the walls" {
 }
 
 test "every metal and thickness reaches the sheet, and leaves the size to hold alone" {
-  stock = each(Stock.all)
+  set_time_limit(120s)
   tab = with_wall()
   tab.click("No drip edges")
   finish_indoors(tab)
-  click_each(tab, ["Metal", stock.metal.label, stock.gauge, "Sheet"])
-
-  expect tab.texts(css("dd"))[..2] == [stock.label(), "{stock.thickness} in thick"]
-  expect tab.texts(css(".hold")) == ["Hold B at 7.7500 in INSIDE"]
-  expect flanges(tab)[1] == "B · Top | 7.7500 | {stock.thickness * 2 + 7.75}"
+  for stock in Stock.all {
+    click_each(tab, ["Metal", stock.metal.label, stock.gauge, "Sheet"])
+    expect tab.texts(css("dd"))[..2] == [stock.label(), "{stock.thickness} in thick"]
+    expect tab.texts(css(".hold")) == ["Hold B at 7.7500 in INSIDE"]
+    expect flanges(tab)[1] == "B · Top | 7.7500 | {stock.thickness * 2 + 7.75}"
+  }
 }
 
 test "a short flange blocks the sheet until it's fixed" {
