@@ -82,6 +82,7 @@ test "a size that would take the blank past a sheet's width isn't said to work b
 
 test "what has to come off a wide blank allows for lengthening its short legs" {
   expect told(wide_cap("50")).last() == "2 15/16 in less in all would work."
+  expect advise(wide_cap("50"))[1].reason == "Flat, it's 50.6356 in across. A sheet is 48 in."
 }
 
 test "two short parts aren't both promised the same spare metal" {

@@ -24,6 +24,9 @@ pub fn fixes_for(answers: Answers, snag: Snag) -> List<Fix> {
     if fix.answer is :measure(measure, _) { measure is :cover | :lip | :left_cover | :right_cover }
   }
 
+  // Nor does it swap the object for another.
+  claim every fix in result { fix.answer is not (:purpose(_) | :corner(_)) }
+
   job = answers.job() else return []
   ideas(job, snag).filter_map(group => {
     group.first_where(fix => works(answers, job, snag, fix.answer))

@@ -93,6 +93,34 @@ test "a guard's sheet holds whichever face touches the walls" {
   ]
 }
 
+test "a corner's angle doesn't decide which way it's bent" {
+  (shape, corner, face, fold) = each(
+    ("Sticks out, wide", "135° outside corner", "INSIDE", "45° down"),
+    ("Tucks in, square", "90° inside corner", "OUTSIDE", "90° up"),
+  )
+  tab = with_corner(shape)
+  finish_indoors(tab)
+  expect tab.has_text(css(".measured"), corner)
+  expect tab.texts(css(".hold")) == ["Hold A at 2.0000 in {face} and B at 2.0000 in {face}"]
+  expect tab.texts(css(".bends td"))[1] == fold
+}
+
+test "the blank for four long, lipped liners is one section, with each of its own folds" {
+  tab = with_recess()
+  click_each(tab, ["With lips", "Opening"])
+  tab.type("Recess length", "25 ft 1/4")
+  click_each(tab, ["Place", "Indoors", "Next", "One more", "One more", "One more", "Next"])
+
+  // The outsides are 1.1526, 3.9026 and 9.75 and then the same back, and each bend takes 0.0499.
+  expect tab.texts(css("dd"))[2..6]
+    == ["19.6608 in", "by 100.0000 in along the bends", "12 pieces", "3 butt together for each run"]
+  expect tab.texts(css(".blank .size")) == ["19.6608 flat", "100.0000"]
+  expect tab.texts(css(".blank .bend text"))
+    == ["1.1277", "90° down", "4.9804", "90° up", "14.6805", "90° up", "18.5332", "90° down"]
+  expect tab.has_text(css(".small-print"), "the K-factor is 0.42.")
+  expect tab.texts(css(".hold")) == ["Hold C at 9.7500 in OUTSIDE"]
+}
+
 test "every metal and thickness reaches the sheet, and leaves the size to hold alone" {
   set_time_limit(120s)
   tab = with_wall()
