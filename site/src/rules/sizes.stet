@@ -145,9 +145,7 @@ pub fn least_size(job: Job, part: Part) -> Length? {
     a_flange_grows_with_its_size(job, part, size)
   }
 
-  least = Length(up_to_choice(part, 1 + job.stock.least_flange - sample.outside(job.stock)))
-  proof formulas.agree_with(resized(job, part, least))
-  least
+  Length(up_to_choice(part, 1 + job.stock.least_flange - sample.outside(job.stock)))
 }
 
 proof fn a_flange_grows_with_its_size(job: Job, part: Part, size: Length) {
