@@ -20,32 +20,45 @@ It's written in Stet, whose pages are experimental, and it has only been tried i
 
 ## The rules that it keeps
 
-**Thickness never changes the fit.** A piece is laid out by the face that touches the customer's object, and the thickness is added on the other side. These are proved for every size and stock:
+**Thickness never changes the fit.** A piece is laid out by the face that touches the customer's object, and the thickness is added on the other side. These are proved of every sheet, for every size and stock:
 
-- A cap is 1/8 in wider inside than its wall, and grows outward.
-- A liner is narrower outside than its opening by the clearance on each side, and grows inward. It ends flush, or with lips it clears the floor.
+- A cap is 1/8 in wider inside than its wall, and grows outward. Its legs and drip edges are as long as was asked.
+- A liner is narrower outside than its opening by the clearance on each side, and grows inward. It ends flush, or else it clears the floor and its lips cover as much as was asked.
 - A guard's face against the walls is as wide as was asked.
-- The lengths that were read from those answers are the job's, and the sheet's flanges have the job's sizes.
+- Picking another metal or thickness changes the job's stock and nothing else, so any new sheet fits the same object.
+- The "Hold … INSIDE" or "OUTSIDE" line gives the right flange, size and face, word for word, and is the same in every stock.
 
-**Answers on an abandoned branch stay off the sheet, and come back.** It's proved that the job doesn't depend on another purpose's answers, or on a finish, color, drip size or lip size that no longer applies. It's also proved that taking a branch changes no other answer, and that answers given elsewhere leave those alone. That each metal remembers its thickness is only tested.
+Which angle and direction go with each of the four corners is only tested.
 
-**A flange too short to bend blocks the sheet, and the page says what would work.** It's proved that a job gets a sheet exactly when every flange is long enough, the blank is at most 48 in across and the piece is at least 2 in long. It's proved that each fix on offer clears its problem, causes no new one, and never changes the size of the customer's object. That the right flange is named, that the useful fixes are found, and that the size in the advice is the least that works, are only tested.
+**The sheet has what the customer said.** It's proved that its job has the lengths that were read, and the drip edges, clearance, lips, corner, stock, finish, quantity, name and note that were chosen. Reading a typed length is only tested.
 
-**The sheet adds up.** It's proved that the flat blank is the outside dimensions less the deductions, and that a long run's sections fit the brake and total no more than the run.
+**Answers on an abandoned branch stay off the sheet, and come back.** It's proved that the sheet, the problems and whether the last step can be reached don't depend on another purpose's answers, or on a finish, color, drip size or lip size that no longer applies. The last step opens exactly when the lengths on the customer's own branch can be read and a place is chosen. It's also proved that giving an answer changes no other, that each metal remembers its thickness, and that **New job** only clears the form after a yes. That each control gives the right answer, and that answers outlast a reload, are only tested.
 
-The rest is only tested: reading typed lengths, the bend allowances (against the usual formulas), the bend marks, the sizes of a cap's legs and drip edges and of a liner's lips, saving, and everything that the page draws or says. A proof doesn't cover a call that panics.
+**A flange too short to bend blocks the sheet, and the page says what would work.** These are proved:
+
+- A filled-in form gets a sheet exactly when every flange is long enough, the blank is at most 48 in across and the piece is at least 2 in long. Otherwise just the problems that it has are found, and each gets its advice.
+- Every size in an advised range leaves all the flanges long enough and the blank within a sheet, once any other short part is at its least size. No sixteenth, or drip edge on offer, outside that range would do. No range is given only if the least sizes make the blank too wide.
+- What has to come off a wide blank, and the length that a short run needs, are enough, with less than 1/16 in to spare.
+- Each button on offer clears its problem, causes no new one, and never changes the customer's object.
+
+Putting those sizes into words is only tested, by a customer who does just what the words say and has to get a sheet. The buttons' labels, and that the useful buttons are found, are only tested too.
+
+**The sheet adds up.** It's proved that the flat blank is the outside dimensions less the deductions, and that each bend has its mark where those put it. A run is cut into the fewest sections that fit the brake. Together they're never longer than the object, less a liner's clearance at each end, and fall short of that by under 0.001 in.
+
+The rest is only tested: the bend allowances (against the usual formulas), the number of pieces to make, and everything else that the page draws or says, including which figure it prints where. A proof doesn't cover a call that panics.
 
 ## Other things that you'd notice
 
 - The object's own sizes start blank, so that no default is taken for a measurement. How much of it to cover has a default.
 - A bare number is in inches. `75/8` is refused, since it's probably `7 5/8` with the space missed.
 - A problem shows as soon as the object is measured, but only blocks the last step, since a later choice of metal may solve it.
+- The advice for a short flange gives the least size and the greatest that fits a sheet of metal. If even the least doesn't fit, it says how much has to come off elsewhere, but not where.
 - A liner is open at both ends, and has its clearance there too.
 - Answers outlast a reload, but not the tab's closing. Each tab has its own, and past jobs aren't kept.
 - No drawing is to scale: thickness, gaps and small flanges are enlarged.
 
 ## The code
 
-In site/src, `rules/` has the shop, the arithmetic and the claims, with no vars or views. `visit.stet` has the state, `form/` the steps, `drawing/` the cross-section and `sheet/` the job sheet.
+In site/src, `rules/` has the shop, the arithmetic and the claims, with no vars or views. Its `fit.stet`, `branches.stet` and `sizes.stet` have the main promises, and `formulas.stet` is only for proofs. `visit.stet` has the state, `form/` the steps, `drawing/` the cross-section and `sheet/` the job sheet.
 
 The page uses Stet's look, icons, dialog and data table. It leaves out tabs, since the steps are a sequence that's unlocked in order and kept in the address. It leaves out tooltips, since a tablet has no hover, and toasts, since a problem has to stay in view until it's solved. It leaves out zoomable, since the drawings already enlarge their small parts and have to read on paper.
