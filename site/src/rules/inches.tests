@@ -9,6 +9,10 @@ test "a long run can be typed in feet" {
   expect read_length(typed) == 102
 }
 
+test "the period in ft. isn't a decimal point" {
+  expect read_length(each("8ft.6in", "8 ft.6", "8 ft. 6 in.")) == 102
+}
+
 test "small and metric lengths are read" {
   expect read_length("5/8") == 0.625
   expect read_length(".5") == 0.5
