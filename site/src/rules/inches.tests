@@ -75,6 +75,20 @@ test "feet, inches and a fraction all count" (feet: Feet, whole: UnderAFoot, mar
   expect read_length(typed) == sixteenth * ((feet * 12 + whole) * 16 + marks)
 }
 
+test "no punctuation after the feet turns a length into another" (feet: Feet, whole: UnderAFoot) {
+  marks = ["", " ", ".", ",", "-", "/", ":", "+"]
+  unit = each("ft", " FT", " feet", " foot", "'", "’")
+  for first in marks {
+    for second in marks {
+      for ending in ["", "in", " in.", "\""] {
+        typed = "{feet}{unit}{first}{second}{whole}{ending}"
+        length = read_length(typed) catch :unreadable { continue }
+        expect (typed, length) == (typed, Inches(feet * 12 + whole))
+      }
+    }
+  }
+}
+
 test "every length reads back as it's shown" (length: Length) {
   expect read_length(on_tape(length)) == length
   expect read_length(in_decimal(length)) == length
