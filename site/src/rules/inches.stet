@@ -29,8 +29,11 @@ pub fn read_length(typed: Str) -> Length {
 // Turns each name for inches or feet into its mark. A tablet's keyboard types curly quotes.
 fn respell(typed: Str) -> Text {
   var text = typed.lower_ascii()
-  for name in ["inches", "inch", "in", "”", "“", "\u{2033}"] { text = text.replace(name, "\"") }
-  for name in ["feet", "foot", "ft", "’", "‘", "′"] { text = text.replace(name, "'") }
+  for name in ["inches", "inch", "in.", "in", "”", "“", "\u{2033}"] {
+    text = text.replace(name, "\"")
+  }
+
+  for name in ["feet", "foot", "ft.", "ft", "’", "‘", "′"] { text = text.replace(name, "'") }
   text
 }
 
@@ -41,7 +44,11 @@ fn read_with_unit(text: Str) -> F64? {
 
   // Builders write 8'-6", where the dash isn't a minus.
   rest = after_feet.trim()
-  inches = if rest.is_empty() { 0.0 } else { try read_inches(rest.strip_prefix("-") else rest) }
+  number = (rest.strip_prefix("-") else rest).trim()
+
+  // A point straight after the feet may be a period, so 8'.6 could be either of two lengths.
+  if number.starts_with(".") { return none }
+  inches = if rest.is_empty() { 0.0 } else { try read_inches(number) }
   (try read_mixed_number(feet)) * 12.0 + inches
 }
 

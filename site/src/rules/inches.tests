@@ -36,6 +36,9 @@ test "text that could be misread is refused" {
     "ft",
     "2 m",
     "7.5 1/2",
+    "8'.6",
+    "8 ft .6",
+    "7in.5",
   )
   expect read_length(typed) fails :unreadable
 }
@@ -83,7 +86,7 @@ test "no punctuation after the feet turns a length into another" (feet: Feet, wh
       for ending in ["", "in", " in.", "\""] {
         typed = "{feet}{unit}{first}{second}{whole}{ending}"
         length = read_length(typed) catch :unreadable { continue }
-        expect (typed, length) == (typed, Inches(feet * 12 + whole))
+        expect length == Inches(feet * 12 + whole)
       }
     }
   }
