@@ -26,6 +26,12 @@ test "half a fraction isn't a mistake until the field is left" {
   expect tab.is_visible("That's 102 in")
 }
 
+test "half a length isn't a mistake after Next was pressed too soon, either" {
+  tab = with_wall(length: "")
+  tab.type("Wall length", "8 f")
+  expect tab.texts(role(:alert)) == []
+}
+
 test "the tape beside a field points at what was typed" {
   tab = with_wall()
   tab.type("Cover down each face", "2 1/2")
