@@ -10,6 +10,7 @@ pub live given = @saved.value
 
 // The step on which Next was pressed too soon, where whatever is missing is then pointed out.
 var refused_step: Step? = none
+pub var refusal_count = 0
 
 pub live path = steps.path(@given)
 pub live reachable = steps.reachable(@given)
@@ -40,6 +41,7 @@ pub fn go_on() {
     move_by(1)
   } else {
     @refused_step = @step
+    @refusal_count += 1
     if @step.first_unmeasured(@given) is some(measure) { Window.focus("measure-{measure.name}") }
   }
 }

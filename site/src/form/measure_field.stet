@@ -8,8 +8,15 @@ pub view MeasureField(measure: Measure, hint: Str) {
   // Half of a fraction isn't a mistake yet, so complaints wait until the field is left.
   var is_typing = false
 
+  // Enter sends the form without leaving the field.
+  task stop_typing_when_sent {
+    restart on visit.refusal_count
+
+    @is_typing = false
+  }
+
   live typed = visit.given.typed(measure)
-  live is_judged = visit.shows_what_is_missing or not (@is_typing or @typed.is_blank())
+  live is_judged = not @is_typing and (visit.shows_what_is_missing or not @typed.is_blank())
   live error = if @is_judged { error_in(@typed) } else { none }
 
   <div class="measure">

@@ -19,7 +19,7 @@ test "a bad length is marked once it's left or sent, and not while it's typed" (
       :write(field, is_finished) =>
         tab.type(field.label, if is_finished { "7 5/8" } else { "7 5/" })
       :enter => tab.press("enter")
-      :next => tab.click("Next")
+      :next => tab.press_in("Next", "enter")  // A click would need Chromium, which is slow.
     }
 
     was_sent = was_sent or gesture is :enter | :next
