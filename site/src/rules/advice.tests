@@ -80,6 +80,18 @@ test "a size that would take the blank past a sheet's width isn't said to work b
     == "Cover down each face: 3/8 in or more would work, up to 7/16 in."
 }
 
+test "a cut isn't advised where only the wall itself could give it" {
+  expect not told(wide_cap("47.2"))[1].contains("would work")
+}
+
+test "a cut that's larger than the cover says what cover would do" {
+  // With 3/4 drip edges, the blank is 45.5604 and the cover on each face.
+  cap = CapAnswers { ..wall, wall_width: "44" }
+  advice = advise(Answers { purpose: :cap, cap, stock: :galvanized_16 })
+  expect advice.size == 2
+  expect advice.all(it => it.remedy.contains("the cover down each face to 1 3/16 in"))
+}
+
 test "what has to come off a wide blank allows for lengthening its short legs" {
   expect told(wide_cap("50")).last() == "2 15/16 in less in all would work."
   expect advise(wide_cap("50"))[1].reason == "Flat, it's 50.6356 in across. A sheet is 48 in."
