@@ -172,13 +172,74 @@ test "a customer who does just what the advice says gets a sheet" (
     }
 
     (question, some(rest)) = words.cut(':') else continue
-    least =
-      quoted(rest.strip_prefix(" only") else rest, " ", " in") else panic("no size is advised")
+    least = least_advised(rest)
     most = quoted(rest, "up to ", " in") else least
     fill_in(edit answers, question, if takes_the_most and i == 0 { most } else { least })
   }
 
   expect answers.sheet() is not none
+}
+
+type Wide = Inches where 38 <= it <= 48
+type Cover = Inches where 0.0625 <= it <= 50
+
+test "advice on a wide blank leads to a sheet for the same object, if any cover would" (
+  chosen: Answers,
+  purpose: Purpose,
+  width: Wide,
+  small: Small,
+  large: Cover,
+) {
+  var answers = Answers { ..chosen, purpose, place: :indoors }
+  cover = each(Inches(small), Inches(large))
+  for measure in Measure.all {
+    size: Inches = match measure {
+      :wall_width | :opening | :left_cover => width
+      else => if measure.is_fact { 3 } else { cover }
+    }
+
+    answers.give(:measure(measure, "{size}"))
+  }
+
+  is_possible = some_cover_fits(answers)
+  remedies = advise(answers).map(it => it.remedy)
+  for words in remedies {
+    if words.cut(':') is (question, some(rest)) {
+      fill_in(edit answers, question, least_advised(rest))
+    }
+
+    make_room(edit answers, words)
+  }
+
+  expect (answers.sheet() is not none) == is_possible
+  expect remedies.all(words => words.contains("would ") == is_possible)
+}
+
+// Tries each cover up to an inch, which any stock can bend, with no drip edges or lips.
+fn some_cover_fits(answers: Answers) -> Bool {
+  var plain = answers.after(:drips(:neither)).after(:rim(:flush))
+  for marks in 1..=16 {
+    for measure in Measure.all.filter(it => not it.is_fact) {
+      plain.give(:measure(measure, "{sixteenth * marks}"))
+    }
+
+    if plain.sheet() is not none { return true }
+  }
+
+  false
+}
+
+fn make_room(edit answers: Answers, words: Str) {
+  if words.contains("off the drip edges") { answers.give(:drips(:neither)) }
+  if words.contains("off the lips") { answers.give(:rim(:flush)) }
+  for measure in Measure.all.filter(it => not it.is_fact) {
+    (_, some(rest)) = words.cut_text("the {measure.label.lower_ascii()}") else continue
+    answers.give(:measure(measure, quoted(rest, " to ", " would") else panic("no size is advised")))
+  }
+}
+
+fn least_advised(words: Str) -> Str {
+  quoted(words.strip_prefix(" only") else words, " ", " in") else panic("no size is advised")
 }
 
 fn quoted(words: Str, before: Str, after: Str) -> Str? {
