@@ -2,10 +2,13 @@
 import ./answers { Answers }
 import ./bending { Part }
 import ./fixes { Fix, fixes_for }
-import ./inches { on_tape }
+import ./inches { Length, on_tape }
 import ./job { Job, Snag }
+import ./pieces { Piece }
+import ./questions { Measure }
 import ./shop { least_length, sheet_width }
-import ./sizes { excess_width, least_run, measure_for, remedy_for }
+import ./sizes { excess_width, least_run, lengthened, measure_for, remedy_for }
+import ./trims { lightest_trim }
 
 pub data Advice { key title: Text, reason: Text, remedy: Text, fixes: List<Fix> = [] }
 
@@ -28,7 +31,7 @@ fn explain(job: Job, snag: Snag) -> Advice {
     :wide_blank => Advice {
       title: "That's more than one sheet of metal",
       reason: "Flat, it's {on_tape(job.blank_length())} across. A sheet is {on_tape(sheet_width)}.",
-      remedy: "{on_tape(excess_width(job))} less in all would work.",
+      remedy: "{on_tape(excess_width(job))} has to come off. {way_to_make_room(job)}",
     }
     :short_run => Advice {
       title: "The piece is too short to hold",
@@ -56,8 +59,29 @@ fn flange_remedy(job: Job, part: Part) -> Text {
     :between(least, most) =>
       "{question}: {on_tape(least)} or more would work, up to {on_tape(most)}."
     :too_wide(least) => {
-      "{question}: {on_tape(least)} is needed, and then it's more than one sheet of metal. "
-        + "With {on_tape(excess_width(job))} less elsewhere, it would work."
+      "{question}: {on_tape(least)} is needed, and then it's {on_tape(excess_width(job))} "
+        + "too wide for one sheet of metal. {way_to_make_room(job)}"
     }
+  }
+}
+
+fn way_to_make_room(job: Job) -> Text {
+  trim =
+    lightest_trim(lengthened(job)) else return "Less cover or plainer edges wouldn't be enough."
+  cuts = covers(job.piece)
+    .filter(((_, size)) => size > trim.most_cover())
+    .map(((measure, _)) => "the {measure.label.lower_ascii()}")
+  cut = "{cuts.join(" and ")} to {on_tape(trim.most_cover())}"
+  if trim.keeps_edges { return "Cutting {cut} would make room." }
+  if job.piece is :liner(_) { return "Leaving off the lips would make room." }
+  if cuts.is_empty() { return "Leaving off the drip edges would make room." }
+  "Leaving off the drip edges and cutting {cut} would make room."
+}
+
+fn covers(piece: Piece) -> List<(Measure, Length)> {
+  match piece {
+    :cap(cap) => [(:cover, cap.cover)]
+    :liner(liner) => if liner.lip is some(lip) { [(:lip, lip)] } else { [] }
+    :guard(guard) => [(:left_cover, guard.left), (:right_cover, guard.right)]
   }
 }

@@ -1,4 +1,4 @@
-import ./answers { Answer, CapAnswers, LinerAnswers }
+import ./answers { Answer, CapAnswers, GuardAnswers, LinerAnswers }
 import ./inches { Inches, read_length, sixteenth }
 import ./questions { DripSize, Measure, Purpose }
 import ./shop { Stock }
@@ -49,7 +49,7 @@ test "the other limits say what would work too" {
   // The outsides come to 48.2356, and the deductions to 2 × 0.0499 + 2 × 0.0151.
   expect told(Answers { purpose: :cap, cap: CapAnswers { ..wall, wall_width: "41" } }) == [
     "That's more than one sheet of metal",
-    "1/8 in less in all would work.",
+    "1/8 in has to come off. Cutting the cover down each face to 2 15/16 in would make room.",
     "Leave off the drip edges",
   ]
 
@@ -69,11 +69,11 @@ test "a size that would take the blank past a sheet's width isn't said to work b
   // With 3/8 of cover, the blank is the wall's width and 0.8856.
   expect told(wide_cap("47.2")) == [
     "The legs are too short to bend",
-    "Cover down each face: 3/8 in is needed, and then it's more than one sheet of metal. "
-      + "With 1/8 in less elsewhere, it would work.",
+    "Cover down each face: 3/8 in is needed, and then it's 1/8 in too wide for one sheet of metal. "
+      + "Less cover or plainer edges wouldn't be enough.",
   ]
 
-  expect told(wide_cap("47.1145"))[1].ends_with("With 1/16 in less elsewhere, it would work.")
+  expect told(wide_cap("47.1145"))[1].contains("and then it's 1/16 in too wide")
   expect told(wide_cap("47.1144"))[1..]
     == ["Cover down each face: only 3/8 in would work.", "Cover 3/8 in"]
   expect told(wide_cap("46.9"))[1]
@@ -92,8 +92,26 @@ test "a cut that's larger than the cover says what cover would do" {
   expect advice.all(it => it.remedy.contains("the cover down each face to 1 3/16 in"))
 }
 
+test "the advice names every change that it takes to make room" {
+  // With no drip edges, the blank is 47.1356 and the cover on each face.
+  expect told(Answers { purpose: :cap, cap: CapAnswers { ..wall, wall_width: "47" } })[1]
+    == "6 1/8 in has to come off. "
+      + "Leaving off the drip edges and cutting the cover down each face to 3/8 in would make room."
+
+  // The blank is the two covers and 0.0053.
+  guard = GuardAnswers { corner_height: "48", left_cover: "60", right_cover: "50" }
+  expect told(Answers { purpose: :guard, guard })[1]
+    == "62 1/16 in has to come off. Cutting the cover on the left wall "
+      + "and the cover on the right wall to 23 15/16 in would make room."
+
+  liner = LinerAnswers { opening: "40", depth: "4", recess_length: "30", rim: :lips, lip: "50" }
+  expect told(Answers { purpose: :liner, liner })[1]
+    .ends_with(". Leaving off the lips would make room.")
+}
+
 test "what has to come off a wide blank allows for lengthening its short legs" {
-  expect told(wide_cap("50")).last() == "2 15/16 in less in all would work."
+  expect told(wide_cap("50")).last()
+    == "2 15/16 in has to come off. Less cover or plainer edges wouldn't be enough."
   expect advise(wide_cap("50"))[1].reason == "Flat, it's 50.6356 in across. A sheet is 48 in."
 }
 
@@ -102,7 +120,9 @@ test "two short parts aren't both promised the same spare metal" {
   cap = CapAnswers { ..wall, wall_width: "45.4", cover: "1/2" }
   advice = advise(Answers { purpose: :cap, cap, stock: :galvanized_16 })
   expect advice.size == 2
-  expect advice.all(it => it.remedy.ends_with("With 3/8 in less elsewhere, it would work."))
+  ending =
+    "it's 3/8 in too wide for one sheet of metal. Leaving off the drip edges would make room."
+  expect advice.all(it => it.remedy.ends_with(ending))
 }
 
 // Sizes near the brake's limits, so that most generated jobs have a short flange.
@@ -166,7 +186,7 @@ test "a customer who does just what the advice says gets a sheet" (
       answers.give(:measure(run, length))
     }
 
-    if (quoted(words, "With ", " less elsewhere") else quoted(words, "", " less in all"))
+    if (quoted(words, "then it's ", " too wide") else quoted(words, "", " has to come off"))
         is some(excess) {
       answers.give(:measure(width, "{wide - read_length(excess)}"))
     }

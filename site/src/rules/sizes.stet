@@ -94,7 +94,7 @@ proof fn growing_uses_spare_metal(job: Job, part: Part, given: Length, size: Len
   formulas.agree_with(grown)
 }
 
-spec fn has_workable_profile(job: Job) -> Bool {
+pub spec fn has_workable_profile(job: Job) -> Bool {
   job.blank_length() <= 48 and every part: Part { not job.is_too_short(part) }
 }
 
@@ -186,7 +186,7 @@ fn down_to_choice(part: Part, size: Inches) -> Inches {
 }
 
 // The job with each short part at its least size.
-fn lengthened(job: Job) -> Job {
+pub fn lengthened(job: Job) -> Job {
   claim every part: Part { not result.is_too_short(part) }
 
   // A part that was long enough is left as it was.

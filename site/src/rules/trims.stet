@@ -1,0 +1,79 @@
+// What a customer can give up to bring a wide blank within a sheet. It's never any of their object.
+import ./bending { Part }
+import ./inches { Length, sixteenth }
+import ./job { Job }
+import ./pieces { Cap, Guard, Liner, Piece }
+import ./shop { sheet_width }
+import ./sizes { has_workable_profile }
+
+// No cover that's wider than a sheet could work.
+type Sixteenths = Int where 1 <= it <= 48 * 16
+
+// The edges are a cap's drip edges, or a liner's lips.
+pub data Trim { keeps_edges: Bool, sixteenths: Sixteenths }
+
+pub fn Trim.most_cover(self) -> Length { sixteenth * @sixteenths }
+
+// Keeping the edges matters most, and then keeping the cover.
+pub fn lightest_trim(job: Job) -> Trim? {
+  claim if result is some(trim) { has_workable_profile(trimmed(job, trim)) }
+  claim every other: Trim {
+    if has_workable_profile(trimmed(job, other)) {
+      result is some(trim)
+        and (trim.keeps_edges, trim.sixteenths) >= (other.keeps_edges, other.sixteenths)
+    }
+  }
+
+  widest_trim(job, keeps_edges: true) else widest_trim(job, keeps_edges: false)
+}
+
+fn widest_trim(job: Job, keeps_edges: Bool) -> Trim? {
+  claim if result is some(trim) { trim.keeps_edges == keeps_edges and works(job, trim) }
+  claim every sixteenths: Sixteenths {
+    if works(job, Trim { keeps_edges, sixteenths }) {
+      result is some(trim) and trim.sixteenths >= sixteenths
+    }
+  }
+
+  for sixteenths in reverse 1..=48 * 16 {
+    invariant every more: Sixteenths {
+      more <= sixteenths or not works(job, Trim { keeps_edges, sixteenths: more })
+    }
+
+    trim = Trim { keeps_edges, sixteenths }
+    if works(job, trim) { return trim }
+  }
+
+  none
+}
+
+fn works(job: Job, trim: Trim) -> Bool {
+  claim result == has_workable_profile(trimmed(job, trim))
+
+  cut = trimmed(job, trim)
+  cut.blank_length() <= sheet_width and Part.all.all(part => cut.short_flange(part) is none)
+}
+
+fn trimmed(job: Job, trim: Trim) -> Job {
+  // The piece still fits the same object in the same way.
+  claim result == Job { ..job, piece: result.piece }
+  claim match (job.piece, result.piece) {
+    (:cap(before), :cap(after)) => after.wall_width == before.wall_width
+    (:liner(before), :liner(after)) => after == Liner { ..before, lip: after.lip }
+    (:guard(before), :guard(after)) => after.corner == before.corner
+    else => false
+  }
+
+  most = trim.most_cover()
+  piece: Piece = match job.piece {
+    :cap(cap) if trim.keeps_edges => :cap(Cap { ..cap, cover: min(cap.cover, most) })
+    :cap(cap) => :cap(Cap { ..cap, cover: min(cap.cover, most), front_drip: none, back_drip: none })
+    :liner(liner) if trim.keeps_edges =>
+      :liner(Liner { ..liner, lip: liner.lip.map(lip => min(lip, most)) })
+    :liner(liner) => :liner(Liner { ..liner, lip: none })
+    :guard(guard) =>
+      :guard(Guard { ..guard, left: min(guard.left, most), right: min(guard.right, most) })
+  }
+
+  Job { ..job, piece }
+}
