@@ -32,6 +32,12 @@ fn times_millionths(length: Inches, millionths: Int) -> Inches {
 
 // How far the bend's outside corner lies past its inside corner.
 pub fn Bend.growth(self, stock: Stock) -> Inches {
+  claim match @angle {
+    :square => result == stock.thickness
+    // The tangent of 22.5° is 0.4142, and this is within 0.0001 in of that much of the thickness.
+    :shallow => -1 <= result * 10_000 - stock.thickness * 4142 <= 1
+  }
+
   times_millionths(stock.thickness, @angle.half_tangent)
 }
 

@@ -80,8 +80,12 @@ spec fn is_bend_of(piece: Piece, part: Part, bend: Bend?) -> Bool {
     :top | :lip => bend == Bend { angle: :square, turn: :toward }
     :floor => bend == Bend { angle: :square, turn: :away }
     :drip => bend == Bend { angle: :shallow, turn: :away }
-    :left_wing | :right_wing => piece is :guard(guard)
-      and bend == Bend { angle: guard.corner.angle, turn: guard.corner.turn }
+    :left_wing | :right_wing => piece is :guard(guard) and match guard.corner {
+      :outside_square => bend == Bend { angle: :square, turn: :toward }
+      :outside_wide => bend == Bend { angle: :shallow, turn: :toward }
+      :inside_square => bend == Bend { angle: :square, turn: :away }
+      :inside_wide => bend == Bend { angle: :shallow, turn: :away }
+    }
     // These share each of their bends with one of the above.
     :leg | :side => true
   }
@@ -91,6 +95,15 @@ spec fn is_bend_of(piece: Piece, part: Part, bend: Bend?) -> Bool {
 // it.
 pub proof fn every_sheet_fits(sheet: JobSheet) {
   claim every row in sheet.flanges { fits(row, sheet.job.piece, sheet.job.stock) }
+}
+
+// That settles a row's other size too, since the two differ by the metal at each of its bends.
+pub proof fn inside_and_outside_differ_by_the_metal(sheet: JobSheet) {
+  spec stock = sheet.job.stock
+  claim every row in sheet.flanges {
+    row.outside - row.inside
+      == (row.flange.start?.growth(stock) else 0) + (row.flange.end?.growth(stock) else 0)
+  }
 }
 
 spec fn fits(row: SizedFlange, piece: Piece, stock: Stock) -> Bool {

@@ -77,7 +77,12 @@ pub fn JobSheet.of(job: Job) -> JobSheet? {
   }
 }
 
-pub fn JobSheet.blank_count(self) -> Int { @job.quantity * @sections.count }
+pub fn JobSheet.blank_count(self) -> Int {
+  // There's metal for every wall, recess or corner that was ordered, and no piece left over.
+  claim 0 <= run_to_cover(@job) * @job.quantity - @sections.length * result < 0.1
+
+  @job.quantity * @sections.count
+}
 
 fn with_sizes(flange: Flange, stock: Stock) -> SizedFlange {
   SizedFlange { flange, inside: flange.inside(stock), outside: flange.outside(stock) }

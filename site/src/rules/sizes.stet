@@ -188,6 +188,9 @@ fn down_to_choice(part: Part, size: Inches) -> Inches {
 // The job with each short part at its least size.
 pub fn lengthened(job: Job) -> Job {
   claim every part: Part { not result.is_too_short(part) }
+  claim every part: Part {
+    if least_size(job, part) is some(least) { resized(result, part, least) == result }
+  }
 
   // A part that was long enough is left as it was.
   claim result == Job { ..job, piece: result.piece }
