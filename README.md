@@ -13,22 +13,25 @@ It's written in Stet, whose pages are experimental, and it has only been tried i
 
 ## Questions for the owner
 
+- **May a bend's radius hold the piece off a sharp corner?** Sizes are worked out as if bends were sharp. On a sharp, square outside corner, a guard stands off each wall by 0.009 in at the smallest radius, and 0.056 in when it's .125 aluminum, though the page says that it sits flat. A cap or a snug liner's lips ride up to 0.049 in high. The form could instead ask if the corner is sharp, or tell the customer to ease it.
+- **Should the customer have to pick their corner, and give a name?** "Sticks out, square" is already chosen, so someone who only types a height gets that guard. A sheet can be printed with no name, and the row of steps can skip any step that has defaults.
+- **Should a job outlast its tab?** Closing the tab loses it, with no warning, and past jobs aren't kept. Keeping it would leave a name and phone number on the tablet.
+- **Would you turn a blank on the sheet?** One that's over 48 in across its bends is refused, even for a 50 in wall that's only 30 in long.
 - **Do the shop's figures match yours?** The stocks, radii, K-factors and limits in [shop.stet](site/src/rules/shop.stet) are invented. Check them against test bends before cutting metal.
-- **How deep a channel can your tooling reach?** No limit is set, so a very deep, narrow cap or liner gets a sheet.
+- **How deep a channel can your tooling reach?** No limit is set, so a liner that's 3/8 in wide and 20 in deep gets a sheet.
 - **Should long runs lap?** A run over 10 ft is made in equal sections that butt together, with nothing added for a lap.
-- **Should a finish count toward the fit?** Here it adds no thickness.
+- **Should a finish count toward the fit?** Here it adds no thickness, so a coat comes out of the gap on each side, which can be as little as 1/16 in.
 
 ## The rules that it keeps
 
-**Thickness never changes the fit.** A piece is laid out by the face that touches the customer's object, and the thickness is added on the other side. These are proved of every sheet, for every size and stock:
+**Thickness never changes the fit.** A piece is laid out by the face that touches the customer's object, and the thickness is added on the other side. These are proved of every sheet, for every size and stock, measuring to where the bends' corners would be if they were sharp:
 
 - A cap is 1/8 in wider inside than its wall, and grows outward. Its legs and drip edges are as long as was asked.
 - A liner is narrower outside than its opening by the clearance on each side, and grows inward. It ends flush, or else it clears the floor and its lips cover as much as was asked.
-- A guard's face against the walls is as wide as was asked.
+- A guard's face against the walls is as wide as was asked, and it's bent to its corner's angle and direction.
+- Each flange's inside and outside differ by just the metal at its bends.
 - Picking another metal or thickness changes the job's stock and nothing else, so any new sheet fits the same object.
 - The "Hold … INSIDE" or "OUTSIDE" line gives the right flange, size and face, word for word, and is the same in every stock.
-
-Which angle and direction go with each of the four corners is only tested.
 
 **The sheet has what the customer said.** It's proved that its job has the lengths that were read, and the drip edges, clearance, lips, corner, stock, finish, quantity, name and note that were chosen. Reading a typed length is only tested.
 
@@ -39,26 +42,28 @@ Which angle and direction go with each of the four corners is only tested.
 - A filled-in form gets a sheet exactly when every flange is long enough, the blank is at most 48 in across and the piece is at least 2 in long. Otherwise just the problems that it has are found, and each gets its advice.
 - Every size in an advised range leaves all the flanges long enough and the blank within a sheet, once any other short part is at its least size. No sixteenth, or drip edge on offer, outside that range would do. No range is given only if the least sizes make the blank too wide.
 - What has to come off a wide blank, and the length that a short run needs, are enough, with less than 1/16 in to spare.
+- For a wide blank, the advised cut in cover, drip edges or lips makes room, and leaves the object's sizes alone. It keeps the edges if it can, and then the most cover, to a sixteenth. None is advised only if none would do in that stock and clearance.
 - Each button on offer clears its problem, causes no new one, and never changes the customer's object.
 
 Putting those sizes into words is only tested, by a customer who does just what the words say and has to get a sheet. The buttons' labels, and that the useful buttons are found, are only tested too.
 
-**The sheet adds up.** It's proved that the flat blank is the outside dimensions less the deductions, and that each bend has its mark where those put it. A run is cut into the fewest sections that fit the brake. Together they're never longer than the object, less a liner's clearance at each end, and fall short of that by under 0.001 in.
+**The sheet adds up.** It's proved that the flat blank is the outside dimensions less the deductions, and that each bend has its mark where those put it. A run is cut into the fewest sections that fit the brake. Together they're never longer than the object, less a liner's clearance at each end, and fall short of that by under 0.001 in. The number of pieces is just enough for the quantity.
 
-The rest is only tested: the bend allowances (against the usual formulas), the number of pieces to make, and everything else that the page draws or says, including which figure it prints where. A proof doesn't cover a call that panics.
+The rest is only tested: the bend allowances and setbacks (against the usual formulas), and everything else that the page draws or says, including which figure it prints where. A proof doesn't cover a call that panics.
 
 ## Other things that you'd notice
 
 - The object's own sizes start blank, so that no default is taken for a measurement. How much of it to cover has a default.
-- A bare number is in inches. `75/8` is refused, since it's probably `7 5/8` with the space missed.
+- A bare number is in inches. `75/8` is refused, since it's probably `7 5/8` with the space missed. `8ft.6` is 102 in, but `8'.6` is refused, since its point could be a period.
 - A problem shows as soon as the object is measured, but only blocks the last step, since a later choice of metal may solve it.
-- The advice for a short flange gives the least size and the greatest that fits a sheet of metal. If even the least doesn't fit, it says how much has to come off elsewhere, but not where.
+- The advice for a short flange gives the least size and the greatest that fits a sheet of metal. If even the least doesn't fit, it says how much is over, and which cover or edges to cut, or that those wouldn't be enough.
 - A liner is open at both ends, and has its clearance there too.
-- Answers outlast a reload, but not the tab's closing. Each tab has its own, and past jobs aren't kept.
-- No drawing is to scale: thickness, gaps and small flanges are enlarged.
+- Answers outlast a reload, and each tab has its own. If the browser won't save, a notice says so, and a reload goes back to what was last saved, even after **New job**.
+- A sheet's date is the day on which it was last opened.
+- No drawing is to scale: thickness, gaps and small flanges are enlarged, so a narrow floor can look wider than a longer lip.
 
 ## The code
 
-In site/src, `rules/` has the shop, the arithmetic and the claims, with no vars or views. Its `fit.stet`, `branches.stet` and `sizes.stet` have the main promises, and `formulas.stet` is only for proofs. `visit.stet` has the state, `form/` the steps, `drawing/` the cross-section and `sheet/` the job sheet.
+In site/src, `rules/` has the shop, the arithmetic and the claims, with no vars or views. Its `fit.stet`, `branches.stet`, `sizes.stet` and `trims.stet` have the main promises, and `formulas.stet` is only for proofs. `visit.stet` has the state, `form/` the steps, `drawing/` the cross-section and `sheet/` the job sheet.
 
 The page uses Stet's look, icons, dialog and data table. It leaves out tabs, since the steps are a sequence that's unlocked in order and kept in the address. It leaves out tooltips, since a tablet has no hover, and toasts, since a problem has to stay in view until it's solved. It leaves out zoomable, since the drawings already enlarge their small parts and have to read on paper.
