@@ -14,13 +14,8 @@ It's written in Stet, whose pages are experimental, and it has only been tried i
 ## Questions for the owner
 
 - **May a bend's radius hold the piece off a sharp corner?** Sizes are worked out as if bends were sharp. On a sharp, square outside corner, a guard stands off each wall by 0.009 in at the smallest radius, and 0.056 in when it's .125 aluminum, though the page says that it sits flat. A cap or a snug liner's lips ride up to 0.049 in high. The form could instead ask if the corner is sharp, or tell the customer to ease it.
-- **Should the customer have to pick their corner, and give a name?** "Sticks out, square" is already chosen, so someone who only types a height gets that guard. A sheet can be printed with no name, and the row of steps can skip any step that has defaults.
-- **Should a job outlast its tab?** Closing the tab loses it, with no warning, and past jobs aren't kept. Keeping it would leave a name and phone number on the tablet.
-- **Would you turn a blank on the sheet?** One that's over 48 in across its bends is refused, even for a 50 in wall that's only 30 in long.
-- **Do the shop's figures match yours?** The stocks, radii, K-factors and limits in [shop.stet](site/src/rules/shop.stet) are invented. Check them against test bends before cutting metal.
+- **Should the customer have to pick their corner?** "Sticks out, square" is already chosen, so someone who only types a height gets that guard.
 - **How deep a channel can your tooling reach?** No limit is set, so a liner that's 3/8 in wide and 20 in deep gets a sheet.
-- **Should long runs lap?** A run over 10 ft is made in equal sections that butt together, with nothing added for a lap.
-- **Should a finish count toward the fit?** Here it adds no thickness, so a coat comes out of the gap on each side, which can be as little as 1/16 in.
 
 ## The rules that it keeps
 
@@ -51,14 +46,21 @@ Putting those sizes into words is only tested, by a customer who does just what 
 
 The rest is only tested: the bend allowances and setbacks (against the usual formulas), and everything else that the page draws or says, including which figure it prints where. A proof doesn't cover a call that panics.
 
+## The shop's rules
+
+- The stocks, radii, K-factors and limits are those in [shop.stet](site/src/rules/shop.stet). A finish adds no thickness.
+- A blank is never turned on the sheet. One that's over 48 in across its bends is refused, however short its run.
+- A run over 10 ft is made in equal sections that butt together, with nothing added for a lap.
+
 ## Other things that you'd notice
 
 - The object's own sizes start blank, so that no default is taken for a measurement. How much of it to cover has a default.
+- The name is optional, and the row of steps can skip any step that has defaults.
 - A bare number is in inches. `75/8` is refused, since it's probably `7 5/8` with the space missed. `8ft.6` is 102 in, but `8'.6` is refused, since its point could be a period.
 - A problem shows as soon as the object is measured, but only blocks the last step, since a later choice of metal may solve it.
 - The advice for a short flange gives the least size and the greatest that fits a sheet of metal. If even the least doesn't fit, it says how much is over, and which cover or edges to cut, or that those wouldn't be enough.
 - A liner is open at both ends, and has its clearance there too.
-- Answers outlast a reload, and each tab has its own. If the browser won't save, a notice says so, and a reload goes back to what was last saved, even after **New job**.
+- Answers outlast a reload, and each tab has its own. A job ends with its tab, so that no name stays on the tablet. If the browser won't save, a notice says so, and a reload goes back to what was last saved, even after **New job**.
 - A sheet's date is the day on which it was last opened.
 - No drawing is to scale: thickness, gaps and small flanges are enlarged, so a narrow floor can look wider than a longer lip.
 
