@@ -1,5 +1,5 @@
 import test_tabs { css }
-import ../customer { click_each, with_corner, with_wall }
+import ../customer { click_each, finish_indoors, question, with_corner, with_recess, with_wall }
 
 with test_tabs
 
@@ -37,4 +37,18 @@ test "a wall that's too thin for any stock is told what would work" {
   tab = with_wall(width: "1/8")
   expect tab.is_visible("Wall width: 1/4 in or more would work, up to 40 7/8 in.")
   expect tab.count(css(".snag button")) == 0
+}
+
+test "a recess that no tool reaches into gets no sheet" {
+  tab = with_recess(opening: "5/8", depth: "20")
+  finish_indoors(tab)
+  expect question(tab) == "We can't bend this one yet"
+}
+
+test "short legs on a thin wall are only advised as far as the tools reach" {
+  tab = with_wall(width: "3/4", length: "30")
+  tab.click("No drip edges")
+  tab.type("Cover down each face", "1/4")
+  expect tab.texts(css(".snag strong"))
+    == ["Cover down each face: 3/8 in or more would work, up to 1 3/4 in."]
 }
