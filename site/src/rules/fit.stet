@@ -106,6 +106,17 @@ pub proof fn inside_and_outside_differ_by_the_metal(sheet: JobSheet) {
   }
 }
 
+// No sheet asks the shop to reach more than twice as far into a channel as that is wide.
+pub proof fn no_sheet_has_a_deep_channel(sheet: JobSheet) {
+  claim every across in sheet.flanges {
+    every down in sheet.flanges {
+      if across.flange.part is :top | :floor and down.flange.part is :leg | :side {
+        down.flange.fit <= across.flange.fit * 2
+      }
+    }
+  }
+}
+
 spec fn fits(row: SizedFlange, piece: Piece, stock: Stock) -> Bool {
   // A leg hangs below its top, and a side below its lip, and each outside takes in that thickness.
   hang = row.outside - stock.thickness

@@ -34,12 +34,24 @@ pub data Job {
 // The shop's limits as the claims state them, with no help from the code that looks for snags.
 pub spec fn Job.can_be_made(self) -> Bool {
   is_bendable = every flange in @piece.flanges() { flange.outside(@stock) >= @stock.least_flange }
-  is_bendable and @blank_length() <= 48 and @metal_run() >= 2
+  is_bendable and not @is_too_deep() and @blank_length() <= 48 and @metal_run() >= 2
 }
 
 pub spec fn Job.is_too_short(self, part: Part) -> Bool {
   any flange in @piece.flanges() {
     flange.part == part and flange.outside(@stock) < @stock.least_flange
+  }
+}
+
+// A channel is at most twice as deep as it's wide, on the face that touches the object.
+pub spec fn Job.is_too_deep(self) -> Bool {
+  match @piece {
+    :cap(cap) => cap.cover > (cap.wall_width + 0.125) * 2
+    :liner(liner) => {
+      side = liner.depth - (if liner.lip is none { 0 } else { liner.clearance })
+      side > 0 and side > (liner.opening - liner.clearance * 2) * 2
+    }
+    :guard(_) => false
   }
 }
 

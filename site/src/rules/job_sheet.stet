@@ -24,6 +24,7 @@ pub type JobSheet {
   }
   claim every row in @flanges { row.outside >= @job.stock.least_flange }
   claim every row in @flanges { 0 < row.inside < row.outside }
+  claim not @job.is_too_deep()
   claim are_bend_lines(@bends, @job.piece.flanges(), @job.stock)
   claim @blank_length <= 48 and 2 <= @sections.length <= 120
   // Butted together, the sections come to within a thousandth of what they have to cover, and are

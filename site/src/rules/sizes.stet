@@ -95,7 +95,9 @@ proof fn growing_uses_spare_metal(job: Job, part: Part, given: Length, size: Len
 }
 
 pub spec fn has_workable_profile(job: Job) -> Bool {
-  job.blank_length() <= 48 and every part: Part { not job.is_too_short(part) }
+  job.blank_length() <= 48
+    and not job.is_too_deep()
+    and every part: Part { not job.is_too_short(part) }
 }
 
 // How much has to come off the blank, once every part is long enough, for it to fit a sheet.
