@@ -15,7 +15,6 @@ It's written in Stet, whose pages are experimental, and it has only been tried i
 
 - **May a bend's radius hold the piece off a sharp corner?** Sizes are worked out as if bends were sharp. On a sharp, square outside corner, a guard stands off each wall by 0.009 in at the smallest radius, and 0.056 in when it's .125 aluminum, though the page says that it sits flat. A cap or a snug liner's lips ride up to 0.049 in high. The form could instead ask if the corner is sharp, or tell the customer to ease it.
 - **Should the customer have to pick their corner?** "Sticks out, square" is already chosen, so someone who only types a height gets that guard.
-- **How deep a channel can your tooling reach?** No limit is set, so a liner that's 3/8 in wide and 20 in deep gets a sheet.
 
 ## The rules that it keeps
 
@@ -32,12 +31,13 @@ It's written in Stet, whose pages are experimental, and it has only been tried i
 
 **Answers on an abandoned branch stay off the sheet, and come back.** It's proved that the sheet, the problems and whether the last step can be reached don't depend on another purpose's answers, or on a finish, color, drip size or lip size that no longer applies. The last step opens exactly when the lengths on the customer's own branch can be read and a place is chosen. It's also proved that giving an answer changes no other, that each metal remembers its thickness, and that **New job** only clears the form after a yes. That each control gives the right answer, and that answers outlast a reload, are only tested.
 
-**A flange too short to bend blocks the sheet, and the page says what would work.** These are proved:
+**A flange too short or a channel too deep to bend blocks the sheet, and the page says what would work.** These are proved:
 
-- A filled-in form gets a sheet exactly when every flange is long enough, the blank is at most 48 in across and the piece is at least 2 in long. Otherwise just the problems that it has are found, and each gets its advice.
-- Every size in an advised range leaves all the flanges long enough and the blank within a sheet, once any other short part is at its least size. No sixteenth, or drip edge on offer, outside that range would do. No range is given only if the least sizes make the blank too wide.
-- What has to come off a wide blank, and the length that a short run needs, are enough, with less than 1/16 in to spare.
-- For a wide blank, the advised cut in cover, drip edges or lips makes room, and leaves the object's sizes alone. It keeps the edges if it can, and then the most cover, to a sixteenth. None is advised only if none would do in that stock and clearance.
+- A filled-in form gets a sheet exactly when every flange is long enough, no channel is more than twice as deep as it's wide, the blank is at most 48 in across and the piece is at least 2 in long. Otherwise just the problems that it has are found, and each gets its advice.
+- Every size in an advised range leaves all the flanges long enough, the channel within that limit and the blank within a sheet, once any other short part is at its least size. No sixteenth, or drip edge on offer, outside that range would do. No range is given only if no size of that part would do.
+- For a deep channel, the most cover or the deepest recess that's given can be bent at the customer's own wall or opening, once any short edges are at their least size, and no deeper sixteenth can. If none can, the tools' limit is worked out instead, rounded down to a sixteenth.
+- What has to come off a wide blank, and the length that a short run needs, are enough for that problem, with less than 1/16 in to spare.
+- For a wide blank, the advised cut in cover, drip edges or lips makes room, keeps the channel within the limit, and leaves the object's sizes alone. It keeps the edges if it can, and then the most cover, to a sixteenth. None is advised only if none would do in that stock and clearance.
 - Each button on offer clears its problem, causes no new one, and never changes the customer's object.
 
 Putting those sizes into words is only tested, by a customer who does just what the words say and has to get a sheet. The buttons' labels, and that the useful buttons are found, are only tested too.
@@ -49,6 +49,7 @@ The rest is only tested: the bend allowances and setbacks (against the usual for
 ## The shop's rules
 
 - The stocks, radii, K-factors and limits are those in [shop.stet](site/src/rules/shop.stet). A finish adds no thickness.
+- A channel is at most twice as deep as it's wide, on the face that touches the object: a cap's legs against its top, and a liner's sides against its floor. Drip edges and lips add nothing to the depth, and guards have no such limit.
 - A blank is never turned on the sheet. One that's over 48 in across its bends is refused, however short its run.
 - A run over 10 ft is made in equal sections that butt together, with nothing added for a lap.
 
@@ -58,7 +59,9 @@ The rest is only tested: the bend allowances and setbacks (against the usual for
 - The name is optional, and the row of steps can skip any step that has defaults.
 - A bare number is in inches. `75/8` is refused, since it's probably `7 5/8` with the space missed. `8ft.6` is 102 in, but `8'.6` is refused, since its point could be a period.
 - A problem shows as soon as the object is measured, but only blocks the last step, since a later choice of metal may solve it.
-- The advice for a short flange gives the least size and the greatest that fits a sheet of metal. If even the least doesn't fit, it says how much is over, and which cover or edges to cut, or that those wouldn't be enough.
+- The advice for a short flange gives the least size and the greatest that suit both a sheet of metal and the limit on depth. If even the least doesn't fit a sheet, it says how much is over, and which cover or edges to cut, or that those wouldn't be enough. If the channel's depth rules out every size of a flange or a run, it says that.
+- Advice that's only within the limit once a narrow wall or opening is wider says which width it's for.
+- A deep cap has a button for its most cover. A deep liner is told the deepest recess that the shop can line, and is only offered a tighter clearance. Either depth is less than twice the width where a sheet of metal runs out first. If another problem rules out every depth, the tools' limit is given, and isn't said to work.
 - A liner is open at both ends, and has its clearance there too.
 - Answers outlast a reload, and each tab has its own. A job ends with its tab, so that no name stays on the tablet. If the browser won't save, a notice says so, and a reload goes back to what was last saved, even after **New job**.
 - A sheet's date is the day on which it was last opened.
@@ -66,6 +69,6 @@ The rest is only tested: the bend allowances and setbacks (against the usual for
 
 ## The code
 
-In site/src, `rules/` has the shop, the arithmetic and the claims, with no vars or views. Its `fit.stet`, `branches.stet`, `sizes.stet` and `trims.stet` have the main promises, and `formulas.stet` is only for proofs. `visit.stet` has the state, `form/` the steps, `drawing/` the cross-section and `sheet/` the job sheet.
+In site/src, `rules/` has the shop, the arithmetic and the claims, with no vars or views. Its `fit.stet`, `branches.stet`, `sizes.stet`, `depths.stet` and `trims.stet` have the main promises, and `formulas.stet` is only for proofs. `visit.stet` has the state, `form/` the steps, `drawing/` the cross-section and `sheet/` the job sheet.
 
 The page uses Stet's look, icons, dialog and data table. It leaves out tabs, since the steps are a sequence that's unlocked in order and kept in the address. It leaves out tooltips, since a tablet has no hover, and toasts, since a problem has to stay in view until it's solved. It leaves out zoomable, since the drawings already enlarge their small parts and have to read on paper.

@@ -1,5 +1,7 @@
 // The cheerful cross-section of the metal hugging the customer's object.
 import ../rules/answers { Answers }
+import ../rules/bending { Part }
+import ../rules/job { Snag }
 import ../rules/questions { Purpose }
 import ./colors { piece_color }
 import ./point { path_through }
@@ -23,15 +25,17 @@ pub view Picture(answers: Answers, is_labeled: Bool = true) {
     <Texture purpose={purpose}/>
     <path class="object" d="{path_through(shown.object)} Z" fill={texture_fill(purpose)}/>
     <Smile at={shown.smile} is_worried={not snags.is_empty()}/>
-    for face in shown.profile.faces
-        if snags.has(:short_flange(face.flange.part))
-        key face.flange.name {
+    for face in shown.profile.faces if is_in_trouble(face.flange.part, snags) key face.flange.name {
       <path class="trouble" d={path_through([face.from, face.to])}/>
     }
     <path class="metal" d={shown.profile.outline()} fill={piece_color(job)}/>
     for i, callout in callouts key i { <CalloutLine callout={callout}/> }
     for i, callout in callouts key i { <CalloutLabel callout={callout}/> }
   </svg>
+}
+
+fn is_in_trouble(part: Part, snags: [Snag]) -> Bool {
+  snags.has(:short_flange(part)) or (part is :leg | :side and snags.has(:deep_channel))
 }
 
 fn describe(purpose: Purpose, callouts: [Callout]) -> Text {

@@ -35,13 +35,52 @@ test "a fix for one wing fills in its field, and leaves the other wing's snag" {
 
 test "a wall that's too thin for any stock is told what would work" {
   tab = with_wall(width: "1/8")
-  expect tab.is_visible("Wall width: 1/4 in or more would work, up to 40 7/8 in.")
+  expect tab.is_visible("Wall width: 1 3/8 in or more would work, up to 40 7/8 in.")
+  expect tab.texts(css(".snag button")) == ["Cover 1/2 in"]
+
+  tab.click("Cover 1/2 in")
+  expect tab.is_visible("Wall width: 1/4 in or more would work, up to 45 7/8 in.")
   expect tab.count(css(".snag button")) == 0
 }
 
 test "a recess that no tool reaches into gets no sheet" {
   tab = with_recess(opening: "5/8", depth: "20")
   finish_indoors(tab)
+  expect question(tab) == "We can't bend this one yet"
+  expect tab.texts(css(".snag h2, .snag > p")) == [
+    "The channel is too deep to bend",
+    "Our tools reach into a channel that's up to twice as deep as it's wide.",
+    "At this opening and fit, the deepest recess that we can line is 3/4 in.",
+  ]
+
+  expect tab.count(css("article, .snag button")) == 0
+}
+
+test "a recess that's a little too deep is marked at once, and a tighter fit or lips get a sheet" {
+  tab = with_recess(opening: "2", depth: "3 5/8")
+  expect tab.count(css(".trouble")) == 2
+  expect tab.has_text(css(".snag"), "the deepest recess that we can line is 3 1/2 in.")
+  expect tab.texts(css(".snag button")) == ["Tighten the clearance to 1/16 in"]
+
+  tab.click(each("Tighten the clearance to 1/16 in", "With lips"))
+  finish_indoors(tab)
+  expect question(tab) == "Your job sheet"
+}
+
+test "a thin wall's most cover gets a sheet, and a sixteenth more doesn't, in any stock" {
+  tab = with_wall(width: "3/4", length: "30")
+  click_each(tab, ["No drip edges", "Next", each("24 gauge", "16 gauge")])
+  finish_indoors(tab)
+  expect question(tab) == "We can't bend this one yet"
+  expect tab.texts(css(".snag strong, .snag button"))
+    == ["Cover down each face: 1 3/4 in is the most that would work.", "Cover 1 3/4 in"]
+
+  tab.click("Cover 1 3/4 in")
+  expect tab.has_text(css(".measured"), "Covers 1 3/4 in of each face.")
+
+  tab.click("Edges")
+  tab.type("Cover down each face", "1 13/16")
+  tab.click("Sheet")
   expect question(tab) == "We can't bend this one yet"
 }
 

@@ -1,14 +1,15 @@
 // What a customer is told about a snag: what's wrong, and what would work.
 import ./answers { Answers }
 import ./bending { Part }
+import ./depths { depth_limit, greatest_depth }
 import ./fixes { Fix, fixes_for }
 import ./inches { Length, on_tape }
 import ./job { Job, Snag }
 import ./pieces { Piece }
 import ./questions { Measure }
 import ./shop { least_length, sheet_width }
-import ./sizes { excess_width, least_run, lengthened, measure_for, remedy_for }
-import ./trims { lightest_trim }
+import ./sizes { excess_width, least_run, lengthened, measure_for, remedy_for, least_size, resized }
+import ./trims { Trim, lightest_trim, trimmed }
 
 pub data Advice { key title: Text, reason: Text, remedy: Text, fixes: List<Fix> = [] }
 
@@ -28,6 +29,11 @@ fn explain(job: Job, snag: Snag) -> Advice {
       reason: "To bend {job.stock.label()}, we need {on_tape(job.stock.least_flange)} to grip.",
       remedy: flange_remedy(job, part),
     }
+    :deep_channel => Advice {
+      title: "The channel is too deep to bend",
+      reason: "Our tools reach into a channel that's up to twice as deep as it's wide.",
+      remedy: if job.piece is :cap(_) { cover_remedy(job) } else { recess_limit(job) },
+    }
     :wide_blank => Advice {
       title: "That's more than one sheet of metal",
       reason: "Flat, it's {on_tape(job.blank_length())} across. A sheet is {on_tape(sheet_width)}.",
@@ -36,7 +42,7 @@ fn explain(job: Job, snag: Snag) -> Advice {
     :short_run => Advice {
       title: "The piece is too short to hold",
       reason: "Our machine takes pieces from {on_tape(least_length)} long.",
-      remedy: "A run of {on_tape(least_run(job))} or more would work.",
+      remedy: run_remedy(job),
     }
   }
 }
@@ -55,19 +61,81 @@ table subject(part: Part) -> Str {
 fn flange_remedy(job: Job, part: Part) -> Text {
   question = measure_for(part)?.label else "Drip edge size"
   match remedy_for(job, part) else panic("a short flange has a remedy") {
-    :between(least, most) if least == most => "{question}: only {on_tape(least)} would work."
-    :between(least, most) =>
-      "{question}: {on_tape(least)} or more would work, up to {on_tape(most)}."
+    :between(least, most) => {
+      range = if least == most {
+        "only {on_tape(least)} would work"
+      } else {
+        "{on_tape(least)} or more would work, up to {on_tape(most)}"
+      }
+
+      "{question}: {range}.{proviso(resized(job, part, most))}"
+    }
     :too_wide(least) => {
       "{question}: {on_tape(least)} is needed, and then it's {on_tape(excess_width(job))} "
         + "too wide for one sheet of metal. {way_to_make_room(job)}"
     }
+    :too_deep(least) => "{question}: {on_tape(least)} is needed, {no_size_would_do}"
   }
 }
 
+const no_size_would_do = "but no size would do while the channel is this deep."
+
+fn run_remedy(job: Job) -> Text {
+  run = "A run of {on_tape(least_run(job))} or more"
+  if job.has_deep_channel() { "{run} is needed, {no_size_would_do}" } else { "{run} would work." }
+}
+
+fn cover_remedy(job: Job) -> Text {
+  question = Measure.cover.label
+  if greatest_depth(job) is some(most) {
+    return "{question}: {on_tape(most)} is the most that would work."
+  }
+
+  "{question}: {on_tape(depth_limit(job))} is our limit on this wall, "
+    + "but less cover alone wouldn't be enough."
+}
+
+// A recess is as deep as it is, so this names no field, and doesn't say that a depth "would work".
+fn recess_limit(job: Job) -> Text {
+  if greatest_depth(job) is some(most) {
+    return "At this opening and fit, the deepest recess that we can line is {on_tape(most)}."
+  }
+
+  limit = depth_limit(job)
+  if limit == 0 {
+    return "At this opening and fit, we can't line a recess of any depth."
+  }
+
+  "At this opening and fit, our limit is {on_tape(limit)} deep, "
+    + "and another problem keeps us from lining even that."
+}
+
 fn way_to_make_room(job: Job) -> Text {
-  trim =
-    lightest_trim(lengthened(job)) else return "Less cover or plainer edges wouldn't be enough."
+  bendable = lengthened(job)
+  trim = lightest_trim(bendable) else {
+    is_out_of_reach = job.piece is :liner(_) and bendable.has_deep_channel()
+    why = if is_out_of_reach { ", since the channel is too deep as well" } else { "" }
+    return "Less cover or plainer edges wouldn't be enough{why}."
+  }
+
+  describe_trim(job, trim) + proviso(trimmed(job, trim))
+}
+
+// Advice allows for a narrow top or floor being widened. It has to say so where the advised job
+// would otherwise be too deep.
+fn proviso(advised: Job) -> Text {
+  if not advised.has_deep_channel() { return "" }
+  (part, object) = if advised.piece is :cap(_) {
+    (Part.top, "wall")
+  } else {
+    (Part.floor, "opening")
+  }
+
+  least = least_size(advised, part) else panic("only widening brings this channel within reach")
+  " That's only if the {object} is {on_tape(least)} wide."
+}
+
+fn describe_trim(job: Job, trim: Trim) -> Text {
   cuts = covers(job.piece)
     .filter(((_, size)) => size > trim.most_cover())
     .map(((measure, _)) => "the {measure.label.lower_ascii()}")

@@ -15,14 +15,19 @@ test "a job that can be bent needs no advice" {
 
 test "short legs can cover more, or be thinner" {
   // A leg is its cover and one thickness, so 11/16 + 0.0635 just reaches the 3/4 that's needed.
-  // The rest of the blank is 8.252 + 2 × 0.0635 - 2 × 0.1237, which leaves 19.9342 for each face.
+  // The top is 8 1/8 inside, and the tools reach twice that.
   cap = CapAnswers { ..wall, cover: "1/2", drips: :neither }
   expect told(Answers { purpose: :cap, cap, stock: :galvanized_16 }) == [
     "The legs are too short to bend",
-    "Cover down each face: 11/16 in or more would work, up to 19 7/8 in.",
+    "Cover down each face: 11/16 in or more would work, up to 16 1/4 in.",
     "Cover 11/16 in",
     "Switch to 20 gauge galvanized steel",
   ]
+
+  // The rest of this blank is 10.252 + 2 × 0.0635 - 2 × 0.1237, which leaves 18.9342 for each face.
+  wider = CapAnswers { ..cap, wall_width: "10" }
+  expect told(Answers { purpose: :cap, cap: wider, stock: :galvanized_16 })[1]
+    .ends_with("up to 18 7/8 in.")
 }
 
 test "a short drip edge can be larger, thinner or left off" {
@@ -42,6 +47,10 @@ test "a narrow opening is explained, but no button widens it" {
     "Opening width: 3/4 in or more would work, up to 46 3/8 in.",
     "Tighten the clearance to 1/16 in",
     "Switch to 24 gauge stainless steel",
+    "The channel is too deep to bend",
+    "At this opening and fit, our limit is 7/8 in deep, "
+      + "and another problem keeps us from lining even that.",
+    "Tighten the clearance to 1/16 in",
   ]
 }
 

@@ -2,6 +2,7 @@
 // tried on a copy of their answers, so that only those that really work are shown.
 import ./answers { Answer, Answers }
 import ./bending { Part }
+import ./depths { depth_limit, greatest_depth }
 import ./inches { on_tape }
 import ./job { Job, Snag }
 import ./questions { Clearance, DripSize }
@@ -45,6 +46,7 @@ fn ideas(job: Job, snag: Snag) -> List<List<Fix>> {
     :short_flange(:drip) => [larger_drips(), other_stocks(job.stock), [no_drips]]
     :short_flange(:floor | :side) => [tighter_fits(), other_stocks(job.stock), [no_lips]]
     :short_flange(part) => [more_cover(job, part), other_stocks(job.stock), [no_lips]]
+    :deep_channel => [less_cover(job), tighter_fits()]
     :wide_blank => [[no_drips], [no_lips]]
     :short_run => [tighter_fits()]
   }
@@ -75,4 +77,10 @@ fn more_cover(job: Job, part: Part) -> List<Fix> {
   measure = measure_for(part) else return []
   least = least_size(job, part) else return []
   [Fix { label: "Cover {on_tape(least)}", answer: :measure(measure, on_tape(least)) }]
+}
+
+fn less_cover(job: Job) -> List<Fix> {
+  if job.piece is not :cap(_) { return [] }
+  most = on_tape(greatest_depth(job) else depth_limit(job))
+  [Fix { label: "Cover {most}", answer: :measure(:cover, most) }]
 }

@@ -55,16 +55,18 @@ pub spec fn Job.is_too_deep(self) -> Bool {
   }
 }
 
-pub type Snag = short_flange(Part) | wide_blank | short_run
+pub type Snag = short_flange(Part) | deep_channel | wide_blank | short_run
 
 pub fn Job.snags(self) -> List<Snag> {
   claim result.is_empty() == @can_be_made()
   claim every part: Part { result.has(:short_flange(part)) == @is_too_short(part) }
+  claim result.has(:deep_channel) == @is_too_deep()
   claim result.has(:wide_blank) == (@blank_length() > 48)
   claim result.has(:short_run) == (@metal_run() < 2)
 
   short_parts = Part.all.filter(part => @short_flange(part) is not none)
   var snags = short_parts.map(part => Snag.short_flange(part))
+  if @has_deep_channel() { snags.push(:deep_channel) }
   if @blank_length() > sheet_width { snags.push(:wide_blank) }
   if @metal_run() < least_length { snags.push(:short_run) }
   snags
@@ -73,6 +75,12 @@ pub fn Job.snags(self) -> List<Snag> {
 // A flange of this part that's too short for the brake to grip, if there is one.
 pub fn Job.short_flange(self, part: Part) -> Flange? {
   @piece.flanges().first_where(it => it.part == part and it.outside(@stock) < @stock.least_flange)
+}
+
+pub fn Job.has_deep_channel(self) -> Bool {
+  claim result == @is_too_deep()
+
+  @piece.spare_depth() is some(spare) and spare < 0
 }
 
 pub fn Job.blank_length(self) -> Inches { blank_length(@piece.flanges(), @stock) }

@@ -2,7 +2,7 @@
 // into flanges here without any mention of the stock.
 import ./bending { Angle, Bend, Flange, Turn }
 import ./inches { Inches, Length }
-import ./shop { cap_slip }
+import ./shop { cap_slip, depth_per_width }
 
 pub type Piece = cap(Cap) | liner(Liner) | guard(Guard)
 
@@ -35,6 +35,25 @@ pub fn Piece.flanges(self) -> List<Flange> {
     :liner(liner) => liner.flanges()
     :guard(guard) => guard.flanges()
   }
+}
+
+// How much deeper a cap's or a liner's channel could be, before the shop's tools can't reach in.
+pub fn Piece.spare_depth(self) -> Inches? {
+  claim match self {
+    :cap(cap) => result == (cap.wall_width + 0.125) * 2 - cap.cover
+    :liner(liner) => result
+      == max(liner.opening - liner.clearance * 2, 0) * 2
+        - liner.depth
+        + (if liner.lip is none { 0 } else { liner.clearance })
+    :guard(_) => result is none
+  }
+
+  flanges = @flanges()
+  across = try flanges.first_where(flange => flange.part is :top | :floor)
+  down = try flanges.first_where(flange => flange.part is :leg | :side)
+
+  // A clearance can use up the whole of an opening, which leaves no width.
+  max(across.fit, 0) * depth_per_width - down.fit
 }
 
 fn Cap.flanges(self) -> List<Flange> {

@@ -45,5 +45,8 @@ pub const brake_length: Inches = 120
 // The widest blank that can be cut from a sheet.
 pub const sheet_width: Inches = 48
 
+// The tools reach into a channel that's up to this many times as deep as it's wide.
+pub const depth_per_width = 2
+
 // The gap left on each side of a wall, so that its cap slips on.
 pub const cap_slip: Inches = 0.0625

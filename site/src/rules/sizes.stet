@@ -6,17 +6,22 @@ import ./inches { Inches, Length, down_to_tape, up_to_tape }
 import ./job { Job }
 import ./pieces { Cap, Guard, Liner, Piece }
 import ./questions { DripSize, Measure }
-import ./shop { least_length, sheet_width }
+import ./shop { depth_per_width, least_length, sheet_width }
 
-// `too_wide` means that even the least size takes the blank past a sheet's width.
-pub type Remedy = between(least: Length, most: Inches) | too_wide(least: Length)
+// `too_wide` means that even the least size takes the blank past a sheet's width. `too_deep` means
+// that it leaves the channel too deep, as does any other size that fits a sheet.
+pub type Remedy =
+  | between(least: Length, most: Inches)
+  | too_wide(least: Length)
+  | too_deep(least: Length)
 
 // Each remedy leaves room for the job's other short parts to be lengthened too.
 pub fn remedy_for(job: Job, part: Part) -> Remedy? {
   claim (result is not none) == job.is_too_short(part)
-  claim if result is some(:between(least, _) | :too_wide(least)) { least_size(job, part) == least }
+  claim if result is some(:too_wide(least) | :too_deep(least)) { least_size(job, part) == least }
 
-  // Whoever follows the advice isn't then told that a flange is too short, or the blank too wide.
+  // Whoever follows the advice isn't then told that a flange is too short, the channel too deep or
+  // the blank too wide.
   claim if result is some(:between(least, most)) {
     least <= most and every size: Length {
       if least <= size <= most { has_workable_profile(resized(lengthened(job), part, size)) }
@@ -24,26 +29,88 @@ pub fn remedy_for(job: Job, part: Part) -> Remedy? {
   }
 
   // Nothing that would work is left out.
-  claim if result is some(:between(_, most)) {
+  claim if result is some(remedy) {
     every size: Length {
-      if size > most and is_choice(part, size) {
-        formulas.blank(resized(lengthened(job), part, size)) > 48
+      if is_choice(part, size) and not is_ruled_out(resized(lengthened(job), part, size), part) {
+        remedy is :between(least, most) and least <= size <= most
       }
     }
   }
 
   claim if result is some(:too_wide(_)) { lengthened(job).blank_length() > 48 }
+  claim if result is some(:too_deep(_)) { lengthened(job).is_too_deep() }
 
   least = try least_size(job, part)
   bendable = lengthened(job)
-  if bendable.blank_length() > sheet_width { return :too_wide(least) }
 
   proof formulas.agree_with(job)
-  prove resized(bendable, part, least) == bendable
-  :between(least, greatest_size(bendable, part, least))
+  prove every size: Length {
+    if size < least and is_choice(part, size) { resized(bendable, part, size).is_too_short(part) }
+  } by {
+    formulas.agree_with(resized(job, part, size))
+    formulas.agree_with(resized(bendable, part, size))
+  }
+
+  remedy_from(bendable, part, least)
 }
 
-// How far a part can grow from the size that it has, before the blank is wider than a sheet.
+// Which sizes would work, from the least that the brake can grip upward.
+fn remedy_from(job: Job, part: Part, least: Length) -> Remedy {
+  proved require every other: Part { not job.is_too_short(other) }
+  proved require resized(job, part, least) == job
+  proved require formulas.copies(job.piece, part) > 0 and is_choice(part, least)
+
+  claim match result {
+    :between(from, most) => from <= most and every size: Length {
+      if from <= size <= most { has_workable_profile(resized(job, part, size)) }
+    }
+    :too_wide(needed) => needed == least and job.blank_length() > 48
+    :too_deep(needed) => needed == least and job.is_too_deep()
+  }
+
+  claim every size: Length {
+    if size >= least and is_choice(part, size) and not is_too_large(resized(job, part, size)) {
+      result is :between(from, most) and from <= size <= most
+    }
+  }
+
+  proof growing_lengthens(job, part, least)
+  if job.blank_length() > sheet_width { return :too_wide(least) }
+
+  start = size_to_reach_in(job, part, least) else return :too_deep(least)
+  opened = resized(job, part, start)
+  prove every size: Length { resized(opened, part, size) == resized(job, part, size) }
+  proof growing_lengthens(opened, part, start)
+  if opened.blank_length() > sheet_width { return :too_deep(least) }
+
+  :between(start, greatest_size(opened, part, start))
+}
+
+// The least that a part can grow to for the tools to reach in. Only a top or a floor can help.
+fn size_to_reach_in(job: Job, part: Part, given: Length) -> Length? {
+  proved require not job.is_too_short(part) and resized(job, part, given) == job
+  proved require formulas.copies(job.piece, part) > 0 and is_choice(part, given)
+
+  claim if result is some(least) {
+    least >= given and is_choice(part, least) and not resized(job, part, least).is_too_deep()
+  }
+
+  claim if result != given { job.is_too_deep() }
+  claim every size: Length {
+    if size >= given and is_choice(part, size) and not resized(job, part, size).is_too_deep() {
+      result is some(least) and least <= size
+    }
+  }
+
+  proof formulas.agree_with(job)
+  spare = job.piece.spare_depth() else return given
+  if spare >= 0 { return given }
+  if part is not (:top | :floor) { return none }
+  Length(up_to_tape(given + Inches.units((-spare.units).ceil_div(depth_per_width))))
+}
+
+// How far a part can grow from the size that it has, before the blank is wider than a sheet or the
+// channel is too deep.
 fn greatest_size(job: Job, part: Part, given: Length) -> Inches {
   proved require has_workable_profile(job) and resized(job, part, given) == job
   proved require formulas.copies(job.piece, part) > 0 and is_choice(part, given)
@@ -54,12 +121,14 @@ fn greatest_size(job: Job, part: Part, given: Length) -> Inches {
   }
 
   claim every size: Length {
-    if size > result and is_choice(part, size) { formulas.blank(resized(job, part, size)) > 48 }
+    if size > result and is_choice(part, size) { is_too_large(resized(job, part, size)) }
   }
 
   spare = sheet_width - job.blank_length()
   count = job.piece.flanges().count(flange => flange.part == part)
-  limit = given + Inches.units(spare.units / count)
+  var growth = Inches.units(spare.units / count)
+  if part is :leg | :side and job.piece.spare_depth() is some(depth) { growth = min(growth, depth) }
+  limit = given + growth
 
   proof formulas.agree_with(job)
   prove count == 1 or count == 2
@@ -70,12 +139,32 @@ fn greatest_size(job: Job, part: Part, given: Length) -> Inches {
   }
 
   prove every size: Length {
-    if size > limit { formulas.blank(resized(job, part, size)) > 48 }
+    if size > limit { is_too_large(resized(job, part, size)) }
   } by {
     growing_uses_spare_metal(job, part, given, size)
   }
 
   down_to_choice(part, limit)
+}
+
+proof fn growing_lengthens(job: Job, part: Part, given: Length) {
+  require resized(job, part, given) == job
+
+  claim every size: Length {
+    if size >= given { is_no_shorter(resized(job, part, size), job) }
+  }
+
+  formulas.agree_with(job)
+  prove every size: Length {
+    if size >= given { is_no_shorter(resized(job, part, size), job) }
+  } by {
+    growing_uses_spare_metal(job, part, given, size)
+  }
+}
+
+spec fn is_no_shorter(grown: Job, job: Job) -> Bool {
+  formulas.blank(grown) >= job.blank_length()
+    and every part: Part { job.is_too_short(part) or not grown.is_too_short(part) }
 }
 
 proof fn growing_uses_spare_metal(job: Job, part: Part, given: Length, size: Length) {
@@ -99,6 +188,12 @@ pub spec fn has_workable_profile(job: Job) -> Bool {
     and not job.is_too_deep()
     and every part: Part { not job.is_too_short(part) }
 }
+
+pub spec fn is_ruled_out(job: Job, part: Part) -> Bool {
+  job.is_too_short(part) or is_too_large(job)
+}
+
+spec fn is_too_large(job: Job) -> Bool { formulas.blank(job) > 48 or job.is_too_deep() }
 
 // How much has to come off the blank, once every part is long enough, for it to fit a sheet.
 pub fn excess_width(job: Job) -> Inches {
@@ -206,7 +301,7 @@ pub fn lengthened(job: Job) -> Job {
   bendable
 }
 
-fn resized(job: Job, part: Part, size: Length) -> Job {
+pub fn resized(job: Job, part: Part, size: Length) -> Job {
   with_sizes(job, (other, given) => if other == part { size } else { given })
 }
 

@@ -1,4 +1,5 @@
-// What a customer can give up to bring a wide blank within a sheet. It's never any of their object.
+// What a customer can give up to bring a blank within a sheet, and a channel within the tools'
+// reach. It's never any of their object.
 import ./bending { Part }
 import ./inches { Length, sixteenth }
 import ./job { Job }
@@ -51,10 +52,12 @@ fn works(job: Job, trim: Trim) -> Bool {
   claim result == has_workable_profile(trimmed(job, trim))
 
   cut = trimmed(job, trim)
-  cut.blank_length() <= sheet_width and Part.all.all(part => cut.short_flange(part) is none)
+  cut.blank_length() <= sheet_width
+    and not cut.has_deep_channel()
+    and Part.all.all(part => cut.short_flange(part) is none)
 }
 
-fn trimmed(job: Job, trim: Trim) -> Job {
+pub fn trimmed(job: Job, trim: Trim) -> Job {
   // The piece still fits the same object in the same way.
   claim result == Job { ..job, piece: result.piece }
   claim match (job.piece, result.piece) {

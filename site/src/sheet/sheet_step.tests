@@ -140,7 +140,7 @@ test "a short flange blocks the sheet until it's fixed" {
   finish_indoors(tab)
   expect question(tab) == "We can't bend this one yet"
   expect tab.count(css("article")) == 0 and not tab.is_visible("Print")
-  expect tab.is_visible("Cover down each face: 3/8 in or more would work, up to 19 5/8 in.")
+  expect tab.is_visible("Cover down each face: 3/8 in or more would work, up to 15 1/2 in.")
 
   tab.click("Cover 3/8 in")
   expect tab.is_visible("Print")

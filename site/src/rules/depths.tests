@@ -1,0 +1,167 @@
+import ./advice { advise }
+import ./answers { Answers, CapAnswers, GuardAnswers, LinerAnswers }
+import ./inches { on_tape, read_length }
+import ./questions { Measure, Purpose }
+import ./shop { Stock }
+
+fn wall(wall_width: Str, cover: Str) -> Answers {
+  cap = CapAnswers { wall_width, wall_length: "30", cover, drips: :neither }
+  Answers { purpose: :cap, cap, place: :indoors }
+}
+
+fn recess(opening: Str, depth: Str) -> Answers {
+  liner = LinerAnswers { opening, depth, recess_length: "30" }
+  Answers { purpose: :liner, liner, place: :indoors }
+}
+
+fn with_lips(answers: Answers, size: Str) -> Answers {
+  answers.after(:rim(:lips)).after(:measure(:lip, size))
+}
+
+fn remedies(answers: Answers) -> List<Text> { advise(answers).map(it => it.remedy) }
+
+fn buttons(answers: Answers) -> List<Text> {
+  advise(answers).flat_map(it => it.fixes.map(fix => fix.label))
+}
+
+test "twice as deep as wide is allowed and a hair more isn't, whatever the stock and edges" {
+  (at_limit, measure, deeper) = each(
+    (wall("3/4", "1 3/4"), Measure.cover, "1.7501"),
+    (wall("3/4", "1 3/4").after(:drips(:both)).after(:drip_size(:bold)), Measure.cover, "1.7501"),
+    (recess("2", "3 1/2"), Measure.depth, "3.5001"),
+    (with_lips(recess("2", "3 5/8"), "1"), Measure.depth, "3.6251"),
+  )
+  answers = at_limit.after(:stock(each(Stock.all)))
+  expect answers.sheet() is not none
+  expect answers.after(:measure(measure, deeper)).snags() == [:deep_channel]
+}
+
+test "a guard has no limit on depth" {
+  guard = GuardAnswers {
+    corner: :inside_square,
+    corner_height: "30",
+    left_cover: "1/2",
+    right_cover: "40",
+  }
+
+  expect Answers { purpose: :guard, guard, place: :indoors }.sheet() is not none
+}
+
+test "a narrow floor is only said to work from an opening that's wide enough for its depth" {
+  expect remedies(recess("1/2", "4")) == [
+    "Opening width: 2 1/4 in or more would work, up to 40 5/16 in.",
+    "At this opening and fit, our limit is 1/2 in deep, "
+      + "and another problem keeps us from lining even that.",
+  ]
+
+  expect remedies(recess("1/4", "4"))[1]
+    == "At this opening and fit, we can't line a recess of any depth."
+}
+
+test "the other problems say where no size would do" {
+  ending = "is needed, but no size would do while the channel is this deep."
+
+  // Sides of 20 need a floor of 10, and together they're more than a sheet.
+  expect remedies(recess("1/2", "20"))[0] == "Opening width: 5/8 in {ending}"
+  expect remedies(with_lips(recess("2", "4"), "1/8"))[0] == "Cover past each edge: 1/4 in {ending}"
+  expect remedies(wall("3/4", "3").after(:drips(:front)).after(:stock(:galvanized_16)))[0]
+    == "Drip edge size: 3/4 in {ending}"
+  expect remedies(wall("3/4", "3").after(:measure(:wall_length, "1")))[1]
+    == "A run of 2 in or more {ending}"
+}
+
+test "a cut for a wide blank leaves the channel within reach" {
+  expect remedies(wall("3/4", "30"))[1].ends_with("each face to 1 3/4 in would make room.")
+  expect remedies(with_lips(recess("2", "4"), "30"))[1]
+    .ends_with("wouldn't be enough, since the channel is too deep as well.")
+
+  // Flush, this would fit a sheet, but its sides would be 19 1/8 on a floor of 9 1/2.
+  hung = with_lips(recess("9 3/4", "19 1/8"), "1")
+  expect remedies(hung)
+    == ["1 11/16 in has to come off. Less cover or plainer edges wouldn't be enough."]
+  expect buttons(hung) == []
+}
+
+test "the greatest depth also has to come out of one sheet" {
+  // The tools reach 24 1/4 and 39 1/2. The rest of these blanks is 12.1356 and 19.6502.
+  expect buttons(wall("12", "30")) == ["Cover 17 7/8 in"]
+  expect remedies(recess("20", "45"))[0].ends_with("we can line is 14 1/8 in.")
+}
+
+test "a size that's too deep for the customer's own wall says which wall it's for" {
+  expect remedies(wall("1/8", "1/4"))[1]
+    == "Cover down each face: 3/8 in or more would work, up to 3/4 in. "
+      + "That's only if the wall is 1/4 in wide."
+
+  told = remedies(wall("1/8", "30"))
+  expect told[1]
+    == "Cover down each face: 1/2 in is our limit on this wall, "
+      + "but less cover alone wouldn't be enough."
+  expect told[2].ends_with("to 3/4 in would make room. That's only if the wall is 1/4 in wide.")
+}
+
+type Channel = Purpose where it != :guard
+type Narrow = Inches where 0.0625 <= it <= 2
+type Broad = Inches where 2 <= it <= 50
+
+// Half of all sizes are near the brake's limits.
+type Drawn = narrow(Narrow) | broad(Broad)
+
+fn measured(chosen: Answers, purpose: Channel, drawn: [Drawn; 4]) -> Answers {
+  var answers = Answers { ..chosen, purpose, place: :indoors }
+  for i, measure in Measure.all.filter(it => it.purpose == purpose) {
+    typed = match drawn[i] {
+      :narrow(size) => "{size}"
+      :broad(size) => "{size}"
+    }
+
+    answers.give(:measure(measure, typed))
+  }
+
+  answers.after(:measure(:wall_length, "30")).after(:measure(:recess_length, "30"))
+}
+
+test "the depth that's advised is the greatest that gets a sheet, as found by trying each" (
+  chosen: Answers,
+  purpose: Channel,
+  drawn: [Drawn; 4],
+) {
+  // These edges suit any stock, so only the depth is left to change.
+  answers = measured(chosen, purpose, drawn).after(:drip_size(:bold)).after(:measure(:lip, "1"))
+  told = advise(answers).first_where(it => it.title.contains("too deep")) else return
+
+  measure = if purpose == :cap { Measure.cover } else { Measure.depth }
+  deepest = List
+    .filled_by(24 * 16, marks => on_tape(sixteenth * marks))
+    .last_where(depth => answers.after(:measure(measure, depth)).sheet() is not none)
+  match deepest {
+    none => expect not told.remedy.contains("would work") and not told.remedy.contains("can line")
+    some(depth) if purpose == :cap => {
+      expect told.remedy.ends_with(": {depth} is the most that would work.")
+      expect told.fixes.map(fix => fix.label) == ["Cover {depth}"]
+    }
+    some(depth) => expect told.remedy.ends_with("we can line is {depth}.")
+  }
+}
+
+test "neither end of a range is too deep, unless the words ask for a wider object" (
+  chosen: Answers,
+  purpose: Channel,
+  drawn: [Drawn; 4],
+) {
+  answers = measured(chosen, purpose, drawn)
+  for words in remedies(answers) {
+    measure = Measure.all.first_where(it => words.starts_with("{it.label}: ")) else continue
+    (least, some(rest)) =
+      words[measure.label.size + 2..].cut_text(" or more would work, up to ") else continue
+    (most, proviso) = rest.cut('.')
+
+    var followed = answers.after(:measure(measure, each(least, most)))
+    if proviso?.cut_text(" is ") is some((_, some(width))) {
+      object = if purpose == :cap { Measure.wall_width } else { Measure.opening }
+      followed.give(:measure(object, width.cut_text(" wide").0))
+    }
+
+    expect followed.job() is some(job) and not job.snags().has(:deep_channel)
+  }
+}
