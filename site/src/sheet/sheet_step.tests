@@ -209,3 +209,21 @@ test "a clear-coated cap with one large drip edge" {
   expect tab.has_text(css(".measured"), "with a drip edge in front.")
   expect tab.is_visible("Outdoors, clear coat")
 }
+
+fn edge_note(radius: Str) -> Text {
+  "Round off any sharp edge under a bend to a {radius} in radius, "
+    + "or the piece will stand slightly off it."
+}
+
+test "a thick guard isn't said to sit flat, and its customer is warned of a sharp corner" {
+  tab = with_corner("Sticks out, square")
+  click_each(tab, ["Next", "Aluminum", ".125 sheet"])
+  expect tab.texts(css("figcaption strong"))
+    == ["Thicker metal grows away from the wall, so it covers just as much."]
+  expect tab.is_visible(edge_note("1/4"))
+
+  finish_indoors(tab)
+  tab.set_printing(true)
+  expect tab.is_visible(edge_note("1/4"))
+  expect tab.texts(css("dd"))[2] == "3.9970 in"
+}
