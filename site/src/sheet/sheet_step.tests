@@ -227,3 +227,45 @@ test "a thick guard isn't said to sit flat, and its customer is warned of a shar
   expect tab.is_visible(edge_note("1/4"))
   expect tab.texts(css("dd"))[2] == "3.9970 in"
 }
+
+// The stocks whose bend radius is over a sixteenth.
+table radius_to_round(stock: Stock) -> Str? {
+  :aluminum_125 => "1/4"
+  :galvanized_16 or :aluminum_063 or :stainless_16 or :stainless_14 or :copper_48 => "1/8"
+  _             => none
+}
+
+test "every piece that wraps an edge in a wide bend has the note, and no other does" {
+  set_time_limit(120s)
+  (choice, wraps_an_edge) = each(
+    ("No drip edges", true),
+    ("1 in", true),
+    ("With lips", true),
+    ("Flush", false),
+    ("Sticks out, square", true),
+    ("Sticks out, wide", true),
+    ("Tucks in, square", false),
+    ("Tucks in, wide", false),
+  )
+  tab = match choice {
+    "No drip edges" | "1 in" => with_wall(width: "8")
+    "With lips" | "Flush" => with_recess()
+    else => with_corner(choice)
+  }
+
+  if tab.is_visible(choice) { tab.click(choice) }
+  finish_indoors(tab)
+  for stock in Stock.all {
+    notes: List<Text> = if wraps_an_edge and radius_to_round(stock) is some(radius) {
+      [edge_note(radius)]
+    } else {
+      []
+    }
+
+    click_each(tab, ["Metal", stock.metal.label, stock.gauge])
+    expect tab.texts(css(".edge-note")) == notes
+    tab.click("Sheet")
+    expect question(tab) == "Your job sheet"
+    expect tab.texts(css("article .edge-note")) == notes
+  }
+}
