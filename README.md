@@ -13,7 +13,6 @@ It's written in Stet, whose pages are experimental, and it has only been tried i
 
 ## Questions for the owner
 
-- **May a bend's radius hold the piece off a sharp corner?** Sizes are worked out as if bends were sharp. On a sharp, square outside corner, a guard stands off each wall by 0.009 in at the smallest radius, and 0.056 in when it's .125 aluminum, though the page says that it sits flat. A cap or a snug liner's lips ride up to 0.049 in high. The form could instead ask if the corner is sharp, or tell the customer to ease it.
 - **Should the customer have to pick their corner?** "Sticks out, square" is already chosen, so someone who only types a height gets that guard.
 
 ## The rules that it keeps
@@ -26,6 +25,8 @@ It's written in Stet, whose pages are experimental, and it has only been tried i
 - Each flange's inside and outside differ by just the metal at its bends.
 - Picking another metal or thickness changes the job's stock and nothing else, so any new sheet fits the same object.
 - The "Hold … INSIDE" or "OUTSIDE" line gives the right flange, size and face, word for word, and is the same in every stock.
+
+**A wide bend comes with a warning.** A real bend is round, so it stands slightly off a sharp edge. The Metal step and the sheet then say what radius to round the edge to, which blocks nothing and changes no figure. It's proved that there's such a radius exactly when the stock's is over 1/16 in and the piece is a cap, a liner with lips, or a guard on a corner that sticks out, and that it's the stock's, rounded up to a sixteenth. That the page shows it is only tested.
 
 **The sheet has what the customer said.** It's proved that its job has the lengths that were read, and the drip edges, clearance, lips, corner, stock, finish, quantity, name and note that were chosen. Reading a typed length is only tested.
 

@@ -7,6 +7,7 @@ import ../rules/questions { Coating, Place }
 import ../rules/shop { Metal }
 import ../visit
 import ./choice { Choice, Choices }
+import ./edge_note { EdgeNote }
 
 pub view MetalStep() {
   live chosen = visit.given.stock
@@ -48,6 +49,9 @@ pub view MetalStep() {
     }
   </Choices>
   <p>"Thicker metal dents less. Try a few, and watch the picture: the fit stays put."</p>
+  <div role="status">
+    if visit.given.job() is some(job) { <EdgeNote job={job}/> }
+  </div>
 }
 
 pub view PlaceStep() {

@@ -24,7 +24,7 @@ pub view Preview() {
 table promise(purpose: Purpose) -> Str {
   :cap   => "Thicker metal grows outward, so it always fits your wall."
   :liner => "Thicker metal grows inward, so it always fits your opening."
-  :guard => "Thicker metal grows away from the wall, so it always sits flat."
+  :guard => "Thicker metal grows away from the wall, so it covers just as much."
 }
 
 table viewpoint(purpose: Purpose) -> Str {

@@ -1,8 +1,8 @@
 // A whole order, and what could stop the shop from making it.
 import ./bending { Flange, Part, blank_length }
-import ./inches { Inches, Length }
+import ./inches { Inches, Length, up_to_tape }
 import ./pieces { Piece }
-import ./shop { Stock, least_length, sheet_width }
+import ./shop { Stock, least_length, sharp_enough_radius, sheet_width }
 
 pub type Quantity = Int where 1 <= it <= 99
 
@@ -88,4 +88,22 @@ pub fn Job.blank_length(self) -> Inches { blank_length(@piece.flanges(), @stock)
 // How much metal goes along the object. A liner has its clearance at each end too.
 pub fn Job.metal_run(self) -> Inches {
   if @piece is :liner(liner) { @run - liner.clearance * 2 } else { @run }
+}
+
+// Sizes are worked to sharp corners, so an edge that a wide bend wraps has to be rounded to match.
+pub fn Job.radius_to_round(self) -> Inches? {
+  spec wraps_an_edge = match @piece {
+    :cap(_) => true
+    :liner(liner) => liner.lip is not none
+    :guard(guard) => guard.corner is :outside_square | :outside_wide
+  }
+
+  claim (result is not none) == (wraps_an_edge and @stock.radius > 0.0625)
+  claim if result is some(radius) {
+    radius.units % 625 == 0 and 0 <= radius - @stock.radius < 0.0625
+  }
+
+  if @stock.radius <= sharp_enough_radius { return none }
+  if not @piece.flanges().any(flange => flange.end?.turn == :toward) { return none }
+  up_to_tape(@stock.radius)
 }

@@ -48,5 +48,8 @@ pub const sheet_width: Inches = 48
 // The tools reach into a channel that's up to this many times as deep as it's wide.
 pub const depth_per_width = 2
 
+// A bend of up to this radius sits close enough to a sharp edge that nobody is warned.
+pub const sharp_enough_radius: Inches = 0.0625
+
 // The gap left on each side of a wall, so that its cap slips on.
 pub const cap_slip: Inches = 0.0625

@@ -1,5 +1,6 @@
 // The job sheet itself, as it's shown and printed.
 import locale
+import ../form/edge_note { EdgeNote }
 import ../rules/inches { in_decimal }
 import ../rules/job_sheet { JobSheet }
 import ./blank_drawing { BlankDrawing }
@@ -21,6 +22,7 @@ pub view Paper(sheet: JobSheet) {
       <p class="hold">{wording.hold(sheet)}</p>
       <p class="measured">{wording.as_measured(sheet.job)}</p>
     </div>
+    <EdgeNote job={sheet.job}/>
     <div class="halves">
       <section>
         <h3>"Profile"</h3>
