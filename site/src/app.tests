@@ -1,5 +1,6 @@
 import test_tabs { css, open_tab, role }
 import ./customer { click_each, finish_indoors, question, with_corner, with_recess, with_wall }
+import ./rules/pieces { Corner }
 
 with test_tabs
 
@@ -165,4 +166,36 @@ test "every step fits a phone, and a tablet held either way" {
   }
 
   expect not tab.overflows_horizontally(css(".bends"))
+}
+
+test "a height alone doesn't get past the corner, and a picked one lasts until the next job" {
+  tab = open_tab("/")
+  tab.click("Guard a corner")
+  tab.type("Corner height", "30")
+  expect tab.texts(role(:alert)) == [] and tab.count(css(".metal")) == 1
+  tab.click("Next")
+  expect question(tab) == "What kind of corner is it?"
+  expect tab.texts(role(:alert)) == ["Please pick the kind of corner."]
+  expect ["Cover", "Metal", "Place", "Name", "Sheet"].all(step => tab.is_disabled(step))
+
+  click_each(tab, ["Back", "Cap a wall"])
+  tab.type("Wall width", "8")
+  tab.type("Wall length", "30")
+  finish_indoors(tab)
+  expect tab.is_visible("Wall cap")
+
+  click_each(tab, ["Job", "Guard a corner"])
+  expect tab.is_disabled("Sheet")
+  click_each(tab, ["Next", "Tucks in, wide"])
+  expect tab.texts(role(:alert)) == [] and not tab.is_disabled("Sheet")
+
+  click_each(tab, ["Job", "Cap a wall"])
+  tab.reload()
+  click_each(tab, ["Job", "Guard a corner"])
+  expect tab.is_checked("Tucks in, wide")
+
+  click_each(tab, ["New job", "Clear it all", "Guard a corner"])
+  expect Corner.all.all(corner => not tab.is_checked(corner.label))
+  tab.reload()
+  expect Corner.all.all(corner => not tab.is_checked(corner.label))
 }
