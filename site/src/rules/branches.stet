@@ -1,5 +1,6 @@
 // The promise about the branches that a customer has left, proved for whatever was said on them.
-import ./answers { Answers, CapAnswers, LinerAnswers }
+import ./answers { Answer, Answers, CapAnswers, LinerAnswers }
+import ./pieces { Corner }
 import ./steps { reachable }
 
 // Putting anything else in place of an abandoned answer makes no difference.
@@ -29,4 +30,17 @@ spec fn end_alike(one: Answers, other: Answers) -> Bool {
 pub proof fn the_last_step_has_a_sheet_or_a_snag(answers: Answers) {
   claim (answers.sheet() is not none)
     == (reachable(answers).has(:sheet) and answers.snags().is_empty())
+}
+
+// A new form has no corner, only picking one gives it that corner, and a guard's sheet is for the
+// corner that the form has.
+pub proof fn a_guard_is_for_a_picked_corner(answers: Answers, answer: Answer, corner: Corner) {
+  claim Answers {}.guard.corner != corner
+  claim if answers.after(answer).guard.corner == corner {
+    answer == :corner(corner) or answers.guard.corner == corner
+  }
+
+  claim if answers.sheet() is some(sheet) and sheet.job.piece is :guard(guard) {
+    answers.guard.corner == guard.corner
+  }
 }
