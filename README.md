@@ -11,10 +11,6 @@ It's written in Stet, whose pages are experimental, and it has only been tried i
     stet prove          # proves the claims
     stet release        # writes the site to site/dist
 
-## Questions for the owner
-
-- **Should the customer have to pick their corner?** "Sticks out, square" is already chosen, so someone who only types a height gets that guard.
-
 ## The rules that it keeps
 
 **Thickness never changes the fit.** A piece is laid out by the face that touches the customer's object, and the thickness is added on the other side. These are proved of every sheet, for every size and stock, measuring to where the bends' corners would be if they were sharp:
@@ -28,9 +24,9 @@ It's written in Stet, whose pages are experimental, and it has only been tried i
 
 **A wide bend comes with a warning.** A real bend is round, so it stands slightly off a sharp edge. The Metal step and the sheet then say what radius to round the edge to, which blocks nothing and changes no figure. It's proved that there's such a radius exactly when the stock's is over 1/16 in and the piece is a cap, a liner with lips, or a guard on a corner that sticks out, and that it's the stock's, rounded up to a sixteenth. That the page shows it is only tested.
 
-**The sheet has what the customer said.** It's proved that its job has the lengths that were read, and the drip edges, clearance, lips, corner, stock, finish, quantity, name and note that were chosen. Reading a typed length is only tested.
+**The sheet has what the customer said.** It's proved that its job has the lengths that were read, and the drip edges, clearance, lips, corner, stock, finish, quantity, name and note that were chosen. It's also proved that a new form has no corner, and that only picking one gives it one. Reading a typed length is only tested.
 
-**Answers on an abandoned branch stay off the sheet, and come back.** It's proved that the sheet, the problems and whether the last step can be reached don't depend on another purpose's answers, or on a finish, color, drip size or lip size that no longer applies. The last step opens exactly when the lengths on the customer's own branch can be read and a place is chosen. It's also proved that giving an answer changes no other, that each metal remembers its thickness, and that **New job** only clears the form after a yes. That each control gives the right answer, and that answers outlast a reload, are only tested.
+**Answers on an abandoned branch stay off the sheet, and come back.** It's proved that the sheet, the problems and whether the last step can be reached don't depend on another purpose's answers, or on a finish, color, drip size or lip size that no longer applies. The last step opens exactly when the lengths on the customer's own branch can be read, a guard's corner is picked and a place is chosen. It's also proved that giving an answer changes no other, that each metal remembers its thickness, and that **New job** only clears the form after a yes. That each control gives the right answer, and that answers outlast a reload, are only tested.
 
 **A flange too short or a channel too deep to bend blocks the sheet, and the page says what would work.** These are proved:
 
@@ -56,7 +52,8 @@ The rest is only tested: the bend allowances and setbacks (against the usual for
 
 ## Other things that you'd notice
 
-- The object's own sizes start blank, so that no default is taken for a measurement. How much of it to cover has a default.
+- The object's own sizes start blank and the kind of corner starts unchosen, so that no default is taken for a fact. The picture shows a sample meanwhile. How much of it to cover has a default.
+- Answers that an earlier version of the page saved keep their corner, even if it was that version's default.
 - The name is optional, and the row of steps can skip any step that has defaults.
 - A bare number is in inches. `75/8` is refused, since it's probably `7 5/8` with the space missed. `8ft.6` is 102 in, but `8'.6` is refused, since its point could be a period.
 - A problem shows as soon as the object is measured, but only blocks the last step, since a later choice of metal may solve it.

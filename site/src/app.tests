@@ -199,3 +199,20 @@ test "a height alone doesn't get past the corner, and a picked one lasts until t
   tab.reload()
   expect Corner.all.all(corner => not tab.is_checked(corner.label))
 }
+
+test "answers that were saved when a corner was always chosen keep theirs" {
+  corner = each(Corner.all)
+  tab = open_tab("/")
+  saved = `{"purpose":"guard","place":"indoors","guard":{"corner":"`
+    + corner.name
+    + `","corner_height":"30","left_cover":"3","right_cover":"4"}}`
+  tab.store(:session, "answers", saved)
+  tab.visit("/?step=corner")
+  tab.reload()
+  expect tab.is_checked(corner.label)
+  tab.click("Sheet")
+  expect tab.has_text(
+    css(".measured"),
+    "30 in high. Covers 3 in on the left and 4 in on the right.",
+  )
+}

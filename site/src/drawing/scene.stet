@@ -34,13 +34,15 @@ pub data Scene {
   callouts: List<Callout>,
 }
 
-// The job as it can be drawn now, with a sample in place of whatever hasn't been measured.
+// The job as it can be drawn now, with a sample in place of whatever hasn't been measured or
+// picked.
 pub fn sketch(answers: Answers) -> Job? {
   var filled = copy answers
   for measure in Measure.all {
     if answers.length(measure) is none { filled.give(:measure(measure, measure.sample)) }
   }
 
+  if answers.guard.corner is none { filled.give(:corner(:outside_square)) }
   filled.job()
 }
 

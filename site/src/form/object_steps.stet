@@ -95,6 +95,9 @@ pub view CornerStep() {
       </Choice>
     }
   </Choices>
+  if visit.shows_what_is_missing and visit.given.guard.corner is none {
+    <p class="complaint" role="alert">"Please pick the kind of corner."</p>
+  }
   <MeasureField measure={:corner_height} hint="As far up as it needs guarding, like 4 ft"/>
 }
 

@@ -1,5 +1,6 @@
 import ./answers { Answer, CapAnswers, GuardAnswers, LinerAnswers }
 import ./inches { Inches, read_length, sixteenth }
+import ./pieces { Corner }
 import ./questions { DripSize, Measure, Purpose }
 import ./shop { Stock }
 
@@ -108,7 +109,13 @@ test "the advice names every change that it takes to make room" {
       + "Leaving off the drip edges and cutting the cover down each face to 3/8 in would make room."
 
   // The blank is the two covers and 0.0053.
-  guard = GuardAnswers { corner_height: "48", left_cover: "60", right_cover: "50" }
+  guard = GuardAnswers {
+    corner: :outside_square,
+    corner_height: "48",
+    left_cover: "60",
+    right_cover: "50",
+  }
+
   expect told(Answers { purpose: :guard, guard })[1]
     == "62 1/16 in has to come off. Cutting the cover on the left wall "
       + "and the cover on the right wall to 23 15/16 in would make room."
@@ -140,9 +147,10 @@ type Small = Inches where 0.0625 <= it <= 1.5
 test "the size that's advised works, and a sixteenth less doesn't" (
   chosen: Answers,
   purpose: Purpose,
+  corner: Corner,
   size: Small,
 ) {
-  var answers = Answers { ..chosen, purpose }
+  var answers = Answers { ..chosen, purpose }.after(:corner(corner))
   for measure in Measure.all { answers.give(:measure(measure, "{size}")) }
   job = answers.job() else panic("everything has been measured")
 
@@ -177,10 +185,11 @@ type Spare = Inches where -1 <= it <= 4
 test "a customer who does just what the advice says gets a sheet" (
   chosen: Answers,
   purpose: Purpose,
+  corner: Corner,
   size: Small,
   spare: Spare,
 ) {
-  var answers = Answers { ..chosen, purpose, place: :indoors }
+  var answers = Answers { ..chosen, purpose, place: :indoors }.after(:corner(corner))
   for measure in Measure.all { answers.give(:measure(measure, "{size}")) }
   (run, width) = run_and_width(purpose)
   blank = answers.job()?.blank_length() else panic("everything has been measured")
@@ -215,11 +224,12 @@ type Cover = Inches where 0.0625 <= it <= 50
 test "advice on a wide blank leads to a sheet for the same object, if any cover would" (
   chosen: Answers,
   purpose: Purpose,
+  corner: Corner,
   width: Wide,
   small: Small,
   large: Cover,
 ) {
-  var answers = Answers { ..chosen, purpose, place: :indoors }
+  var answers = Answers { ..chosen, purpose, place: :indoors }.after(:corner(corner))
   cover = each(Inches(small), Inches(large))
   for measure in Measure.all {
     size: Inches = match measure {
@@ -291,9 +301,10 @@ fn fill_in(edit answers: Answers, question: Str, size: Str) {
 test "a stock that would bend a short flange is offered, in the same metal if that can be" (
   chosen: Answers,
   purpose: Purpose,
+  corner: Corner,
   size: Small,
 ) {
-  var answers = Answers { ..chosen, purpose }
+  var answers = Answers { ..chosen, purpose }.after(:corner(corner))
   for measure in Measure.all { answers.give(:measure(measure, "{size}")) }
   snags = answers.snags()
 

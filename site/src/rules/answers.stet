@@ -1,6 +1,7 @@
 // All that a customer has said, including on branches that they've since left. A Job is made from
 // the branches that they're on now, and the sheet is made from the Job alone.
 import json { Json }
+import ./answers_v1 { AnswersV1 }
 import ./inches { Length, read_length }
 import ./job { Color, Job, Quantity, Setting, Snag }
 import ./job_sheet { JobSheet }
@@ -24,7 +25,32 @@ pub data Answers {
   note: Text = "",
 }
 
-pub Answers is Json
+pub Answers is Json {
+  is_saved = true
+  version = 2
+
+  fn upgrade(take old: AnswersV1) -> Answers {
+    Answers {
+      purpose: old.purpose,
+      cap: old.cap,
+      liner: old.liner,
+      guard: GuardAnswers {
+        corner: old.guard.corner,
+        corner_height: old.guard.corner_height,
+        left_cover: old.guard.left_cover,
+        right_cover: old.guard.right_cover,
+      },
+      stock: old.stock,
+      earlier_stocks: old.earlier_stocks,
+      place: old.place,
+      coating: old.coating,
+      color: old.color,
+      quantity: old.quantity,
+      customer: old.customer,
+      note: old.note,
+    }
+  }
+}
 
 // Lengths are kept as they were typed. The object's own start blank, so that no default can reach
 // the sheet as if it had been measured.
@@ -45,8 +71,9 @@ pub data LinerAnswers {
   lip: Text = "1",
 }
 
+// The kind of corner is a fact about the object too, so it starts unchosen.
 pub data GuardAnswers {
-  corner: Corner = :outside_square,
+  corner: Corner? = none,
   corner_height: Text = "",
   left_cover: Text = "2",
   right_cover: Text = "2",
@@ -216,7 +243,8 @@ pub fn Answers.job(self) -> Job? {
   }
 }
 
-// Whether every length on the customer's branch can be read, whatever has been typed elsewhere.
+// Whether every length on the customer's branch can be read, and a guard has its corner, whatever
+// has been said elsewhere.
 pub spec fn Answers.is_measured(self) -> Bool {
   match @purpose {
     none => false
@@ -225,7 +253,10 @@ pub spec fn Answers.is_measured(self) -> Bool {
       and @has(:depth)
       and @has(:recess_length)
       and (@liner.rim == :flush or @has(:lip))
-    some(:guard) => @has(:corner_height) and @has(:left_cover) and @has(:right_cover)
+    some(:guard) => @guard.corner is not none
+      and @has(:corner_height)
+      and @has(:left_cover)
+      and @has(:right_cover)
   }
 }
 
@@ -315,7 +346,7 @@ fn LinerAnswers.piece_and_run(self) -> (Piece, Length)? {
 
 fn GuardAnswers.piece_and_run(self) -> (Piece, Length)? {
   guard = Guard {
-    corner: @corner,
+    corner: try @corner,
     left: try try_length(@left_cover),
     right: try try_length(@right_cover),
   }

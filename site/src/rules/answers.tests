@@ -36,3 +36,8 @@ test "a finish only counts outdoors" {
   expect painted.job()?.setting == :outdoors(:powder(:blue))
   expect painted.after(:place(:indoors)).job()?.setting == :indoors
 }
+
+test "all that the first version saved is read as it was" (saved: AnswersV1) {
+  text = json.encode(saved)
+  expect json.encode(json.decode_saved<Answers>(text)) == `{"stet_version":2,` + text[1..]
+}

@@ -35,7 +35,7 @@ pub proof fn the_last_step_has_a_sheet_or_a_snag(answers: Answers) {
 // A new form has no corner, only picking one gives it that corner, and a guard's sheet is for the
 // corner that the form has.
 pub proof fn a_guard_is_for_a_picked_corner(answers: Answers, answer: Answer, corner: Corner) {
-  claim Answers {}.guard.corner != corner
+  claim Answers {}.guard.corner is none
   claim if answers.after(answer).guard.corner == corner {
     answer == :corner(corner) or answers.guard.corner == corner
   }

@@ -49,7 +49,7 @@ spec fn are_in_order(steps: [Step]) -> Bool {
 pub fn reachable(answers: Answers) -> List<Step> {
   claim result.is_prefix_of(path(answers)) and result.has(:purpose) and are_in_order(result)
 
-  // Only the lengths on the customer's own branch, and the place, can hold them up.
+  // Only the lengths and the corner on the customer's own branch, and the place, can hold them up.
   claim result.has(:metal) == answers.is_measured()
   claim result.has(:sheet) == (answers.is_measured() and answers.place is not none)
 
@@ -70,6 +70,7 @@ pub fn shown(answers: Answers, asked: Step) -> Step {
 pub fn Step.is_answered(self, answers: Answers) -> Bool {
   match self {
     :purpose => answers.purpose is not none
+    :corner if answers.guard.corner is none => false
     :place => answers.place is not none
     else => @first_unmeasured(answers) is none
   }

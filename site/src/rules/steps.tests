@@ -9,6 +9,8 @@ test "nobody gets past a step that needs an answer" {
   answers.give(:purpose(:guard))
   expect reachable(answers) == [:purpose, :corner]
   answers.give(:measure(:corner_height, "4 ft"))
+  expect reachable(answers) == [:purpose, :corner]
+  answers.give(:corner(:inside_wide))
   expect reachable(answers) == [:purpose, :corner, :wings, :metal, :place]
 }
 
