@@ -26,7 +26,7 @@ It's written in Stet, whose pages are experimental, and it has only been tried i
 
 **The sheet has what the customer said.** It's proved that its job has the lengths that were read, and the drip edges, clearance, lips, corner, stock, finish, quantity, name and note that were chosen. It's also proved that a new form has no corner, and that only picking one gives it one. Reading a typed length is only tested.
 
-**Answers on an abandoned branch stay off the sheet, and come back.** It's proved that the sheet, the problems and whether the last step can be reached don't depend on another purpose's answers, or on a finish, color, drip size or lip size that no longer applies. The last step opens exactly when the lengths on the customer's own branch can be read, a guard's corner is picked and a place is chosen. It's also proved that giving an answer changes no other, that each metal remembers its thickness, and that **New job** only clears the form after a yes. That each control gives the right answer, and that answers outlast a reload, are only tested.
+**Answers on an abandoned branch stay off the sheet, and come back.** It's proved that the sheet, the problems and whether the last step can be reached don't depend on another purpose's answers, or on a finish, color, drip size or lip size that no longer applies. The last step opens exactly when the lengths on the customer's own branch can be read, a guard's corner is picked and a place is chosen. It's also proved that giving an answer changes no other, that each metal remembers its thickness, and that **New job** only clears the form after a yes. That each control gives the right answer, and that answers outlast a reload or a new version of the page, are only tested.
 
 **A flange too short or a channel too deep to bend blocks the sheet, and the page says what would work.** These are proved:
 
@@ -34,7 +34,7 @@ It's written in Stet, whose pages are experimental, and it has only been tried i
 - Every size in an advised range leaves all the flanges long enough, the channel within that limit and the blank within a sheet, once any other short part is at its least size. No sixteenth, or drip edge on offer, outside that range would do. No range is given only if no size of that part would do.
 - For a deep channel, the most cover or the deepest recess that's given can be bent at the customer's own wall or opening, once any short edges are at their least size, and no deeper sixteenth can. If none can, the tools' limit is worked out instead, rounded down to a sixteenth.
 - What has to come off a wide blank, and the length that a short run needs, are enough for that problem, with less than 1/16 in to spare.
-- For a wide blank, the advised cut in cover, drip edges or lips makes room, keeps the channel within the limit, and leaves the object's sizes alone. It keeps the edges if it can, and then the most cover, to a sixteenth. None is advised only if none would do in that stock and clearance.
+- For a wide blank, once any short part is at its least size, the advised cut in cover, drip edges or lips makes room, keeps the channel within the limit, and leaves the object's sizes alone. It keeps the edges if it can, and then the most cover, to a sixteenth. None is advised only if none would do in that stock and clearance.
 - Each button on offer clears its problem, causes no new one, and never changes the customer's object.
 
 Putting those sizes into words is only tested, by a customer who does just what the words say and has to get a sheet. The buttons' labels, and that the useful buttons are found, are only tested too.
