@@ -48,7 +48,11 @@ The rest is only tested: the bend allowances and setbacks (against the usual for
 - The stocks, radii, K-factors and limits are those in [shop.stet](site/src/rules/shop.stet). A finish adds no thickness.
 - A channel is at most twice as deep as it's wide, on the face that touches the object: a cap's legs against its top, and a liner's sides against its floor. Drip edges and lips add nothing to the depth, and guards have no such limit.
 - A blank is never turned on the sheet. One that's over 48 in across its bends is refused, however short its run.
-- A run over 10 ft is made in equal sections that butt together, with nothing added for a lap.
+- A run over 10 ft is made in the fewest equal sections that fit the brake. Butted sections have nothing added for a lap, and strapped ones have a 1/4 in gap between them. A guard's are always butted.
+- A **strap** covers each gap. It's 6 in long, has the piece's bends, and lies over a cap or inside a liner, 1/16 in off the piece's showing face. Its edges end level with the piece's, except that its drip edges are as long as the cap's.
+- An **end plate** closes an end, and changes no section. It's a rectangle with three square tabs, each 1 in outside, which lie 1/16 in off the top and legs, or the floor and sides. Its fourth edge is level with the foot of the cover, or the rim of the recess. Its blank's two corners between tabs are notched out to the bend marks.
+- Straps and plates have the job's stock and finish. A strap has to meet the limits on flanges, depth and blank width by its own sizes, and a plate's rectangle has to be at least 2 in each way, outside. One that doesn't blocks the sheet, but a problem that the piece has too isn't repeated for its strap.
+- No advice says that a size works when a strap or a plate would then block the sheet, unless it says that too.
 
 ## Other things that you'd notice
 
@@ -60,7 +64,10 @@ The rest is only tested: the bend allowances and setbacks (against the usual for
 - The advice for a short flange gives the least size and the greatest that suit both a sheet of metal and the limit on depth. If even the least doesn't fit a sheet, it says how much is over, and which cover or edges to cut, or that those wouldn't be enough. If the channel's depth rules out every size of a flange or a run, it says that.
 - Advice that's only within the limit once a narrow wall or opening is wider says which width it's for.
 - A deep cap has a button for its most cover. A deep liner is told the deepest recess that the shop can line, and is only offered a tighter clearance. Either depth is less than twice the width where a sheet of metal runs out first. If another problem rules out every depth, the tools' limit is given, and isn't said to work.
-- A liner is open at both ends, and has its clearance there too.
+- A liner has its clearance at each end too, whether that's open or closed.
+- Caps and liners have a Joints step, and each remembers its own answers. Both ends start open. Joints are only asked about when the metal's run is over 120 in, and until the customer picks, they're strapped outdoors and butted otherwise. Answers that an earlier version saved get these defaults.
+- With butted joints outdoors, the Joints step and the sheet say that they let water in.
+- A cap's or a liner's sheet opens with a list of its parts, counted for the whole quantity. In print, no part is split across pages, and each carries the customer's name.
 - Answers outlast a reload, and each tab has its own. A job ends with its tab, so that no name stays on the tablet. If the browser won't save, a notice says so, and a reload goes back to what was last saved, even after **New job**.
 - A sheet's date is the day on which it was last opened.
 - No drawing is to scale: thickness, gaps and small flanges are enlarged, so a narrow floor can look wider than a longer lip.
