@@ -2,7 +2,6 @@
 // the rules, the fit face is placed first, so thickening the metal never moves it.
 import ../rules/bending { Bend, Flange, Part }
 import ../rules/inches { sixteenth, to_float }
-import ../rules/pieces { Piece }
 import ../rules/shop { Stock }
 import ./point { Point, bounds }
 
@@ -14,8 +13,8 @@ pub data Profile { faces: List<Face>, thickness: F64 }
 const inner_radius = 3.0
 
 // The thickness is exaggerated, since at its true scale it would be a hairline.
-pub fn Profile.new(piece: Piece, stock: Stock, center: Point, room: Point) -> Profile {
-  var faces = scaled_to(room, piece)
+pub fn Profile.new(flanges: [Flange], stock: Stock, center: Point, room: Point) -> Profile {
+  var faces = scaled_to(room, flanges)
   (top_left, bottom_right) = extent(faces)
   shift = center.moved(top_left.halfway_to(bottom_right), -1.0)
   for edit face in faces {
@@ -26,12 +25,12 @@ pub fn Profile.new(piece: Piece, stock: Stock, center: Point, room: Point) -> Pr
   Profile { faces, thickness: 6.0 + to_float(stock.thickness) * 100.0 }
 }
 
-fn scaled_to(room: Point, piece: Piece) -> List<Face> {
+fn scaled_to(room: Point, flanges: [Flange]) -> List<Face> {
   require room.x >= 250.0 and room.y >= 100.0  // That holds any piece at its smallest.
 
-  var scale = spare(room, walk(piece, true_length))
+  var scale = spare(room, walk(flanges, true_length))
   loop {
-    faces = walk(piece, flange => max(true_length(flange) * scale, least_drawn(flange.part)))
+    faces = walk(flanges, flange => max(true_length(flange) * scale, least_drawn(flange.part)))
     if spare(room, faces) > 0.999 { return faces }
 
     // Stretching the small flanges has made it too large.
@@ -61,9 +60,8 @@ fn extent(faces: [Face]) -> (Point, Point) { bounds(faces.flat_map(face => [face
 
 // The walk goes from left to right, with the object below. A guard is seen from above, and is
 // flipped, so that the customer stands at the bottom with their left wall on the left.
-fn walk(piece: Piece, length_of: fn(Flange) -> F64) -> List<Face> {
-  flanges = piece.flanges()
-  flip = if piece is :guard(_) { -1.0 } else { 1.0 }
+fn walk(flanges: [Flange], length_of: fn(Flange) -> F64) -> List<Face> {
+  flip = if flanges[0].part == :left_wing { -1.0 } else { 1.0 }
   var faces = List<Face>(), from = Point(0.0, 0.0), heading = first_heading(flanges)
   for flange in flanges {
     along = Point(heading.cos(), heading.sin() * flip)

@@ -1,8 +1,8 @@
-import ../rules/pieces { Cap, Guard, Liner }
+import ../rules/pieces { Cap, Guard, Liner, Piece }
 import ./point { path_through }
 
 fn laid_out(piece: Piece, stock: Stock = :aluminum_040) -> Profile {
-  Profile(piece, stock, Point(300.0, 200.0), Point(300.0, 200.0))
+  Profile(piece.flanges(), stock, Point(300.0, 200.0), Point(300.0, 200.0))
 }
 
 fn fit_face(piece: Piece) -> Text {

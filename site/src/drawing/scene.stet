@@ -59,7 +59,7 @@ const down = Point(0.0, 1.0)
 const top_left = Point(54.0, 52.0)
 
 fn capped_wall(job: Job, answers: Answers) -> Scene {
-  profile = Profile(job.piece, job.stock, Point(300.0, 230.0), Point(310.0, 190.0))
+  profile = Profile(job.piece.flanges(), job.stock, Point(300.0, 230.0), Point(310.0, 190.0))
   (top, leg) = (profile.face(:top), profile.face(:leg))
   (front, back) = (top.from.moved(right, 4.0), top.to.moved(right, -4.0))
   cover = tape(answers, :cover, "Cover", leg.from, leg.to, right.times(72.0))
@@ -79,7 +79,7 @@ fn capped_wall(job: Job, answers: Answers) -> Scene {
 }
 
 fn lined_recess(job: Job, liner: Liner, answers: Answers) -> Scene {
-  profile = Profile(job.piece, job.stock, Point(300.0, 215.0), Point(300.0, 170.0))
+  profile = Profile(job.piece.flanges(), job.stock, Point(300.0, 215.0), Point(300.0, 170.0))
   (floor, side) = (profile.face(:floor), profile.face(:side))
   gap = 2.0 + to_float(liner.clearance) * 48.0
   bottom = floor.to.y + (if liner.lip is none { 0.0 } else { gap })
@@ -108,7 +108,7 @@ fn lined_recess(job: Job, liner: Liner, answers: Answers) -> Scene {
 }
 
 fn guarded_corner(job: Job, answers: Answers) -> Scene {
-  profile = Profile(job.piece, job.stock, Point(300.0, 245.0), Point(300.0, 170.0))
+  profile = Profile(job.piece.flanges(), job.stock, Point(300.0, 245.0), Point(300.0, 170.0))
   (left_wing, right_wing) = (profile.face(:left_wing), profile.face(:right_wing))
   corner = left_wing.to
 

@@ -4,7 +4,8 @@ import ./answers { Answer, Answers }
 import ./bending { Bend, Part }
 import ./inches { Inches }
 import ./job { Job }
-import ./job_sheet { JobSheet, SizedFlange }
+import ./job_sheet { JobSheet }
+import ./layout { SizedFlange }
 import ./pieces { Cap, Guard, Liner, Piece }
 import ./shop { Stock }
 
@@ -94,13 +95,13 @@ spec fn is_bend_of(piece: Piece, part: Part, bend: Bend?) -> Bool {
 // Every row of a sheet has the size that the customer's object calls for, on the face that meets
 // it.
 pub proof fn every_sheet_fits(sheet: JobSheet) {
-  claim every row in sheet.flanges { fits(row, sheet.job.piece, sheet.job.stock) }
+  claim every row in sheet.piece.flanges { fits(row, sheet.job.piece, sheet.job.stock) }
 }
 
 // That settles a row's other size too, since the two differ by the metal at each of its bends.
 pub proof fn inside_and_outside_differ_by_the_metal(sheet: JobSheet) {
   spec stock = sheet.job.stock
-  claim every row in sheet.flanges {
+  claim every row in sheet.piece.flanges {
     row.outside - row.inside
       == (row.flange.start?.growth(stock) else 0) + (row.flange.end?.growth(stock) else 0)
   }
@@ -108,8 +109,8 @@ pub proof fn inside_and_outside_differ_by_the_metal(sheet: JobSheet) {
 
 // No sheet asks the shop to reach more than twice as far into a channel as that is wide.
 pub proof fn no_sheet_has_a_deep_channel(sheet: JobSheet) {
-  claim every across in sheet.flanges {
-    every down in sheet.flanges {
+  claim every across in sheet.piece.flanges {
+    every down in sheet.piece.flanges {
       if across.flange.part is :top | :floor and down.flange.part is :leg | :side {
         down.flange.fit <= across.flange.fit * 2
       }
@@ -151,7 +152,7 @@ pub proof fn a_change_of_stock_keeps_the_fit(answers: Answers, change: Answer, s
   claim changed.job() == answers.job().map(job => Job { ..job, stock: changed.stock })
   claim if answers.job() is some(before) and changed.sheet() == sheet {
     sheet.job == Job { ..before, stock: changed.stock }
-      and every row in sheet.flanges { fits(row, before.piece, changed.stock) }
+      and every row in sheet.piece.flanges { fits(row, before.piece, changed.stock) }
   }
 
   every_sheet_fits(sheet)

@@ -12,8 +12,8 @@ test "a cap's blank and bend marks, worked by hand" {
   sheet = sheet_for(Job { piece: :cap(cap), run: 96, stock: :aluminum_125 })
 
   // The outsides are 3.125, 8.375 and 3.125, and each bend takes off 0.253.
-  expect sheet.blank_length == 14.119
-  expect sheet.bends.map(line => line.mark) == [2.9985, 11.1205]
+  expect sheet.piece.blank_length == 14.119
+  expect sheet.piece.bends.map(line => line.mark) == [2.9985, 11.1205]
 }
 
 test "a flange at the limit is bent, and one a hair under it blocks the sheet" {
@@ -23,7 +23,7 @@ test "a flange at the limit is bent, and one a hair under it blocks the sheet" {
 }
 
 test "a blank has to come out of one sheet" {
-  expect sheet_for(inside_guard(24, right: 24.253)).blank_length == 48
+  expect sheet_for(inside_guard(24, right: 24.253)).piece.blank_length == 48
   expect inside_guard(24, right: 24.2531).snags() == [:wide_blank]
 }
 
@@ -53,8 +53,8 @@ test "a liner has clearance at its ends" {
 test "each bend mark is where the outsides and deductions put it" (job: Job) {
   sheet = JobSheet.of(job) else return
   var corner: Inches = 0
-  for i, line in sheet.bends {
-    corner += sheet.flanges[i].outside
+  for i, line in sheet.piece.bends {
+    corner += sheet.piece.flanges[i].outside
     expect (line.mark * 2 - (corner * 2 - line.deduction)).abs() <= 0.0001
     corner -= line.deduction
   }

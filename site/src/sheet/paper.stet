@@ -26,13 +26,13 @@ pub view Paper(sheet: JobSheet) {
     <div class="halves">
       <section>
         <h3>"Profile"</h3>
-        <ProfileDrawing sheet={sheet}/>
-        <FlangeTable sheet={sheet}/>
+        <ProfileDrawing layout={sheet.piece}/>
+        <FlangeTable layout={sheet.piece}/>
       </section>
       <section>
         <h3>"Flat blank"</h3>
-        <BlankDrawing sheet={sheet}/>
-        <BendTable sheet={sheet}/>
+        <BlankDrawing layout={sheet.piece} length={sheet.sections.length}/>
+        <BendTable layout={sheet.piece}/>
       </section>
     </div>
     if not sheet.job.note.is_blank() {
@@ -60,7 +60,7 @@ view Facts(sheet: JobSheet) {
     </div>
     <div>
       <dt>"Flat blank length"</dt>
-      <dd>{in_decimal(sheet.blank_length)}</dd>
+      <dd>{in_decimal(sheet.piece.blank_length)}</dd>
       <dd class="detail">"by {in_decimal(sections.length)} along the bends"</dd>
     </div>
     <div>

@@ -1,11 +1,12 @@
 // The shop's drawing of the bent piece, with both sizes of every flange.
 import ../drawing/point { Point, path_through }
 import ../drawing/profile { Face, Profile }
-import ../rules/job_sheet { JobSheet, SizedFlange }
+import ../rules/layout { Layout, SizedFlange }
 import ./wording { letter }
 
-pub view ProfileDrawing(sheet: JobSheet) {
-  profile = Profile(sheet.job.piece, sheet.job.stock, Point(300.0, 160.0), Point(260.0, 130.0))
+pub view ProfileDrawing(layout: Layout) {
+  flanges = layout.flanges.map(row => row.flange)
+  profile = Profile(flanges, layout.stock, Point(300.0, 160.0), Point(260.0, 130.0))
 
   <svg
     class="profile"
@@ -18,7 +19,7 @@ pub view ProfileDrawing(sheet: JobSheet) {
       if face.flange.part != :drip {
         <path class="dimension" d={outside_dimension(profile, face)}/>
       }
-      <Sizes at={label_center(profile, face)} name={letter(i)} row={sheet.flanges[i]}/>
+      <Sizes at={label_center(profile, face)} name={letter(i)} row={layout.flanges[i]}/>
     }
   </svg>
 }

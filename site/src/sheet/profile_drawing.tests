@@ -2,7 +2,7 @@ import ../rules/pieces { Cap, Liner, Piece }
 
 // Both pieces have a fit face that runs from 150 to 450, and are drawn 10 thick.
 fn middle_dimension(piece: Piece) -> Text {
-  profile = Profile(piece, :aluminum_040, Point(300.0, 200.0), Point(300.0, 200.0))
+  profile = Profile(piece.flanges(), :aluminum_040, Point(300.0, 200.0), Point(300.0, 200.0))
   outside_dimension(profile, profile.faces[1])
 }
 

@@ -1,7 +1,7 @@
 // The sheet's tables. Their rows follow the metal from edge to edge, so they can't be sorted.
 import fields
 import extra/data_table { Column }
-import ../rules/job_sheet { JobSheet }
+import ../rules/layout { Layout }
 import ./wording { letter }
 
 data FlangeRow { flange: Text, inside: Text, outside: Text }
@@ -10,16 +10,16 @@ FlangeRow is fields.Fields
 data BendRow { bend: Text, angle: Text, radius: Text, deduction: Text, mark: Text }
 BendRow is fields.Fields
 
-pub view FlangeTable(sheet: JobSheet) {
+pub view FlangeTable(layout: Layout) {
   live columns = [
     words("flange", "Flange"), figures("inside", "Inside"), figures("outside", "Outside"),
   ]
-  live table = data_table.table(flange_rows(sheet), row => row.flange, @columns)
+  live table = data_table.table(flange_rows(layout), row => row.flange, @columns)
 
   <data_table.Table class="flanges" table={@table} label="Flanges" cards={false}/>
 }
 
-pub view BendTable(sheet: JobSheet) {
+pub view BendTable(layout: Layout) {
   live columns = [
     words("bend", "Bend"),
     words("angle", "From flat"),
@@ -27,7 +27,7 @@ pub view BendTable(sheet: JobSheet) {
     figures("deduction", "Deduct"),
     figures("mark", "Mark at"),
   ]
-  live table = data_table.table(bend_rows(sheet), row => row.bend, @columns)
+  live table = data_table.table(bend_rows(layout), row => row.bend, @columns)
 
   <data_table.Table class="bends" table={@table} label="Bends" cards={false}/>
 }
@@ -36,9 +36,9 @@ fn words(field: Str, label: Str) -> Column { data_table.column(field, label, sor
 
 fn figures(field: Str, label: Str) -> Column { Column { ..words(field, label), numeric: true } }
 
-fn flange_rows(sheet: JobSheet) -> List<FlangeRow> {
-  List.filled_by(sheet.flanges.size, i => {
-    row = sheet.flanges[i]
+fn flange_rows(layout: Layout) -> List<FlangeRow> {
+  List.filled_by(layout.flanges.size, i => {
+    row = layout.flanges[i]
     FlangeRow {
       flange: "{letter(i)} · {row.flange.name}",
       inside: "{row.inside}",
@@ -47,13 +47,13 @@ fn flange_rows(sheet: JobSheet) -> List<FlangeRow> {
   })
 }
 
-fn bend_rows(sheet: JobSheet) -> List<BendRow> {
-  List.filled_by(sheet.bends.size, i => {
-    line = sheet.bends[i]
+fn bend_rows(layout: Layout) -> List<BendRow> {
+  List.filled_by(layout.bends.size, i => {
+    line = layout.bends[i]
     BendRow {
       bend: "{letter(i)}–{letter(i + 1)}",
       angle: wording.fold(line.bend),
-      radius: "{sheet.job.stock.radius}",
+      radius: "{layout.stock.radius}",
       deduction: "{line.deduction}",
       mark: "{line.mark}",
     }

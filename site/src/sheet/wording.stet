@@ -61,9 +61,9 @@ spec fn line_to_hold(piece: Piece) -> [u8] {
 }
 
 fn held(sheet: JobSheet, part: Part, is_inside: Bool) -> Text {
-  index = sheet.flanges.find_where(row => row.flange.part == part)
+  index = sheet.piece.flanges.find_where(row => row.flange.part == part)
     else panic("the piece has no such part")
-  row = sheet.flanges[index]
+  row = sheet.piece.flanges[index]
   size = if is_inside {
     "{in_decimal(row.inside)} INSIDE"
   } else {
