@@ -52,7 +52,7 @@ table least_drawn(part: Part) -> F64 {
   :top or :floor            => 150.0
   :left_wing or :right_wing => 70.0
   :leg or :side             => 60.0
-  :lip                      => 36.0
+  :lip or :tab              => 36.0
   :drip                     => 17.0
 }
 

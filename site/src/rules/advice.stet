@@ -56,6 +56,7 @@ table subject(part: Part) -> Str {
   :lip        => "The lips are too short"
   :left_wing  => "The left wing is too short"
   :right_wing => "The right wing is too short"
+  :tab        => "The tabs are too short"
 }
 
 fn flange_remedy(job: Job, part: Part) -> Text {

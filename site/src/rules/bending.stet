@@ -21,7 +21,7 @@ pub type Turn = toward | away
 pub data Bend { angle: Angle, turn: Turn }
 
 // What a flange is for. Flanges of the same part get their size from the same answer.
-pub type Part = top | leg | drip | floor | side | lip | left_wing | right_wing
+pub type Part = top | leg | drip | floor | side | lip | left_wing | right_wing | tab
 
 // `fit` is the length of the fit face. An end that has no bend is an edge of the blank.
 pub data Flange { part: Part, name: Text, fit: Inches, start: Bend? = none, end: Bend? = none }
@@ -38,7 +38,12 @@ pub fn Bend.growth(self, stock: Stock) -> Inches {
     :shallow => -1 <= result * 10_000 - stock.thickness * 4142 <= 1
   }
 
-  times_millionths(stock.thickness, @angle.half_tangent)
+  @growth_over(stock.thickness)
+}
+
+// The same, for any two faces that go round the bend this far apart.
+pub fn Bend.growth_over(self, distance: Inches) -> Inches {
+  times_millionths(distance, @angle.half_tangent)
 }
 
 // How far back from the outside corner the curve begins.

@@ -89,6 +89,7 @@ spec fn is_bend_of(piece: Piece, part: Part, bend: Bend?) -> Bool {
     }
     // These share each of their bends with one of the above.
     :leg | :side => true
+    :tab => false
   }
 }
 

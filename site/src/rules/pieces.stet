@@ -48,12 +48,17 @@ pub fn Piece.spare_depth(self) -> Inches? {
     :guard(_) => result is none
   }
 
-  flanges = @flanges()
-  across = try flanges.first_where(flange => flange.part is :top | :floor)
-  down = try flanges.first_where(flange => flange.part is :leg | :side)
+  (across, down) = try channel(@flanges())
 
   // A clearance can use up the whole of an opening, which leaves no width.
   max(across.fit, 0) * depth_per_width - down.fit
+}
+
+// The top and a leg, or the floor and a side.
+pub fn channel(flanges: [Flange]) -> (Flange, Flange)? {
+  across = try flanges.first_where(flange => flange.part is :top | :floor)
+  down = try flanges.first_where(flange => flange.part is :leg | :side)
+  (across, down)
 }
 
 fn Cap.flanges(self) -> List<Flange> {

@@ -53,3 +53,14 @@ pub const sharp_enough_radius: Inches = 0.0625
 
 // The gap left on each side of a wall, so that its cap slips on.
 pub const cap_slip: Inches = 0.0625
+
+// The gap between strapped sections, for the metal to move, and the strap that covers it.
+pub const joint_gap: Inches = 0.25
+pub const strap_length: Inches = 6
+
+// The room for sealant between a piece and its strap or end plate.
+pub const sealant_gap: Inches = 0.0625
+
+// An end plate's tabs, and the least that its rectangle can be each way. Both are outside sizes.
+pub const tab_length: Inches = 1
+pub const least_plate: Inches = 2

@@ -329,7 +329,7 @@ fn with_sizes(job: Job, size_of: fn(Part, Length) -> Length) -> Job {
   Job { ..job, piece }
 }
 
-// A drip edge comes in set sizes, so nothing is measured for it.
+// Drip edges and tabs come in set sizes, so nothing is measured for them.
 pub table measure_for(part: Part) -> Measure? {
   :top        => :wall_width
   :leg        => :cover
@@ -339,6 +339,7 @@ pub table measure_for(part: Part) -> Measure? {
   :lip        => :lip
   :left_wing  => :left_cover
   :right_wing => :right_cover
+  :tab        => none
 }
 
 // Resizing a part is just what the customer does by answering the question that the advice names.

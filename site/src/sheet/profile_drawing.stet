@@ -38,8 +38,7 @@ fn clear_side(profile: Profile, face: Face) -> (Point, F64) {
   is_on_fit_side = match flange.part {
     :floor | :side => true
     :top | :leg | :drip | :lip => false
-    :left_wing => flange.end?.turn == :away
-    :right_wing => flange.start?.turn == :away
+    :left_wing | :right_wing | :tab => (flange.end else flange.start)?.turn == :away
   }
 
   if is_on_fit_side { (face.out.times(-1.0), 16.0) } else { (face.out, profile.thickness + 16.0) }
