@@ -41,6 +41,7 @@ button.chunky:active { translate: 0 3px; box-shadow: none; }
 dialog button { min-height: 3rem; }
 
 .complaint { color: var(--alarm); font-size: 0.9rem; font-weight: 600; line-height: 1.25; }
+.caution { padding: 0.5rem 0.8rem; border: 2px dashed var(--ink); border-radius: 0.6rem; background: white; font-size: 0.95rem; font-weight: 600; }
 
 @media print {
   :root { --paper: white; font-size: 13px; }

@@ -1,6 +1,7 @@
 // The frame of the page, and the step that it shows.
 import icons { Icon }
 import widgets/dialog
+import ./form/joints_step { JointsStep }
 import ./form/object_steps {
   ClearanceStep, CornerStep, EdgesStep, OpeningStep, WallStep, WingsStep,
 }
@@ -66,6 +67,7 @@ view Questions() {
       :metal => <MetalStep/>
       :place => <PlaceStep/>
       :finish => <FinishStep/>
+      :joints => <JointsStep/>
       :customer => <CustomerStep/>
       :purpose | :sheet => {}
     }

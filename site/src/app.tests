@@ -78,7 +78,7 @@ test "only outdoor use leads to finishes, which are remembered" {
   expect tab.texts(role(:alert)) == ["Please pick one."]
 
   click_each(tab, ["Outdoors", "Next", "Powder coat", "Harbor blue", "Back", "Indoors", "Next"])
-  expect question(tab) == "Who is it for?"
+  expect question(tab) == "How should we close it up?"
 
   click_each(tab, ["Back", "Outdoors", "Next"])
   expect tab.is_checked("Powder coat") and tab.is_checked("Harbor blue")
@@ -86,7 +86,7 @@ test "only outdoor use leads to finishes, which are remembered" {
 
 test "the quantity stops at one" {
   tab = with_wall()
-  click_each(tab, ["Place", "Indoors", "Next", "One more"])
+  click_each(tab, ["Place", "Indoors", "Name", "One more"])
   expect tab.texts(css("output")) == ["2"]
   tab.click("One fewer")
   expect tab.is_disabled("One fewer")
@@ -160,7 +160,9 @@ test "every step fits a phone, and a tablet held either way" {
   tab = with_recess()
   tab.resize(each(390, 768, 1024), 800)
   click_each(tab, ["With lips", "Place", "Outdoors", "Next", "Powder coat"])
-  for step in ["Job", "Opening", "Clearance", "Metal", "Place", "Finish", "Name", "Sheet"] {
+  for step in [
+    "Job", "Opening", "Clearance", "Metal", "Place", "Finish", "Joints", "Name", "Sheet",
+  ] {
     tab.click(role(:button, step))
     expect not tab.overflows_horizontally(css("html"))
   }

@@ -11,12 +11,12 @@ pub fn with_wall(width: Str = "7 5/8", length: Str = "8 ft") -> BrowserTab {
   tab
 }
 
-pub fn with_recess(opening: Str = "10", depth: Str = "4") -> BrowserTab {
+pub fn with_recess(opening: Str = "10", depth: Str = "4", length: Str = "30") -> BrowserTab {
   tab = open_tab("/")
   tab.click("Line a recess")
   tab.type("Opening width", opening)
   tab.type("Recess depth", depth)
-  tab.type("Recess length", "30")
+  tab.type("Recess length", length)
   tab.click("Next")
   tab
 }
@@ -34,5 +34,7 @@ pub fn click_each(tab: BrowserTab, labels: [Str]) {
 }
 
 pub fn finish_indoors(tab: BrowserTab) { click_each(tab, ["Place", "Indoors", "Sheet"]) }
+
+pub fn open_joints_outdoors(tab: BrowserTab) { click_each(tab, ["Place", "Outdoors", "Joints"]) }
 
 pub fn question(tab: BrowserTab) -> Text { tab.texts(css("h1")).join("") }

@@ -7,7 +7,7 @@ pub view Choices(legend: Str, children: view()) {
   </fieldset>
 }
 
-// The children are the tile's picture.
+// The children are the tile's picture. Tapping a default chooses it too, though nothing changes.
 pub view Choice(
   group: HtmlName,
   label: Str,
@@ -24,6 +24,7 @@ pub view Choice(
       aria-description={blurb}
       checked={is_chosen}
       on.change={on.choose()}
+      on.click={if is_chosen { on.choose() }}
     />
     children()
     <strong>{label}</strong>

@@ -5,7 +5,7 @@ import ../rules/job { Job }
 pub view EdgeNote(job: Job) {
   radius = job.radius_to_round() else return
 
-  <p class="edge-note">
+  <p class="caution edge-note">
     "Round off any sharp edge under a bend to a {on_tape(radius)} radius, "
     "or the piece will stand slightly off it."
   </p>

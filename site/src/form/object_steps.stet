@@ -48,7 +48,7 @@ pub view OpeningStep() {
   <p>"Measure the recess itself, and take nothing off. We'll do that next."</p>
   <MeasureField measure={:opening} hint="From side to side, where it's narrowest, like 9 3/4"/>
   <MeasureField measure={:depth} hint="From the surface to the floor, where it's shallowest"/>
-  <MeasureField measure={:recess_length} hint="From end to end. The liner is open at both ends"/>
+  <MeasureField measure={:recess_length} hint="From end to end, like 8 ft 6"/>
 }
 
 pub view ClearanceStep() {

@@ -3,7 +3,7 @@
 import json { Json }
 import ./answers_v1 { AnswersV1 }
 import ./inches { Length, read_length }
-import ./job { Color, Job, Quantity, Setting, Snag }
+import ./job { Color, Ends, Job, Joints, Quantity, Setting, Snag }
 import ./job_sheet { JobSheet }
 import ./pieces { Cap, Corner, Guard, Liner, Piece }
 import ./questions { Clearance, Coating, DripSize, Drips, Measure, Place, Purpose, Rim }
@@ -53,13 +53,15 @@ pub Answers is Json {
 }
 
 // Lengths are kept as they were typed. The object's own start blank, so that no default can reach
-// the sheet as if it had been measured.
+// the sheet as if it had been measured. `joints` is none until the customer picks.
 pub data CapAnswers {
   wall_width: Text = "",
   wall_length: Text = "",
   cover: Text = "3",
   drips: Drips = :both,
   drip_size: DripSize = :usual,
+  ends: Ends = :both_open,
+  joints: Joints? = none,
 }
 
 pub data LinerAnswers {
@@ -69,6 +71,8 @@ pub data LinerAnswers {
   clearance: Clearance = :easy,
   rim: Rim = :flush,
   lip: Text = "1",
+  ends: Ends = :both_open,
+  joints: Joints? = none,
 }
 
 // The kind of corner is a fact about the object too, so it starts unchosen.
@@ -92,6 +96,8 @@ pub type Answer =
   | place(Place)
   | coating(Coating)
   | color(Color)
+  | ends(Ends)
+  | joints(Joints)
   | quantity(Quantity)
   | customer(Text)
   | note(Text)
@@ -114,6 +120,15 @@ pub fn Answers.give(edit self, answer: Answer) {
     :place(place) => self == Answers { ..old self, place }
     :coating(coating) => self == Answers { ..old self, coating }
     :color(color) => self == Answers { ..old self, color }
+    :ends(ends) if @purpose == :cap => self
+      == Answers { ..old self, cap: CapAnswers { ..old @cap, ends } }
+    :ends(ends) if @purpose == :liner => self
+      == Answers { ..old self, liner: LinerAnswers { ..old @liner, ends } }
+    :joints(joints) if @purpose == :cap => self
+      == Answers { ..old self, cap: CapAnswers { ..old @cap, joints } }
+    :joints(joints) if @purpose == :liner => self
+      == Answers { ..old self, liner: LinerAnswers { ..old @liner, joints } }
+    :ends(_) | :joints(_) => self == old self
     :quantity(quantity) => self == Answers { ..old self, quantity }
     :customer(customer) => self == Answers { ..old self, customer }
     :note(note) => self == Answers { ..old self, note }
@@ -124,9 +139,9 @@ pub fn Answers.give(edit self, answer: Answer) {
   }
 
   // In particular, nothing that's answered meanwhile touches the branch that was left.
-  claim answer.branch() == :cap or @cap == old @cap
-  claim answer.branch() == :liner or @liner == old @liner
-  claim answer.branch() == :guard or @guard == old @guard
+  claim answer.branch(@purpose) == :cap or @cap == old @cap
+  claim answer.branch(@purpose) == :liner or @liner == old @liner
+  claim answer.branch(@purpose) == :guard or @guard == old @guard
   claim answer is :coating(_) or @coating == old @coating
   claim answer is :color(_) or @color == old @color
   claim answer is :drip_size(_) or @cap.drip_size == old @cap.drip_size
@@ -151,6 +166,11 @@ pub fn Answers.give(edit self, answer: Answer) {
     :place(place) => @place = place
     :coating(coating) => @coating = coating
     :color(color) => @color = color
+    :ends(ends) if @purpose == :cap => @cap.ends = ends
+    :ends(ends) if @purpose == :liner => @liner.ends = ends
+    :joints(joints) if @purpose == :cap => @cap.joints = joints
+    :joints(joints) if @purpose == :liner => @liner.joints = joints
+    :ends(_) | :joints(_) => {}
     :quantity(quantity) => @quantity = quantity
     :customer(name) => @customer = name
     :note(note) => @note = note
@@ -167,6 +187,8 @@ spec fn has_same_choices(one: Answers, other: Answers) -> Bool {
   one == Answers { ..other, cap: one.cap, liner: one.liner, guard: one.guard }
     and (one.cap.drips, one.cap.drip_size) == (other.cap.drips, other.cap.drip_size)
     and (one.liner.clearance, one.liner.rim) == (other.liner.clearance, other.liner.rim)
+    and (one.cap.ends, one.cap.joints) == (other.cap.ends, other.cap.joints)
+    and (one.liner.ends, one.liner.joints) == (other.liner.ends, other.liner.joints)
     and one.guard.corner == other.guard.corner
 }
 
@@ -174,12 +196,13 @@ spec fn differs_only_in_stock(one: Answers, other: Answers) -> Bool {
   one == Answers { ..other, stock: one.stock, earlier_stocks: one.earlier_stocks }
 }
 
-spec fn Answer.branch(self) -> Purpose? {
+spec fn Answer.branch(self, current: Purpose?) -> Purpose? {
   match self {
     :measure(measure, _) => measure.purpose
     :drips(_) | :drip_size(_) => :cap
     :clearance(_) | :rim(_) => :liner
     :corner(_) => :guard
+    :ends(_) | :joints(_) => current
     else => none
   }
 }
@@ -225,6 +248,7 @@ pub fn Answers.snags(self) -> List<Snag> { @job()?.snags() else [] }
 pub fn Answers.job(self) -> Job? {
   claim (result is not none) == @is_measured()
   claim if result is some(job) { is_as_measured(job, self) and is_as_ordered(job, self) }
+  claim if result is some(job) { is_closed_as_chosen(job, self) }
 
   (piece, run) = try match try @purpose {
     :cap => @cap.piece_and_run()
@@ -232,14 +256,35 @@ pub fn Answers.job(self) -> Job? {
     :guard => @guard.piece_and_run()
   }
 
-  Job {
+  job = Job {
     piece,
     run,
     stock: @stock,
     quantity: @quantity,
     setting: @setting(),
+    ends: @ends(),
     customer: @customer,
     note: @note,
+  }
+
+  Job { ..job, joints: if job.has_joints() { @joints() } else { :butted } }
+}
+
+pub fn Answers.ends(self) -> Ends {
+  match @purpose {
+    some(:cap) => @cap.ends
+    some(:liner) => @liner.ends
+    else => :both_open
+  }
+}
+
+// How the sections are joined, if the run is long enough to have several.
+pub fn Answers.joints(self) -> Joints {
+  usual: Joints = if @place == :outdoors { :strapped } else { :butted }
+  match @purpose {
+    some(:cap) => @cap.joints else usual
+    some(:liner) => @liner.joints else usual
+    else => :butted
   }
 }
 
@@ -311,6 +356,17 @@ spec fn is_as_ordered(job: Job, answers: Answers) -> Bool {
     and job.quantity == answers.quantity
     and job.customer == answers.customer
     and job.note == answers.note
+}
+
+spec fn is_closed_as_chosen(job: Job, answers: Answers) -> Bool {
+  (ends, picked) = match job.piece {
+    :cap(_) => (answers.cap.ends, answers.cap.joints)
+    :liner(_) => (answers.liner.ends, answers.liner.joints)
+    :guard(_) => return job.ends == :both_open and job.joints == :butted
+  }
+
+  wants_straps = picked == :strapped or (picked is none and answers.place == :outdoors)
+  job.ends == ends and (job.joints == :strapped) == (wants_straps and job.has_joints())
 }
 
 fn Answers.setting(self) -> Setting {

@@ -1,5 +1,6 @@
 // The promise about the branches that a customer has left, proved for whatever was said on them.
 import ./answers { Answer, Answers, CapAnswers, LinerAnswers }
+import ./job { Joints }
 import ./pieces { Corner }
 import ./steps { reachable }
 
@@ -17,6 +18,13 @@ pub proof fn abandoned_answers_are_ignored(answers: Answers, other: Answers) {
 
   spec liner = LinerAnswers { ..answers.liner, lip: other.liner.lip }
   claim answers.liner.rim == :lips or end_alike(answers, Answers { ..answers, liner })
+}
+
+// Nor do the joints that were picked, once the run is too short to have any.
+pub proof fn a_short_run_ignores_its_joints(answers: Answers, joints: Joints) {
+  claim if answers.job() is some(job) and not job.has_joints() {
+    end_alike(answers, answers.after(:joints(joints)))
+  }
 }
 
 spec fn end_alike(one: Answers, other: Answers) -> Bool {

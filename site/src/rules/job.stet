@@ -2,7 +2,7 @@
 import ./bending { Flange, Part, blank_length }
 import ./inches { Inches, Length, up_to_tape }
 import ./pieces { Piece }
-import ./shop { Stock, least_length, sharp_enough_radius, sheet_width }
+import ./shop { Stock, brake_length, least_length, sharp_enough_radius, sheet_width }
 
 pub type Quantity = Int where 1 <= it <= 99
 
@@ -20,6 +20,17 @@ pub type Finish = bare | clear | powder(Color)
 // Only a piece that goes outdoors has a finish.
 pub type Setting = indoors | outdoors(Finish)
 
+pub table Ends | label: Str    | plates: Int {
+  both_open    | "Both open"   | 0
+  one_closed   | "One closed"  | 1
+  both_closed  | "Both closed" | 2
+}
+
+pub table Joints | label: Str | blurb: Str {
+  butted         | "Butted"   | "The sections meet end to end"
+  strapped       | "Strapped" | "A strap seals each joint"
+}
+
 // `run` is the length of the wall, the recess or the corner, and `quantity` is how many there are.
 pub data Job {
   piece: Piece,
@@ -27,6 +38,8 @@ pub data Job {
   stock: Stock,
   quantity: Quantity = 1,
   setting: Setting = :indoors,
+  ends: Ends = :both_open,
+  joints: Joints = :butted,
   customer: Text = "",
   note: Text = "",
 }
@@ -88,6 +101,21 @@ pub fn Job.blank_length(self) -> Inches { blank_length(@piece.flanges(), @stock)
 // How much metal goes along the object. A liner has its clearance at each end too.
 pub fn Job.metal_run(self) -> Inches {
   if @piece is :liner(liner) { @run - liner.clearance * 2 } else { @run }
+}
+
+// Whether there are joints that could be strapped. A guard's never are.
+pub fn Job.has_joints(self) -> Bool {
+  claim result == match @piece {
+    :cap(_) => @run > 120
+    :liner(liner) => @run - liner.clearance * 2 > 120
+    :guard(_) => false
+  }
+
+  @piece is not :guard(_) and @metal_run() > brake_length
+}
+
+pub fn Job.lets_water_in(self) -> Bool {
+  @has_joints() and @joints == :butted and @setting is :outdoors(_)
 }
 
 // Sizes are worked to sharp corners, so an edge that a wide bend wraps has to be rounded to match.

@@ -13,6 +13,7 @@ pub table Step | label: Str  | question: Str {
   metal        | "Metal"     | "Which metal, and how thick?"
   place        | "Place"     | "Where will it live?"
   finish       | "Finish"    | "How should it face the weather?"
+  joints       | "Joints"    | "How should we close it up?"
   customer     | "Name"      | "Who is it for?"
   sheet        | "Sheet"     | "Your job sheet"
 }
@@ -24,6 +25,7 @@ pub fn path(answers: Answers) -> List<Step> {
   claim result.has(:corner) == (answers.purpose == :guard)
     and result.has(:wings) == result.has(:corner)
   claim result.has(:finish) == (answers.place == :outdoors)
+  claim result.has(:joints) == (answers.purpose == :cap or answers.purpose == :liner)
   claim are_in_order(result)
 
   var steps: List<Step> = match answers.purpose {
@@ -35,6 +37,7 @@ pub fn path(answers: Answers) -> List<Step> {
 
   steps.extend([:metal, :place])
   if answers.place == :outdoors { steps.push(:finish) }
+  if answers.purpose is some(:cap | :liner) { steps.push(:joints) }
   steps.extend([:customer, :sheet])
   steps
 }
@@ -88,6 +91,6 @@ pub fn Step.measures(self, answers: Answers) -> List<Measure> {
     :clearance => if answers.liner.rim == :lips { [:lip] } else { [] }
     :corner => [:corner_height]
     :wings => [:left_cover, :right_cover]
-    :purpose | :metal | :place | :finish | :customer | :sheet => []
+    :purpose | :metal | :place | :finish | :joints | :customer | :sheet => []
   }
 }

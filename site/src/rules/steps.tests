@@ -1,6 +1,6 @@
 test "an outdoor liner's path" {
   expect path(Answers { purpose: :liner, place: :outdoors })
-    == [:purpose, :opening, :clearance, :metal, :place, :finish, :customer, :sheet]
+    == [:purpose, :opening, :clearance, :metal, :place, :finish, :joints, :customer, :sheet]
 }
 
 test "nobody gets past a step that needs an answer" {

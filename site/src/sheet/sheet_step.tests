@@ -15,6 +15,7 @@ fn rows(cells: [Text], width: Int) -> List<Text> {
 test "a painted cap for two long walls, from the first step to the last" {
   tab = with_wall(length: "15 ft")
   click_each(tab, ["Next", "Next", "Outdoors", "Next", "Powder coat", "Forest green", "Next"])
+  click_each(tab, ["Butted", "Next"])
   tab.type("Your name and phone", "Rosa 555-0142")
   tab.type("Anything else the shop should know?", "By Friday")
   click_each(tab, ["One more", "Next"])
@@ -109,7 +110,7 @@ test "the blank for four long, lipped liners is one section, with each of its ow
   tab = with_recess()
   click_each(tab, ["With lips", "Opening"])
   tab.type("Recess length", "25 ft 1/4")
-  click_each(tab, ["Place", "Indoors", "Next", "One more", "One more", "One more", "Next"])
+  click_each(tab, ["Place", "Indoors", "Name", "One more", "One more", "One more", "Next"])
 
   // The outsides are 1.1526, 3.9026 and 9.75 and then the same back, and each bend takes 0.0499.
   expect tab.texts(css("dd"))[2..6]
