@@ -7,7 +7,7 @@ import ./inches { Length, on_tape }
 import ./job { Job, Snag }
 import ./pieces { Piece }
 import ./questions { Measure }
-import ./shop { least_length, sheet_width }
+import ./shop { least_length, least_plate, sheet_width }
 import ./sizes { excess_width, least_run, lengthened, measure_for, remedy_for, least_size, resized }
 import ./trims { Trim, lightest_trim, trimmed }
 
@@ -19,44 +19,70 @@ pub fn advise(answers: Answers) -> List<Advice> {
   claim every i, snag in answers.snags() { result[i].fixes == fixes_for(answers, snag) }
 
   job = answers.job() else return []
-  job.snags().map(snag => Advice { ..explain(job, snag), fixes: fixes_for(answers, snag) })
+  job.snags().map(snag => Advice {
+    title: title(snag),
+    reason: reason(job, snag),
+    remedy: remedy(job, snag),
+    fixes: fixes_for(answers, snag),
+  })
 }
 
-fn explain(job: Job, snag: Snag) -> Advice {
+fn title(snag: Snag) -> Text {
   match snag {
-    :short_flange(part) => Advice {
-      title: "{subject(part)} to bend",
-      reason: "To bend {job.stock.label()}, we need {on_tape(job.stock.least_flange)} to grip.",
-      remedy: flange_remedy(job, part),
-    }
-    :deep_channel => Advice {
-      title: "The channel is too deep to bend",
-      reason: "Our tools reach into a channel that's up to twice as deep as it's wide.",
-      remedy: if job.piece is :cap(_) { cover_remedy(job) } else { recess_limit(job) },
-    }
-    :wide_blank => Advice {
-      title: "That's more than one sheet of metal",
-      reason: "Flat, it's {on_tape(job.blank_length())} across. A sheet is {on_tape(sheet_width)}.",
-      remedy: "{on_tape(excess_width(job))} has to come off. {way_to_make_room(job)}",
-    }
-    :short_run => Advice {
-      title: "The piece is too short to hold",
-      reason: "Our machine takes pieces from {on_tape(least_length)} long.",
-      remedy: run_remedy(job),
-    }
+    :short_flange(part) => "The {shortness(part)} to bend"
+    :deep_channel => "The channel is too deep to bend"
+    :wide_blank => "That's more than one sheet of metal"
+    :short_run => "The piece is too short to hold"
+    :short_strap_flange(part) => "The strap's {shortness(part)} to bend"
+    :deep_strap => "The strap is too deep to bend"
+    :wide_strap => "The strap is more than one sheet of metal"
+    :small_plate => "The end plate is too small to bend"
   }
 }
 
-table subject(part: Part) -> Str {
-  :top        => "The top is too narrow"
-  :leg        => "The legs are too short"
-  :drip       => "The drip edge is too short"
-  :floor      => "The floor is too narrow"
-  :side       => "The sides are too short"
-  :lip        => "The lips are too short"
-  :left_wing  => "The left wing is too short"
-  :right_wing => "The right wing is too short"
-  :tab        => "The tabs are too short"
+table shortness(part: Part) -> Str {
+  :top        => "top is too narrow"
+  :leg        => "legs are too short"
+  :drip       => "drip edge is too short"
+  :floor      => "floor is too narrow"
+  :side       => "sides are too short"
+  :lip        => "lips are too short"
+  :left_wing  => "left wing is too short"
+  :right_wing => "right wing is too short"
+  :tab        => "tabs are too short"
+}
+
+fn reason(job: Job, snag: Snag) -> Text {
+  match snag {
+    :short_flange(_) | :short_strap_flange(_) =>
+      "To bend {job.stock.label()}, we need {on_tape(job.stock.least_flange)} to grip."
+    :deep_channel | :deep_strap =>
+      "Our tools reach into a channel that's up to twice as deep as it's wide."
+    :wide_blank | :wide_strap => {
+      blank = if snag == :wide_blank { job.blank_length() } else { job.widest_blank() }
+      "Flat, it's {on_tape(blank)} across. A sheet is {on_tape(sheet_width)}."
+    }
+    :short_run => "Our machine takes pieces from {on_tape(least_length)} long."
+    :small_plate => "An end plate has to be at least {on_tape(least_plate)} each way, outside."
+  }
+}
+
+fn remedy(job: Job, snag: Snag) -> Text {
+  match snag {
+    :short_flange(part) | :short_strap_flange(part) => flange_remedy(job, part)
+    :deep_channel | :deep_strap => if job.piece is :cap(_) {
+      cover_remedy(job)
+    } else {
+      recess_limit(job)
+    }
+    :wide_blank | :wide_strap =>
+      "{on_tape(excess_width(job))} has to come off. {way_to_make_room(job)}"
+    :short_run => run_remedy(job)
+    :small_plate => Part.all
+      .filter(part => job.has_small_plate(part))
+      .map(part => flange_remedy(job, part))
+      .join(" ")
+  }
 }
 
 fn flange_remedy(job: Job, part: Part) -> Text {
@@ -75,15 +101,22 @@ fn flange_remedy(job: Job, part: Part) -> Text {
       "{question}: {on_tape(least)} is needed, and then it's {on_tape(excess_width(job))} "
         + "too wide for one sheet of metal. {way_to_make_room(job)}"
     }
-    :too_deep(least) => "{question}: {on_tape(least)} is needed, {no_size_would_do}"
+    :too_deep(least) => "{question}: {on_tape(least)} is needed, {no_size_would_do(job)}"
   }
 }
 
-const no_size_would_do = "but no size would do while the channel is this deep."
+fn no_size_would_do(job: Job) -> Text {
+  culprit = if job.has_deep_channel() { "channel" } else { "strap" }
+  "but no size would do while the {culprit} is this deep."
+}
 
 fn run_remedy(job: Job) -> Text {
   run = "A run of {on_tape(least_run(job))} or more"
-  if job.has_deep_channel() { "{run} is needed, {no_size_would_do}" } else { "{run} would work." }
+  if job.has_deep_channel() {
+    "{run} is needed, {no_size_would_do(job)}"
+  } else {
+    "{run} would work."
+  }
 }
 
 fn cover_remedy(job: Job) -> Text {
@@ -125,7 +158,7 @@ fn way_to_make_room(job: Job) -> Text {
 // Advice allows for a narrow top or floor being widened. It has to say so where the advised job
 // would otherwise be too deep.
 fn proviso(advised: Job) -> Text {
-  if not advised.has_deep_channel() { return "" }
+  if advised.is_within_reach() { return "" }
   (part, object) = if advised.piece is :cap(_) {
     (Part.top, "wall")
   } else {

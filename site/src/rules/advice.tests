@@ -163,13 +163,14 @@ test "the size that's advised works, and a sixteenth less doesn't" (
 
     measure = measure_for(part) else panic("only a drip edge has no measure")
     least = sizes.least_size(job, part) else panic("a short flange has no advice")
-    expect not has_snag(answers.after(:measure(measure, on_tape(least))), snag)
-    expect has_snag(answers.after(:measure(measure, on_tape(least - sixteenth))), snag)
+    expect not is_short(answers.after(:measure(measure, on_tape(least))), part)
+    expect is_short(answers.after(:measure(measure, on_tape(least - sixteenth))), part)
   }
 }
 
-fn has_snag(answers: Answers, snag: Snag) -> Bool {
-  (answers.job() else panic("the advice can't be typed in")).snags().has(snag)
+fn is_short(answers: Answers, part: Part) -> Bool {
+  job = answers.job() else panic("the advice can't be typed in")
+  job.snags().has(:short_flange(part)) or job.has_small_plate(part)
 }
 
 // For each purpose, the question about the object's length, and one that sizes just one flange.
@@ -254,10 +255,10 @@ test "advice on a wide blank leads to a sheet for the same object, if any cover 
   expect remedies.all(words => words.contains("would ") == is_possible)
 }
 
-// Tries each cover up to an inch, which any stock can bend, with no drip edges or lips.
+// Tries each cover up to 2 in, which suits any stock and end plate, with no drip edges or lips.
 fn some_cover_fits(answers: Answers) -> Bool {
   var plain = answers.after(:drips(:neither)).after(:rim(:flush))
-  for marks in 1..=16 {
+  for marks in 1..=32 {
     for measure in Measure.all.filter(it => not it.is_fact) {
       plain.give(:measure(measure, "{sixteenth * marks}"))
     }

@@ -10,11 +10,11 @@ pub fn depth_limit(job: Job) -> Inches {
 
   claim result.units % 625 == 0
   claim every size: Length {
-    if size <= result { not with_depth(job, size).is_too_deep() }
+    if size <= result { not with_depth(job, size).is_too_deep_anywhere() }
   }
 
   claim every size: Length {
-    if size >= result + 0.0625 { with_depth(job, size).is_too_deep() }
+    if size >= result + 0.0625 { with_depth(job, size).is_too_deep_anywhere() }
   }
 
   spare = with_depth(job, 1).piece.spare_depth() else panic("only a guard has no channel")
@@ -27,12 +27,12 @@ pub fn greatest_depth(job: Job) -> Inches? {
   require job.piece is not :guard(_)
 
   spec shallow = with_depth(job, sixteenth)
-  spec is_too_narrow = shallow.is_too_short(:top) or shallow.is_too_short(:floor)
+  spec is_too_narrow = shallow.is_too_short_anywhere(:top) or shallow.is_too_short_anywhere(:floor)
   claim every size: Length {
     if result == size {
       has_workable_profile(with_depth(lengthened(shallow), size))
         and not is_too_narrow
-        and not with_depth(job, size).is_too_deep()
+        and not with_depth(job, size).is_too_deep_anywhere()
     }
   }
 
@@ -45,9 +45,7 @@ pub fn greatest_depth(job: Job) -> Inches? {
 
   // No stock can bend a sixteenth, so its remedy has all the depths that would work.
   shallowest = with_depth(job, sixteenth)
-  if (shallowest.short_flange(:top) else shallowest.short_flange(:floor)) is not none {
-    return none
-  }
+  if shallowest.needs_more(:top) or shallowest.needs_more(:floor) { return none }
 
   :between(_, most) = try remedy_for(shallowest, deep_part(job)) else return none
   most

@@ -3,10 +3,10 @@
 import ./answers { Answer, Answers }
 import ./bending { Part }
 import ./depths { depth_limit, greatest_depth }
-import ./inches { on_tape }
+import ./inches { Inches, down_to_tape, on_tape, up_to_tape }
 import ./job { Job, Snag }
 import ./questions { Clearance, DripSize }
-import ./shop { Stock }
+import ./shop { Stock, least_plate, sheet_width }
 import ./sizes { least_size, measure_for }
 
 pub data Fix { key label: Text, answer: Answer }
@@ -49,11 +49,16 @@ fn ideas(job: Job, snag: Snag) -> List<List<Fix>> {
     :deep_channel => [less_cover(job), tighter_fits()]
     :wide_blank => [[no_drips], [no_lips]]
     :short_run => [tighter_fits()]
+    :short_strap_flange(_) | :deep_strap => [tighter_fits(), nearest_stocks(job.stock), [no_straps]]
+    :wide_strap => [cover_for_strap(job), nearest_stocks(job.stock), [no_straps]]
+    :small_plate => [cover_for_plate(job), tighter_fits(), nearest_stocks(job.stock), [no_plates]]
   }
 }
 
 const no_drips = Fix { label: "Leave off the drip edges", answer: :drips(:neither) }
 const no_lips = Fix { label: "Leave off the lips", answer: :rim(:flush) }
+const no_straps = Fix { label: "Butt the joints", answer: :joints(:butted) }
+const no_plates = Fix { label: "Leave the ends open", answer: :ends(:both_open) }
 
 fn larger_drips() -> List<Fix> {
   DripSize.all.map(size => {
@@ -70,7 +75,18 @@ fn tighter_fits() -> List<Fix> {
 // Keeping the customer's metal matters most, and then keeping its thickness.
 fn other_stocks(chosen: Stock) -> List<Fix> {
   by_likeness = Stock.all.sorted_by(stock => (stock.metal != chosen.metal, -stock.thickness.units))
-  by_likeness.map(stock => Fix { label: "Switch to {stock.label()}", answer: :stock(stock) })
+  by_likeness.map(switch_to)
+}
+
+// A strap or a plate changes size with the thickness, so it may need thicker metal or thinner.
+fn nearest_stocks(chosen: Stock) -> List<Fix> {
+  Stock.all
+    .sorted_by(it => (it.metal != chosen.metal, (it.thickness - chosen.thickness).abs()))
+    .map(switch_to)
+}
+
+fn switch_to(stock: Stock) -> Fix {
+  Fix { label: "Switch to {stock.label()}", answer: :stock(stock) }
 }
 
 fn more_cover(job: Job, part: Part) -> List<Fix> {
@@ -81,6 +97,21 @@ fn more_cover(job: Job, part: Part) -> List<Fix> {
 
 fn less_cover(job: Job) -> List<Fix> {
   if job.piece is not :cap(_) { return [] }
-  most = on_tape(greatest_depth(job) else depth_limit(job))
-  [Fix { label: "Cover {most}", answer: :measure(:cover, most) }]
+  [cap_cover(greatest_depth(job) else depth_limit(job))]
+}
+
+fn cover_for_strap(job: Job) -> List<Fix> {
+  :cap(cap) = job.piece else return []
+  cut_from_each_leg = Inches.units((job.widest_blank() - sheet_width).units.ceil_div(2))
+  [cap_cover(down_to_tape(cap.cover - cut_from_each_leg))]
+}
+
+fn cover_for_plate(job: Job) -> List<Fix> {
+  :cap(cap) = job.piece else return []
+  plate = job.plate() else return []
+  [cap_cover(up_to_tape(cap.cover + least_plate - plate.height.outside(job.stock)))]
+}
+
+fn cap_cover(size: Inches) -> Fix {
+  Fix { label: "Cover {on_tape(size)}", answer: :measure(:cover, on_tape(size)) }
 }

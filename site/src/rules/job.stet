@@ -1,8 +1,9 @@
 // A whole order, and what could stop the shop from making it.
 import ./bending { Flange, Part, blank_length }
+import ./fittings { Plate, plate_for, strap_for }
 import ./inches { Inches, Length, up_to_tape }
-import ./pieces { Piece }
-import ./shop { Stock, brake_length, least_length, sharp_enough_radius, sheet_width }
+import ./pieces { Piece, spare_depth_of }
+import ./shop { Stock, brake_length, least_length, least_plate, sharp_enough_radius, sheet_width }
 
 pub type Quantity = Int where 1 <= it <= 99
 
@@ -47,13 +48,35 @@ pub data Job {
 // The shop's limits as the claims state them, with no help from the code that looks for snags.
 pub spec fn Job.can_be_made(self) -> Bool {
   is_bendable = every flange in @piece.flanges() { flange.outside(@stock) >= @stock.least_flange }
-  is_bendable and not @is_too_deep() and @blank_length() <= 48 and @metal_run() >= 2
+  is_bendable
+    and (every part: Part {
+      not @is_strap_too_short(part) and not @is_plate_too_small(part)
+    })
+    and not @is_too_deep_anywhere()
+    and @widest_blank() <= 48
+    and @metal_run() >= 2
 }
 
 pub spec fn Job.is_too_short(self, part: Part) -> Bool {
   any flange in @piece.flanges() {
     flange.part == part and flange.outside(@stock) < @stock.least_flange
   }
+}
+
+pub spec fn Job.is_strap_too_short(self, part: Part) -> Bool {
+  @has_straps() and any flange in strap_for(@piece, @stock) {
+    flange.part == part and flange.outside(@stock) < @stock.least_flange
+  }
+}
+
+pub spec fn Job.is_plate_too_small(self, part: Part) -> Bool {
+  plate = @plate() else return false
+  (plate.width.part == part and plate.width.outside(@stock) < 2)
+    or (plate.height.part == part and plate.height.outside(@stock) < 2)
+}
+
+pub spec fn Job.is_too_short_anywhere(self, part: Part) -> Bool {
+  @is_too_short(part) or @is_strap_too_short(part) or @is_plate_too_small(part)
 }
 
 // A channel is at most twice as deep as it's wide, on the face that touches the object.
@@ -68,7 +91,24 @@ pub spec fn Job.is_too_deep(self) -> Bool {
   }
 }
 
-pub type Snag = short_flange(Part) | deep_channel | wide_blank | short_run
+// A cap's strap gains more in width than in depth, so only a liner's can be too deep by itself.
+pub spec fn Job.is_too_deep_anywhere(self) -> Bool {
+  :liner(liner) = @piece else return @is_too_deep()
+  inset = @stock.thickness + 0.0625
+  side = liner.depth - (if liner.lip is none { inset } else { liner.clearance })
+  floor = liner.opening - liner.clearance * 2 - inset * 2
+  @is_too_deep() or (@has_straps() and side > 0 and side > floor * 2)
+}
+
+pub type Snag =
+  | short_flange(Part)
+  | deep_channel
+  | wide_blank
+  | short_run
+  | short_strap_flange(Part)
+  | deep_strap
+  | wide_strap
+  | small_plate
 
 pub fn Job.snags(self) -> List<Snag> {
   claim result.is_empty() == @can_be_made()
@@ -77,6 +117,21 @@ pub fn Job.snags(self) -> List<Snag> {
   claim result.has(:wide_blank) == (@blank_length() > 48)
   claim result.has(:short_run) == (@metal_run() < 2)
 
+  // A problem that the piece has isn't repeated for its strap.
+  claim every part: Part {
+    result.has(:short_strap_flange(part)) == (@is_strap_too_short(part) and not @is_too_short(part))
+  }
+
+  claim result.has(:deep_strap) == (@is_too_deep_anywhere() and not @is_too_deep())
+  claim result.has(:wide_strap) == (@blank_length() <= 48 < @widest_blank())
+  claim result.has(:small_plate) == any part: Part { @is_plate_too_small(part) }
+
+  var snags = @piece_snags() + @strap_snags()
+  if Part.all.any(part => @has_small_plate(part)) { snags.push(:small_plate) }
+  snags
+}
+
+fn Job.piece_snags(self) -> List<Snag> {
   short_parts = Part.all.filter(part => @short_flange(part) is not none)
   var snags = short_parts.map(part => Snag.short_flange(part))
   if @has_deep_channel() { snags.push(:deep_channel) }
@@ -85,9 +140,37 @@ pub fn Job.snags(self) -> List<Snag> {
   snags
 }
 
+fn Job.strap_snags(self) -> List<Snag> {
+  short_parts = Part.all.filter(part => @has_short_strap(part) and @short_flange(part) is none)
+  var snags = short_parts.map(part => Snag.short_strap_flange(part))
+  if not @is_within_reach() and not @has_deep_channel() { snags.push(:deep_strap) }
+  if @blank_length() <= sheet_width < @widest_blank() { snags.push(:wide_strap) }
+  snags
+}
+
 // A flange of this part that's too short for the brake to grip, if there is one.
 pub fn Job.short_flange(self, part: Part) -> Flange? {
   @piece.flanges().first_where(it => it.part == part and it.outside(@stock) < @stock.least_flange)
+}
+
+fn Job.has_short_strap(self, part: Part) -> Bool {
+  claim result == @is_strap_too_short(part)
+
+  strap = @strap() else return false
+  strap.any(it => it.part == part and it.outside(@stock) < @stock.least_flange)
+}
+
+pub fn Job.has_small_plate(self, part: Part) -> Bool {
+  claim result == @is_plate_too_small(part)
+
+  plate = @plate() else return false
+  [plate.width, plate.height].any(it => it.part == part and it.outside(@stock) < least_plate)
+}
+
+pub fn Job.needs_more(self, part: Part) -> Bool {
+  claim result == @is_too_short_anywhere(part)
+
+  @short_flange(part) is not none or @has_short_strap(part) or @has_small_plate(part)
 }
 
 pub fn Job.has_deep_channel(self) -> Bool {
@@ -96,7 +179,27 @@ pub fn Job.has_deep_channel(self) -> Bool {
   @piece.spare_depth() is some(spare) and spare < 0
 }
 
+// Whether the tools reach into both the piece and its strap.
+pub fn Job.is_within_reach(self) -> Bool {
+  claim result == not @is_too_deep_anywhere()
+
+  spare = @spare_depth() else return true
+  spare >= 0
+}
+
+pub fn Job.spare_depth(self) -> Inches? {
+  spare = try @piece.spare_depth()
+  strap = @strap() else return spare
+  min(spare, try spare_depth_of(strap))
+}
+
 pub fn Job.blank_length(self) -> Inches { blank_length(@piece.flanges(), @stock) }
+
+// A plate that's large enough to make never has a wider blank than its piece.
+pub fn Job.widest_blank(self) -> Inches {
+  strap = @strap() else return @blank_length()
+  max(@blank_length(), blank_length(strap, @stock))
+}
 
 // How much metal goes along the object. A liner has its clearance at each end too.
 pub fn Job.metal_run(self) -> Inches {
@@ -112,6 +215,16 @@ pub fn Job.has_joints(self) -> Bool {
   }
 
   @piece is not :guard(_) and @metal_run() > brake_length
+}
+
+pub fn Job.has_straps(self) -> Bool { @has_joints() and @joints == :strapped }
+
+pub fn Job.strap(self) -> List<Flange>? {
+  if @has_straps() { strap_for(@piece, @stock) } else { none }
+}
+
+pub fn Job.plate(self) -> Plate? {
+  if @ends == :both_open { none } else { plate_for(@piece, @stock) }
 }
 
 pub fn Job.lets_water_in(self) -> Bool {

@@ -48,7 +48,11 @@ pub fn Piece.spare_depth(self) -> Inches? {
     :guard(_) => result is none
   }
 
-  (across, down) = try channel(@flanges())
+  spare_depth_of(@flanges())
+}
+
+pub fn spare_depth_of(flanges: [Flange]) -> Inches? {
+  (across, down) = try channel(flanges)
 
   // A clearance can use up the whole of an opening, which leaves no width.
   max(across.fit, 0) * depth_per_width - down.fit

@@ -1,12 +1,13 @@
-// The sizes that would work in place of one that's too short to bend.
+// The sizes that would work in place of one that's too short to bend. A size only works if it
+// suits the job's strap and end plate as well as its piece.
 import ./answers { Answers }
-import ./bending { Part }
+import ./bending { Flange, Part }
 import ./formulas
 import ./inches { Inches, Length, down_to_tape, up_to_tape }
 import ./job { Job }
 import ./pieces { Cap, Guard, Liner, Piece }
 import ./questions { DripSize, Measure }
-import ./shop { depth_per_width, least_length, sheet_width }
+import ./shop { Stock, depth_per_width, least_length, least_plate, sheet_width }
 
 // `too_wide` means that even the least size takes the blank past a sheet's width. `too_deep` means
 // that it leaves the channel too deep, as does any other size that fits a sheet.
@@ -17,7 +18,7 @@ pub type Remedy =
 
 // Each remedy leaves room for the job's other short parts to be lengthened too.
 pub fn remedy_for(job: Job, part: Part) -> Remedy? {
-  claim (result is not none) == job.is_too_short(part)
+  claim (result is not none) == job.is_too_short_anywhere(part)
   claim if result is some(:too_wide(least) | :too_deep(least)) { least_size(job, part) == least }
 
   // Whoever follows the advice isn't then told that a flange is too short, the channel too deep or
@@ -37,15 +38,17 @@ pub fn remedy_for(job: Job, part: Part) -> Remedy? {
     }
   }
 
-  claim if result is some(:too_wide(_)) { lengthened(job).blank_length() > 48 }
-  claim if result is some(:too_deep(_)) { lengthened(job).is_too_deep() }
+  claim if result is some(:too_wide(_)) { lengthened(job).widest_blank() > 48 }
+  claim if result is some(:too_deep(_)) { lengthened(job).is_too_deep_anywhere() }
 
   least = try least_size(job, part)
   bendable = lengthened(job)
 
   proof formulas.agree_with(job)
   prove every size: Length {
-    if size < least and is_choice(part, size) { resized(bendable, part, size).is_too_short(part) }
+    if size < least and is_choice(part, size) {
+      resized(bendable, part, size).is_too_short_anywhere(part)
+    }
   } by {
     formulas.agree_with(resized(job, part, size))
     formulas.agree_with(resized(bendable, part, size))
@@ -56,7 +59,7 @@ pub fn remedy_for(job: Job, part: Part) -> Remedy? {
 
 // Which sizes would work, from the least that the brake can grip upward.
 fn remedy_from(job: Job, part: Part, least: Length) -> Remedy {
-  proved require every other: Part { not job.is_too_short(other) }
+  proved require every other: Part { not job.is_too_short_anywhere(other) }
   proved require resized(job, part, least) == job
   proved require formulas.copies(job.piece, part) > 0 and is_choice(part, least)
 
@@ -64,8 +67,8 @@ fn remedy_from(job: Job, part: Part, least: Length) -> Remedy {
     :between(from, most) => from <= most and every size: Length {
       if from <= size <= most { has_workable_profile(resized(job, part, size)) }
     }
-    :too_wide(needed) => needed == least and job.blank_length() > 48
-    :too_deep(needed) => needed == least and job.is_too_deep()
+    :too_wide(needed) => needed == least and job.widest_blank() > 48
+    :too_deep(needed) => needed == least and job.is_too_deep_anywhere()
   }
 
   claim every size: Length {
@@ -75,35 +78,39 @@ fn remedy_from(job: Job, part: Part, least: Length) -> Remedy {
   }
 
   proof growing_lengthens(job, part, least)
-  if job.blank_length() > sheet_width { return :too_wide(least) }
+  if job.widest_blank() > sheet_width { return :too_wide(least) }
 
   start = size_to_reach_in(job, part, least) else return :too_deep(least)
   opened = resized(job, part, start)
   prove every size: Length { resized(opened, part, size) == resized(job, part, size) }
   proof growing_lengthens(opened, part, start)
-  if opened.blank_length() > sheet_width { return :too_deep(least) }
+  if opened.widest_blank() > sheet_width { return :too_deep(least) }
 
   :between(start, greatest_size(opened, part, start))
 }
 
 // The least that a part can grow to for the tools to reach in. Only a top or a floor can help.
 fn size_to_reach_in(job: Job, part: Part, given: Length) -> Length? {
-  proved require not job.is_too_short(part) and resized(job, part, given) == job
+  proved require not job.is_too_short_anywhere(part) and resized(job, part, given) == job
   proved require formulas.copies(job.piece, part) > 0 and is_choice(part, given)
 
   claim if result is some(least) {
-    least >= given and is_choice(part, least) and not resized(job, part, least).is_too_deep()
+    least >= given
+      and is_choice(part, least)
+      and not resized(job, part, least).is_too_deep_anywhere()
   }
 
-  claim if result != given { job.is_too_deep() }
+  claim if result != given { job.is_too_deep_anywhere() }
   claim every size: Length {
-    if size >= given and is_choice(part, size) and not resized(job, part, size).is_too_deep() {
+    if size >= given
+        and is_choice(part, size)
+        and not resized(job, part, size).is_too_deep_anywhere() {
       result is some(least) and least <= size
     }
   }
 
   proof formulas.agree_with(job)
-  spare = job.piece.spare_depth() else return given
+  spare = job.spare_depth() else return given
   if spare >= 0 { return given }
   if part is not (:top | :floor) { return none }
   Length(up_to_tape(given + Inches.units((-spare.units).ceil_div(depth_per_width))))
@@ -124,10 +131,10 @@ fn greatest_size(job: Job, part: Part, given: Length) -> Inches {
     if size > result and is_choice(part, size) { is_too_large(resized(job, part, size)) }
   }
 
-  spare = sheet_width - job.blank_length()
+  spare = sheet_width - job.widest_blank()
   count = job.piece.flanges().count(flange => flange.part == part)
   var growth = Inches.units(spare.units / count)
-  if part is :leg | :side and job.piece.spare_depth() is some(depth) { growth = min(growth, depth) }
+  if part is :leg | :side and job.spare_depth() is some(depth) { growth = min(growth, depth) }
   limit = given + growth
 
   proof formulas.agree_with(job)
@@ -163,18 +170,21 @@ proof fn growing_lengthens(job: Job, part: Part, given: Length) {
 }
 
 spec fn is_no_shorter(grown: Job, job: Job) -> Bool {
-  formulas.blank(grown) >= job.blank_length()
-    and every part: Part { job.is_too_short(part) or not grown.is_too_short(part) }
+  formulas.blank(grown) >= job.widest_blank() and every part: Part {
+    job.is_too_short_anywhere(part) or not grown.is_too_short_anywhere(part)
+  }
 }
 
 proof fn growing_uses_spare_metal(job: Job, part: Part, given: Length, size: Length) {
   spec grown = resized(job, part, size)
   spec is_growing = resized(job, part, given) == job and size >= given
   claim if is_growing {
-    every other: Part { job.is_too_short(other) or not grown.is_too_short(other) }
+    every other: Part {
+      job.is_too_short_anywhere(other) or not grown.is_too_short_anywhere(other)
+    }
   }
 
-  claim grown.blank_length() == formulas.blank(grown)
+  claim grown.widest_blank() == formulas.blank(grown)
   claim if is_growing {
     formulas.blank(grown) == formulas.blank(job) + (size - given) * formulas.copies(job.piece, part)
   }
@@ -184,22 +194,22 @@ proof fn growing_uses_spare_metal(job: Job, part: Part, given: Length, size: Len
 }
 
 pub spec fn has_workable_profile(job: Job) -> Bool {
-  job.blank_length() <= 48
-    and not job.is_too_deep()
-    and every part: Part { not job.is_too_short(part) }
+  job.widest_blank() <= 48
+    and not job.is_too_deep_anywhere()
+    and every part: Part { not job.is_too_short_anywhere(part) }
 }
 
 pub spec fn is_ruled_out(job: Job, part: Part) -> Bool {
-  job.is_too_short(part) or is_too_large(job)
+  job.is_too_short_anywhere(part) or is_too_large(job)
 }
 
-spec fn is_too_large(job: Job) -> Bool { formulas.blank(job) > 48 or job.is_too_deep() }
+spec fn is_too_large(job: Job) -> Bool { formulas.blank(job) > 48 or job.is_too_deep_anywhere() }
 
 // How much has to come off the blank, once every part is long enough, for it to fit a sheet.
 pub fn excess_width(job: Job) -> Inches {
-  claim 48 - 0.0625 < lengthened(job).blank_length() - result <= 48
+  claim 48 - 0.0625 < lengthened(job).widest_blank() - result <= 48
 
-  up_to_tape(lengthened(job).blank_length() - sheet_width)
+  up_to_tape(lengthened(job).widest_blank() - sheet_width)
 }
 
 // The shortest wall, recess or corner that the brake can take a piece for.
@@ -217,43 +227,44 @@ pub fn least_run(job: Job) -> Inches {
 
 // For a part that's too short, returns the least answer that makes it long enough.
 pub fn least_size(job: Job, part: Part) -> Length? {
-  claim (result is not none) == job.is_too_short(part)
+  claim (result is not none) == job.is_too_short_anywhere(part)
   claim if result is some(least) {
     is_choice(part, least) and every size: Length {
       if size >= least {
-        not resized(job, part, size).is_too_short(part)
+        not resized(job, part, size).is_too_short_anywhere(part)
       } else {
-        not is_choice(part, size) or resized(job, part, size).is_too_short(part)
+        not is_choice(part, size) or resized(job, part, size).is_too_short_anywhere(part)
       }
     }
   }
 
   claim if result is some(least) { not formulas.is_short(resized(job, part, least), part) }
 
-  if job.short_flange(part) is none { return none }
+  if not job.needs_more(part) { return none }
 
   // A flange grows by as much as the answer that sizes it does, so any one size tells the rest.
-  sample = resized(job, part, 1).piece.flanges().first_where(flange => flange.part == part)
-    else panic("resizing a part doesn't remove it")
-  prove every size: Length {
-    resized(job, part, size).is_too_short(part)
-      == (sample.outside(job.stock) + size - 1 < job.stock.least_flange)
-  } by {
-    a_flange_grows_with_its_size(job, part, size)
-  }
-
-  Length(up_to_choice(part, 1 + job.stock.least_flange - sample.outside(job.stock)))
+  Length(up_to_choice(part, 1 + shortfall(resized(job, part, 1), part)))
 }
 
-proof fn a_flange_grows_with_its_size(job: Job, part: Part, size: Length) {
-  claim every sample in resized(job, part, 1).piece.flanges() {
-    if sample.part == part {
-      resized(job, part, size).is_too_short(part)
-        == (sample.outside(job.stock) + size - 1 < job.stock.least_flange)
-    }
+// The most that a part lacks, in the piece, its strap or its plate.
+fn shortfall(job: Job, part: Part) -> Inches {
+  grip = job.stock.least_flange
+  var most =
+    lack(job.piece.flanges(), part, grip, job.stock) else panic("resizing a part doesn't remove it")
+  if job.strap() is some(strap) and lack(strap, part, grip, job.stock) is some(more) {
+    most = max(most, more)
   }
 
-  cases part
+  if job.plate() is some(plate)
+      and lack([plate.width, plate.height], part, least_plate, job.stock) is some(more) {
+    most = max(most, more)
+  }
+
+  most
+}
+
+fn lack(flanges: [Flange], part: Part, least: Inches, stock: Stock) -> Inches? {
+  least - (try flanges.first_where(flange => flange.part == part)).outside(stock)
 }
 
 // A drip edge comes in set sizes, and the rest are advised by the marks on a tape.
@@ -284,7 +295,7 @@ fn down_to_choice(part: Part, size: Inches) -> Inches {
 
 // The job with each short part at its least size.
 pub fn lengthened(job: Job) -> Job {
-  claim every part: Part { not result.is_too_short(part) }
+  claim every part: Part { not result.is_too_short_anywhere(part) }
   claim every part: Part {
     if least_size(job, part) is some(least) { resized(result, part, least) == result }
   }
@@ -292,7 +303,8 @@ pub fn lengthened(job: Job) -> Job {
   // A part that was long enough is left as it was.
   claim result == Job { ..job, piece: result.piece }
   claim every part: Part {
-    formulas.sizes(result.piece, part) == formulas.sizes(job.piece, part) or job.is_too_short(part)
+    formulas.sizes(result.piece, part) == formulas.sizes(job.piece, part)
+      or job.is_too_short_anywhere(part)
   }
 
   bendable = with_sizes(job, (part, given) => least_size(job, part) else given)

@@ -52,9 +52,9 @@ fn works(job: Job, trim: Trim) -> Bool {
   claim result == has_workable_profile(trimmed(job, trim))
 
   cut = trimmed(job, trim)
-  cut.blank_length() <= sheet_width
-    and not cut.has_deep_channel()
-    and Part.all.all(part => cut.short_flange(part) is none)
+  cut.widest_blank() <= sheet_width
+    and cut.is_within_reach()
+    and Part.all.all(part => not cut.needs_more(part))
 }
 
 pub fn trimmed(job: Job, trim: Trim) -> Job {

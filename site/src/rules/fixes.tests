@@ -1,0 +1,87 @@
+import ./advice { advise }
+import ./answers { CapAnswers, LinerAnswers }
+
+fn wall(wall_width: Str, cover: Str) -> Answers {
+  cap = CapAnswers { wall_width, wall_length: "24 ft", cover, drips: :neither }
+  Answers { purpose: :cap, cap, place: :outdoors }
+}
+
+fn recess(opening: Str, depth: Str) -> Answers {
+  liner = LinerAnswers { opening, depth, recess_length: "15 ft" }
+  Answers { purpose: :liner, liner, place: :outdoors }
+}
+
+fn offered(answers: Answers) -> List<Text> {
+  advise(answers).flat_map(it => [it.title] + it.fixes.map(fix => fix.label))
+}
+
+fn each_button_unblocks(answers: Answers) -> Bool {
+  fixes = advise(answers).flat_map(it => it.fixes)
+  answers.sheet() is none and fixes.all(fix => answers.after(fix.answer).sheet() is not none)
+}
+
+test "a liner's strap can be too deep where the liner isn't" {
+  title = "The strap is too deep to bend"
+  expect offered(recess("2", "3 3/8"))
+    == [title, "Tighten the clearance to 1/16 in", "Butt the joints"]
+  expect offered(recess("2", "3 1/2")) == [title, "Butt the joints"]
+  expect each_button_unblocks(recess("2", each("3 3/8", "3 1/2")))
+
+  // The strap's floor is 1.5698, and its sides are 0.0901 less than the depth.
+  expect recess("2", "3.2297").snags() == []
+  expect offered(recess("2", "3.2298"))[2] == "Switch to 26 gauge galvanized steel"
+}
+
+test "a liner's strap can be too small to grip where the liner isn't" {
+  expect recess("0.8052", "0.4651").snags() == []
+  expect offered(recess("0.8051", "1/2")) == [
+    "The strap's floor is too narrow to bend",
+    "Tighten the clearance to 1/16 in",
+    "Switch to 26 gauge galvanized steel",
+    "Butt the joints",
+  ]
+
+  expect offered(recess("4", "3/8"))
+    == ["The strap's sides are too short to bend", "Butt the joints"]
+  expect each_button_unblocks(recess("0.8051", "0.465").after(:clearance(:snug)))
+}
+
+test "a cap's strap can be wider than a sheet where the cap isn't" {
+  expect offered(wall("41 3/4", "3"))
+    == ["The strap is more than one sheet of metal", "Cover 2 7/8 in", "Butt the joints"]
+  expect advise(wall("41 3/4", "3"))[0].reason == "Flat, it's 48.246 in across. A sheet is 48 in."
+  expect each_button_unblocks(wall("41 3/4", each("3", "2 15/16")))
+}
+
+test "a cap's plate needs enough cover, or thicker metal" {
+  low = wall("7 5/8", "1 1/2").after(:ends(:one_closed))
+  expect offered(low)
+    == ["The end plate is too small to bend", "Cover 1 15/16 in", "Leave the ends open"]
+  expect advise(low)[0].reason == "An end plate has to be at least 2 in each way, outside."
+
+  // 16 gauge would do too, but it's the larger change.
+  nearly = low.after(:measure(:cover, "1 7/8"))
+  expect offered(nearly)[2] == "Switch to 20 gauge galvanized steel"
+  expect each_button_unblocks(each(low, nearly).after(:drips(:both)))
+  expect low.after(:measure(:cover, "1.8823")).snags() == []
+}
+
+test "no button widens the object for its plate" {
+  expect offered(wall("1 1/2", "3").after(:ends(:both_closed)))[1..]
+    == ["Switch to 16 gauge galvanized steel", "Leave the ends open"]
+  expect offered(recess("2 3/8", "3").after(:ends(:both_closed)))[1..]
+    == ["Tighten the clearance to 1/16 in", "Leave the ends open"]
+}
+
+test "a problem that the piece has isn't repeated for its strap, but another one is given" {
+  expect recess("2", "4").snags() == [:deep_channel]
+  expect recess("4", "1/4").snags() == [:short_flange(:side)]
+  expect wall("44", "3").snags() == [:wide_blank]
+  expect recess("3/4", "1/4").snags() == [:short_flange(:side), :short_strap_flange(:floor)]
+}
+
+test "no button passes a problem from the piece to its strap" {
+  deep = recess("2", "3 5/8")
+  expect offered(deep) == ["The channel is too deep to bend"]
+  expect offered(deep.after(:joints(:butted)))[1..] == ["Tighten the clearance to 1/16 in"]
+}
