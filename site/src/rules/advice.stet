@@ -3,8 +3,8 @@ import ./answers { Answers }
 import ./bending { Part }
 import ./depths { depth_limit, greatest_depth }
 import ./fixes { Fix, fixes_for }
-import ./inches { Length, on_tape }
-import ./job { Job, Snag }
+import ./inches { Length, longest_length, on_tape }
+import ./job { Job, Joints, Snag }
 import ./pieces { Piece }
 import ./questions { Measure }
 import ./shop { least_length, least_plate, sheet_width }
@@ -22,7 +22,7 @@ pub fn advise(answers: Answers) -> List<Advice> {
   job.snags().map(snag => Advice {
     title: title(snag),
     reason: reason(job, snag),
-    remedy: remedy(job, snag),
+    remedy: remedy_with_caveats(job, snag, answers.joints()),
     fixes: fixes_for(answers, snag),
   })
 }
@@ -67,7 +67,10 @@ fn reason(job: Job, snag: Snag) -> Text {
   }
 }
 
-fn remedy(job: Job, snag: Snag) -> Text {
+// Words on what would work, and the job as it would be at each size that they say works.
+data Way { words: Text, jobs: List<Job> = [] }
+
+fn remedy(job: Job, snag: Snag) -> Way {
   match snag {
     :short_flange(part) | :short_strap_flange(part) => flange_remedy(job, part)
     :deep_channel | :deep_strap => if job.piece is :cap(_) {
@@ -75,17 +78,16 @@ fn remedy(job: Job, snag: Snag) -> Text {
     } else {
       recess_limit(job)
     }
-    :wide_blank | :wide_strap =>
-      "{on_tape(excess_width(job))} has to come off. {way_to_make_room(job)}"
+    :wide_blank | :wide_strap => {
+      room = way_to_make_room(job)
+      Way { ..room, words: "{on_tape(excess_width(job))} has to come off. {room.words}" }
+    }
     :short_run => run_remedy(job)
-    :small_plate => Part.all
-      .filter(part => job.has_small_plate(part))
-      .map(part => flange_remedy(job, part))
-      .join(" ")
+    :small_plate => plate_remedy(job)
   }
 }
 
-fn flange_remedy(job: Job, part: Part) -> Text {
+fn flange_remedy(job: Job, part: Part) -> Way {
   question = measure_for(part)?.label else "Drip edge size"
   match remedy_for(job, part) else panic("a short flange has a remedy") {
     :between(least, most) => {
@@ -95,14 +97,31 @@ fn flange_remedy(job: Job, part: Part) -> Text {
         "{on_tape(least)} or more would work, up to {on_tape(most)}"
       }
 
-      "{question}: {range}.{proviso(resized(job, part, most))}"
+      (smallest, largest) = (resized(job, part, least), resized(job, part, most))
+      Way { words: "{question}: {range}.{proviso(largest)}", jobs: [smallest, largest] }
     }
     :too_wide(least) => {
-      "{question}: {on_tape(least)} is needed, and then it's {on_tape(excess_width(job))} "
-        + "too wide for one sheet of metal. {way_to_make_room(job)}"
+      room = way_to_make_room(job)
+      words = "{question}: {on_tape(least)} is needed, and then it's {on_tape(excess_width(job))} "
+        + "too wide for one sheet of metal. {room.words}"
+      Way { words, jobs: room.jobs.map(cut => resized(cut, part, least)) }
     }
-    :too_deep(least) => "{question}: {on_tape(least)} is needed, {no_size_would_do(job)}"
+    :too_deep(least) => Way {
+      words: "{question}: {on_tape(least)} is needed, {no_size_would_do(job)}",
+    }
   }
+}
+
+fn plate_remedy(job: Job) -> Way {
+  parts = Part.all.filter(part => job.has_small_plate(part))
+  if parts is [part] { return flange_remedy(job, part) }
+
+  // It's too small both ways, so neither size would work by itself.
+  needs = parts.filter_map(part => {
+    "{(try measure_for(part)).label}: {on_tape(try least_size(job, part))} is needed."
+  })
+
+  Way { words: needs.join(" ") }
 }
 
 fn no_size_would_do(job: Job) -> Text {
@@ -110,49 +129,56 @@ fn no_size_would_do(job: Job) -> Text {
   "but no size would do while the {culprit} is this deep."
 }
 
-fn run_remedy(job: Job) -> Text {
+fn run_remedy(job: Job) -> Way {
   run = "A run of {on_tape(least_run(job))} or more"
   if job.has_deep_channel() {
-    "{run} is needed, {no_size_would_do(job)}"
-  } else {
-    "{run} would work."
+    return Way { words: "{run} is needed, {no_size_would_do(job)}" }
   }
+
+  Way { words: "{run} would work.", jobs: [Job { ..job, run: least_run(job) }] }
 }
 
-fn cover_remedy(job: Job) -> Text {
+fn cover_remedy(job: Job) -> Way {
   question = Measure.cover.label
   if greatest_depth(job) is some(most) {
-    return "{question}: {on_tape(most)} is the most that would work."
+    words = "{question}: {on_tape(most)} is the most that would work."
+    return Way { words, jobs: [resized(job, :leg, most)] }
   }
 
-  "{question}: {on_tape(depth_limit(job))} is our limit on this wall, "
-    + "but less cover alone wouldn't be enough."
+  Way {
+    words: "{question}: {on_tape(depth_limit(job))} is our limit on this wall, "
+      + "but less cover alone wouldn't be enough.",
+  }
 }
 
 // A recess is as deep as it is, so this names no field, and doesn't say that a depth "would work".
-fn recess_limit(job: Job) -> Text {
+fn recess_limit(job: Job) -> Way {
   if greatest_depth(job) is some(most) {
-    return "At this opening and fit, the deepest recess that we can line is {on_tape(most)}."
+    words = "At this opening and fit, the deepest recess that we can line is {on_tape(most)}."
+    return Way { words, jobs: [resized(job, :side, most)] }
   }
 
   limit = depth_limit(job)
   if limit == 0 {
-    return "At this opening and fit, we can't line a recess of any depth."
+    return Way { words: "At this opening and fit, we can't line a recess of any depth." }
   }
 
-  "At this opening and fit, our limit is {on_tape(limit)} deep, "
-    + "and another problem keeps us from lining even that."
+  Way {
+    words: "At this opening and fit, our limit is {on_tape(limit)} deep, "
+      + "and another problem keeps us from lining even that.",
+  }
 }
 
-fn way_to_make_room(job: Job) -> Text {
+fn way_to_make_room(job: Job) -> Way {
   bendable = lengthened(job)
   trim = lightest_trim(bendable) else {
     is_out_of_reach = job.piece is :liner(_) and bendable.has_deep_channel()
     why = if is_out_of_reach { ", since the channel is too deep as well" } else { "" }
-    return "Less cover or plainer edges wouldn't be enough{why}."
+    return Way { words: "Less cover or plainer edges wouldn't be enough{why}." }
   }
 
-  describe_trim(job, trim) + proviso(trimmed(job, trim))
+  cut = trimmed(job, trim)
+  Way { words: describe_trim(job, trim) + proviso(cut), jobs: [cut] }
 }
 
 // Advice allows for a narrow top or floor being widened. It has to say so where the advised job
@@ -186,4 +212,49 @@ fn covers(piece: Piece) -> List<(Measure, Length)> {
     :liner(liner) => if liner.lip is some(lip) { [(:lip, lip)] } else { [] }
     :guard(guard) => [(:left_cover, guard.left), (:right_cover, guard.right)]
   }
+}
+
+table Fitting | label: Str  | alternative: Str {
+  strap       | "strap"     | "butted joints"
+  plate       | "end plate" | "open ends"
+}
+
+table fitting_of(snag: Snag) -> Fitting? {
+  :short_strap_flange(_) or :deep_strap or :wide_strap => :strap
+  :small_plate => :plate
+  _            => none
+}
+
+fn remedy_with_caveats(job: Job, snag: Snag, joints: Joints) -> Text {
+  // A short run has no joints, but its advice covers the runs that do.
+  longest = Job { ..job, run: longest_length, joints }
+  warning = if snag == :short_run and is_blocked_by(longest, :strap) {
+    " If it's long enough to have joints, the strap would block the sheet."
+  } else {
+    ""
+  }
+
+  way = remedy(job, snag)
+  way.words + Fitting.all.map(fitting => caveat(job, snag, way, fitting)).join("") + warning
+}
+
+// An advised size counts on other short parts being lengthened, so a fitting may block the sheet
+// until they are. Or it may be why the advice asks so much, and the customer can do without it.
+fn caveat(job: Job, snag: Snag, way: Way, fitting: Fitting) -> Text {
+  plain = match fitting {
+    :strap => Job { ..job, joints: :butted }
+    :plate => Job { ..job, ends: :both_open }
+  }
+
+  if plain == job { return "" }
+  if way.jobs.any(advised => is_blocked_by(advised, fitting)) {
+    return " With no other change, the {fitting.label} would block the sheet."
+  }
+
+  if plain.snags().has(snag) and remedy(plain, snag).words == way.words { return "" }
+  " That allows for the {fitting.label}, which {fitting.alternative} don't need."
+}
+
+fn is_blocked_by(job: Job, fitting: Fitting) -> Bool {
+  job.snags().any(snag => fitting_of(snag) == fitting)
 }

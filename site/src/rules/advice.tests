@@ -90,6 +90,12 @@ test "a size that would take the blank past a sheet's width isn't said to work b
     == "Cover down each face: 3/8 in or more would work, up to 7/16 in."
 }
 
+test "a cover between two sixteenths can fit where neither of them does" {
+  answers = wide_cap("46.8763").after(:stock(:aluminum_040)).after(:place(:indoors))
+  expect answers.after(:measure(:cover, "0.46")).sheet() is not none
+  expect answers.after(:measure(:cover, each("7/16", "1/2"))).sheet() is none
+}
+
 test "a cut isn't advised where only the wall itself could give it" {
   expect not told(wide_cap("47.2"))[1].contains("would work")
 }
@@ -255,9 +261,11 @@ test "advice on a wide blank leads to a sheet for the same object, if any cover 
   expect remedies.all(words => words.contains("would ") == is_possible)
 }
 
-// Tries each cover up to 2 in, which suits any stock and end plate, with no drip edges or lips.
+// With no drip edges or lips, tries the customer's own cover, and then each up to 2 in, which suits
+// any stock and end plate.
 fn some_cover_fits(answers: Answers) -> Bool {
   var plain = answers.after(:drips(:neither)).after(:rim(:flush))
+  if plain.sheet() is not none { return true }
   for marks in 1..=32 {
     for measure in Measure.all.filter(it => not it.is_fact) {
       plain.give(:measure(measure, "{sixteenth * marks}"))
@@ -330,4 +338,131 @@ test "leaving off the lips is offered for short lips, short sides and a wide bla
     == ["Tighten the clearance to 1/16 in", "Leave off the lips"]
   expect told(Answers { purpose: :liner, liner: LinerAnswers { ..liner, opening: "39" } })[2..]
     == ["Leave off the lips"]
+}
+
+const allows_for_strap = " That allows for the strap, which butted joints don't need."
+const allows_for_plate = " That allows for the end plate, which open ends don't need."
+
+fn said(answers: Answers) -> List<Text> { advise(answers).map(it => it.remedy) }
+
+fn outdoor_cap(cap: CapAnswers) -> Answers { Answers { purpose: :cap, cap, place: :outdoors } }
+
+const long_wall = CapAnswers { wall_width: "7 5/8", wall_length: "24 ft" }
+
+test "short legs under an end plate are told the cover that gets a sheet" {
+  answers = outdoor_cap(CapAnswers { ..long_wall, cover: "1/4", ends: :one_closed })
+  range = "Cover down each face: 1 15/16 in or more would work, up to 15 1/2 in.{allows_for_plate}"
+  expect told(answers) == [
+    "The legs are too short to bend", range, "Cover 1 15/16 in",
+    "The end plate is too small to bend", range, "Cover 1 15/16 in", "Leave the ends open",
+  ]
+
+  expect answers.after(:measure(:cover, each("1 15/16", "15 1/2"))).sheet() is not none
+}
+
+test "a plate that's too small both ways is told both sizes" {
+  cap = CapAnswers { ..long_wall, wall_width: "1", cover: "1", ends: :one_closed }
+  expect said(outdoor_cap(cap)) == [
+    "Wall width: 1 11/16 in is needed. Cover down each face: 1 15/16 in is needed."
+      + allows_for_plate,
+  ]
+
+  expect said(outdoor_cap(CapAnswers { ..cap, wall_width: "1 11/16", cover: "1 15/16" })) == []
+}
+
+test "advice that a strap narrows says so, and other advice doesn't mention it" {
+  plain = CapAnswers { ..long_wall, cover: "1/4", drips: :neither }
+  expect said(outdoor_cap(plain))
+    == ["Cover down each face: 3/8 in or more would work, up to 15 1/2 in."]
+  expect said(outdoor_cap(CapAnswers { ..plain, wall_width: "41 3/4" }))
+    == ["Cover down each face: 3/8 in or more would work, up to 2 7/8 in.{allows_for_strap}"]
+  expect said(outdoor_cap(CapAnswers { ..plain, wall_width: "41 3/4", cover: "4" }))[0]
+    .ends_with("each face to 2 7/8 in would make room.{allows_for_strap}")
+  expect said(outdoor_cap(CapAnswers { ..plain, wall_width: "47" }))[0]
+    .ends_with("wouldn't be enough.{allows_for_strap}")
+
+  liner = LinerAnswers { opening: "2", depth: each("3 1/2", "4"), recess_length: "15 ft" }
+  expect said(Answers { purpose: :liner, liner, place: :outdoors })[0]
+    .ends_with("we can line is 3 3/16 in.{allows_for_strap}")
+}
+
+test "advice on another problem says when a strap or a plate would still block the sheet" {
+  low = CapAnswers { ..long_wall, cover: "1", ends: :one_closed }
+  expect said(outdoor_cap(low).after(:stock(:galvanized_16)))[0]
+    == "Drip edge size: 3/4 in or more would work, up to 1 in. "
+      + "With no other change, the end plate would block the sheet."
+
+  stub = outdoor_cap(CapAnswers { wall_width: "41 3/4", wall_length: "1", drips: :neither })
+  expect said(stub.after(:place(:indoors))) == ["A run of 2 in or more would work."]
+  expect said(stub)[0]
+    .ends_with("If it's long enough to have joints, the strap would block the sheet.")
+
+  liner = LinerAnswers {
+    opening: "2",
+    depth: "3 1/2",
+    recess_length: "15 ft",
+    rim: :lips,
+    lip: "1/8",
+  }
+
+  expect said(Answers { purpose: :liner, liner, place: :outdoors })[0]
+    .ends_with("no size would do while the strap is this deep.{allows_for_strap}")
+}
+
+// Sizes near a plate's limit and a strap's depth, or near a sheet's width.
+type Modest = Inches where 1.5 <= it <= 5
+type NearALimit = small(Small) | modest(Modest) | wide(Wide)
+
+test "no size is said to work that a strap or a plate would block, unless that's said too" (
+  chosen: Answers,
+  drawn: [NearALimit; 3],
+) {
+  set_time_limit(120s)
+  purpose = each(Purpose.cap, Purpose.liner)
+  run = run_and_width(purpose).0
+  var answers =
+    Answers { ..chosen, purpose }.after(:joints(:strapped)).after(:measure(run, "15 ft"))
+  for i, measure in Measure.all.filter(it => it.purpose == purpose and it != run) {
+    typed = match drawn[i] {
+      :small(size) => "{size}"
+      :modest(size) => "{size}"
+      :wide(size) => "{size}"
+    }
+
+    answers.give(:measure(measure, typed))
+  }
+
+  for words in said(answers) {
+    for followed in ways_to_follow(answers, words) {
+      for left in followed.snags() {
+        for name in ["strap", "end plate"] {
+          if title(left).contains(name) {
+            expect words.contains("the {name} would block the sheet")
+          }
+        }
+      }
+    }
+  }
+}
+
+fn ways_to_follow(answers: Answers, words: Str) -> List<Answers> {
+  if words.contains("would make room") {
+    var cut = answers
+    if words.cut(':') is (needed, some(size)) { fill_in(edit cut, needed, least_advised(size)) }
+    make_room(edit cut, words)
+    return [cut]
+  }
+
+  if quoted(words, "we can line is ", " in") is some(depth) {
+    return [answers.after(:measure(:depth, depth))]
+  }
+
+  (question, some(rest)) = words.cut('.').0.cut(':') else return []
+  if not rest.contains("would work") { return [] }
+  least = least_advised(rest)
+  [least, quoted(rest, "up to ", " in") else least].map(size => {
+    var followed = answers
+    fill_in(edit followed, question, size)
+    followed
+  })
 }

@@ -3,7 +3,9 @@
 pub type Inches = Decimal(4)
 
 // A length that a customer can give. The shop takes on nothing over 100 feet.
-pub type Length = Inches where 0.0625 <= it <= 1200
+pub type Length = Inches where 0.0625 <= it <= longest_length
+
+pub const longest_length: Inches = 1200
 
 // The finest mark on a tape measure.
 pub const sixteenth: Inches = 0.0625
