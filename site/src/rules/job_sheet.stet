@@ -1,22 +1,30 @@
 // The figures that the shop works from.
+import ./fittings { strap_for }
 import ./inches { Inches }
 import ./job { Job }
 import ./layout { Layout }
-import ./shop { brake_length }
+import ./shop { brake_length, joint_gap }
 
 // Only `JobSheet.of` can make one, so no view can show a sheet for a job that has a snag.
 pub type JobSheet {
   pub readonly job: Job,
   pub readonly piece: Layout,
   pub readonly sections: Sections,
+  pub readonly strap: Layout?,
 }
   claim @piece.is_of(@job.piece.flanges(), @job.stock)
-  claim not @job.is_too_deep()
+  claim not @job.is_too_deep_anywhere()
   claim @piece.blank_length <= 48 and 2 <= @sections.length <= 120
-  // Butted together, the sections come to within a thousandth of what they have to cover, and are
+  claim (@strap is not none) == @job.has_straps()
+  claim if @strap is some(strap) {
+    strap.is_of(strap_for(@job.piece, @job.stock), @job.stock) and strap.blank_length <= 48
+  }
+  // With their gaps, the sections come to within a thousandth of what they have to cover, and are
   // never longer. One section fewer wouldn't fit the brake.
-  claim 0 <= run_to_cover(@job) - @sections.length * @sections.count < 0.001
-  claim brake_length * (@sections.count - 1) < run_to_cover(@job)
+  claim @sections.gap == if @strap is none { 0 } else { 0.25 }
+  claim 0 <= run_to_cover(@job) - @sections.span() < 0.001
+  claim brake_length * (@sections.count - 1) + @sections.gap * (@sections.count - 2)
+    < run_to_cover(@job)
 
 // A cap or a guard goes from end to end, and a liner stops short of each by its clearance.
 spec fn run_to_cover(job: Job) -> Inches {
@@ -29,33 +37,48 @@ spec fn run_to_cover(job: Job) -> Inches {
 pub fn JobSheet.of(job: Job) -> JobSheet? {
   claim (result is not none) == job.can_be_made()
   claim if result is some(sheet) { sheet.job == job }
-  claim if result is some(sheet) { sheet.sections.length * sheet.sections.count <= job.run }
+  claim if result is some(sheet) { sheet.sections.span() <= job.run }
 
   if not job.snags().is_empty() { return none }
   JobSheet {
     job,
     piece: Layout(job.piece.flanges(), job.stock),
-    sections: Sections.of(job.metal_run()),
+    sections: Sections.of(job.metal_run(), if job.has_straps() { joint_gap } else { 0 }),
+    strap: job.strap().map(strap => Layout(strap, job.stock)),
   }
 }
 
 pub fn JobSheet.blank_count(self) -> Int {
   // There's metal for every wall, recess or corner that was ordered, and no piece left over.
-  claim 0 <= run_to_cover(@job) * @job.quantity - @sections.length * result < 0.1
+  spec gaps = joint_gap * @strap_count()
+  claim 0 <= run_to_cover(@job) * @job.quantity - @sections.length * result - gaps < 0.1
 
   @job.quantity * @sections.count
 }
 
-// A run that's too long for the brake is made in equal sections, which butt together.
-pub data Sections { count: Int, length: Inches }
+pub fn JobSheet.strap_count(self) -> Int {
+  // There's one for each gap, and the sheet says how to make them just when there are some.
+  claim result == if @sections.gap > 0 { @job.quantity * (@sections.count - 1) } else { 0 }
+  claim (result > 0) == (@strap is not none)
 
-fn Sections.of(run: Inches) -> Sections {
-  require run > 0
+  if @strap is none { 0 } else { @job.quantity * (@sections.count - 1) }
+}
+
+// A run that's too long for the brake is made in equal sections. Butted ones have a gap of 0.
+pub data Sections { count: Int, length: Inches, gap: Inches = 0 }
+
+spec fn Sections.span(self) -> Inches { @length * @count + @gap * (@count - 1) }
+
+fn Sections.of(run: Inches, gap: Inches) -> Sections {
+  require run > 0 and (gap == 0 or gap == joint_gap)
 
   // They're as few as possible, never longer than the run, and short of it only by rounding.
-  claim brake_length * (result.count - 1) < run
-  claim result.length * result.count <= run < (result.length + 0.0001) * result.count
+  claim result.gap == gap
+  claim brake_length * (result.count - 1) + gap * (result.count - 2) < run
+  claim result.span() <= run < result.span() + Inches.units(result.count)
 
-  count = run.units.ceil_div(brake_length.units)
-  Sections { count, length: Inches.units(run.units / count) }
+  // Every section but the last has a gap after it.
+  count = (run + gap).units.ceil_div((brake_length + gap).units)
+  metal = run - gap * (count - 1)
+  Sections { count, length: Inches.units(metal.units / count), gap }
 }

@@ -45,6 +45,28 @@ test "sections that don't divide their run are rounded down" {
     == Sections { count: 10, length: 119.9999 }
 }
 
+fn strapped_cap(run: Length) -> Job {
+  cap = Cap { wall_width: 7.625, cover: 3, front_drip: 0.5, back_drip: 0.5 }
+  Job { piece: :cap(cap), run, stock: :galvanized_24, ends: :both_closed, joints: :strapped }
+}
+
+test "strapped sections are the fewest that make up the run with their gaps" {
+  expect sheet_for(strapped_cap(120)).sections == Sections { count: 1, length: 120 }
+  expect sheet_for(strapped_cap(120.0625)).sections
+    == Sections { count: 2, length: 59.9062, gap: 0.25 }
+  expect sheet_for(strapped_cap(240.25)).sections == Sections { count: 2, length: 120, gap: 0.25 }
+  expect sheet_for(strapped_cap(240.3125)).sections
+    == Sections { count: 3, length: 79.9375, gap: 0.25 }
+  expect sheet_for(Job { ..strapped_cap(240.25), joints: :butted }).sections
+    == Sections { count: 3, length: 80.0833 }
+}
+
+test "the largest order has a strap for each gap" {
+  sheet = sheet_for(Job { ..strapped_cap(1200), quantity: 99 })
+  expect sheet.sections.length == 119.775
+  expect (sheet.blank_count(), sheet.strap_count()) == (990, 891)
+}
+
 test "a liner has clearance at its ends" {
   liner = Liner { opening: 10, depth: 4, clearance: 0.25, lip: none }
   expect sheet_for(Job { piece: :liner(liner), run: 30, stock: :copper_16 }).sections.length == 29.5

@@ -10,6 +10,12 @@ article {
   overflow-wrap: anywhere;
 }
 
+.part { display: grid; grid-template-columns: minmax(0, 1fr); gap: 1rem; break-inside: avoid; }
+.part + .part { margin-top: 1rem; }
+
+.summary { display: grid; grid-template-columns: minmax(0, 1fr); gap: 0.5rem; }
+.joints { font-weight: 700; }
+
 header { display: flex; flex-wrap: wrap; align-items: baseline; gap: 0.25rem 1rem; padding-bottom: 0.6rem; border-bottom: 3px solid var(--ink); }
 h2 { margin: 0; font-size: 1.75rem; font-weight: 800; }
 .customer { flex: 1 1 auto; font-size: 1.15rem; font-weight: 700; }
@@ -22,10 +28,10 @@ dd.detail { font-size: 0.85rem; font-weight: 400; }
 
 .fit { padding: 0.7rem 1rem; border: 2px solid var(--ink); border-radius: 0.6rem; background: var(--butter); }
 .hold { font-size: 1.3rem; font-weight: 800; }
-.measured { font-size: 0.95rem; }
+.hold + p { font-size: 0.95rem; }
 
 .halves { display: grid; grid-template-columns: repeat(auto-fit, minmax(min(23rem, 100%), 1fr)); gap: 1rem 1.5rem; }
-.halves :global(:is(th, td)) { background: white; white-space: nowrap; }
+.part :global(:is(th, td)) { background: white; white-space: nowrap; }
 .halves :global(.flanges :is(th, td):nth-child(2)) { color: var(--inside); font-weight: 700; }
 .halves :global(.flanges :is(th, td):nth-child(3)) { color: var(--outside); font-weight: 700; }
 
@@ -35,7 +41,7 @@ dd.detail { font-size: 0.85rem; font-weight: 400; }
 .signatures p { flex: 1; border-top: 1px solid var(--ink); font-size: 0.8rem; }
 
 @media (max-width: 30rem) {
-  .halves :global(:is(th, td)) { font-size: 0.8rem; }
+  .part :global(:is(th, td)) { font-size: 0.8rem; }
 }
 
 @media print {

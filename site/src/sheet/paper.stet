@@ -1,40 +1,21 @@
 // The job sheet itself, as it's shown and printed.
 import locale
 import ../form/edge_note { EdgeNote }
-import ../rules/inches { in_decimal }
+import ../form/water_note { WaterNote }
+import ../rules/inches { Inches, in_decimal }
 import ../rules/job_sheet { JobSheet }
+import ../rules/layout { Layout }
+import ../rules/shop { strap_length }
 import ./blank_drawing { BlankDrawing }
 import ./profile_drawing { ProfileDrawing }
-import ./tables { BendTable, FlangeTable }
+import ./tables { BendTable, FlangeTable, PartTable }
 import ./wording
+import ../rules/job { Job }
 
 pub view Paper(sheet: JobSheet) {
-  var today = locale.local_date(Clock.now())
-
   <article>
-    <header>
-      <h2>{wording.title(sheet.job.piece)}</h2>
-      <p class="customer">{sheet.job.customer.trim()}</p>
-      if @today is some(day) { <p>{locale.date(day)}</p> }
-    </header>
-    <Facts sheet={sheet}/>
-    <div class="fit">
-      <p class="hold">{wording.hold(sheet)}</p>
-      <p class="measured">{wording.as_measured(sheet.job)}</p>
-    </div>
-    <EdgeNote job={sheet.job}/>
-    <div class="halves">
-      <section>
-        <h3>"Profile"</h3>
-        <ProfileDrawing layout={sheet.piece}/>
-        <FlangeTable layout={sheet.piece}/>
-      </section>
-      <section>
-        <h3>"Flat blank"</h3>
-        <BlankDrawing layout={sheet.piece} length={sheet.sections.length}/>
-        <BendTable layout={sheet.piece}/>
-      </section>
-    </div>
+    <PiecePart sheet={sheet}/>
+    <StrapPart sheet={sheet}/>
     if not sheet.job.note.is_blank() {
       <p class="note"><strong>"Note: "</strong>{sheet.job.note.trim()}</p>
     }
@@ -49,9 +30,59 @@ pub view Paper(sheet: JobSheet) {
   </article>
 }
 
-view Facts(sheet: JobSheet) {
-  (job, sections) = (sheet.job, sheet.sections)
+view PiecePart(sheet: JobSheet) {
+  var today = locale.local_date(Clock.now())
 
+  <section class="part piece">
+    <header>
+      <h2>{wording.title(sheet.job.piece)}</h2>
+      <p class="customer">{sheet.job.customer.trim()}</p>
+      if @today is some(day) { <p>{locale.date(day)}</p> }
+    </header>
+    if sheet.job.piece is not :guard(_) {
+      <div class="summary">
+        <PartTable sheet={sheet}/>
+        <p class="joints">{wording.joints_and_ends(sheet)}</p>
+        <WaterNote job={sheet.job}/>
+      </div>
+    }
+    <Facts
+      job={sheet.job}
+      across={sheet.piece.blank_length}
+      along="{in_decimal(sheet.sections.length)} along the bends"
+      count={sheet.blank_count().with_noun("piece", "pieces")}
+      detail={wording.sections_in_a_run(sheet.sections)}
+    />
+    <div class="fit">
+      <p class="hold">{wording.hold(sheet)}</p>
+      <p class="measured">{wording.as_measured(sheet.job)}</p>
+    </div>
+    <EdgeNote job={sheet.job}/>
+    <Figures layout={sheet.piece} length={sheet.sections.length}/>
+  </section>
+}
+
+view StrapPart(sheet: JobSheet) {
+  strap = sheet.strap else return
+
+  <section class="part strap">
+    <header><h2>"Joint strap"</h2><p class="customer">{sheet.job.customer.trim()}</p></header>
+    <Facts
+      job={sheet.job}
+      across={strap.blank_length}
+      along="{in_decimal(strap_length)} along the bends"
+      count={sheet.strap_count().with_noun("strap", "straps")}
+      detail="1 for each gap"
+    />
+    <div class="fit">
+      <p class="hold">{wording.hold_strap(sheet)}</p>
+      <p>"It lies {wording.seat(sheet.job.piece)}."</p>
+    </div>
+    <Figures layout={strap} length={strap_length}/>
+  </section>
+}
+
+view Facts(job: Job, across: Inches, along: Str, count: Str, detail: Str) {
   <dl>
     <div>
       <dt>"Material"</dt>
@@ -60,19 +91,32 @@ view Facts(sheet: JobSheet) {
     </div>
     <div>
       <dt>"Flat blank length"</dt>
-      <dd>{in_decimal(sheet.piece.blank_length)}</dd>
-      <dd class="detail">"by {in_decimal(sections.length)} along the bends"</dd>
+      <dd>{in_decimal(across)}</dd>
+      <dd class="detail">"by {along}"</dd>
     </div>
     <div>
       <dt>"Make"</dt>
-      <dd>{sheet.blank_count().with_noun("piece", "pieces")}</dd>
-      if sections.count > 1 {
-        <dd class="detail">"{sections.count} butt together for each run"</dd>
-      }
+      <dd>{count}</dd>
+      if not detail.is_empty() { <dd class="detail">{detail}</dd> }
     </div>
     <div>
       <dt>"Use"</dt>
       <dd>{wording.finish(job.setting)}</dd>
     </div>
   </dl>
+}
+
+view Figures(layout: Layout, length: Inches) {
+  <div class="halves">
+    <section>
+      <h3>"Profile"</h3>
+      <ProfileDrawing layout={layout}/>
+      <FlangeTable layout={layout}/>
+    </section>
+    <section>
+      <h3>"Flat blank"</h3>
+      <BlankDrawing layout={layout} length={length}/>
+      <BendTable layout={layout}/>
+    </section>
+  </div>
 }

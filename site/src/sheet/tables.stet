@@ -1,14 +1,27 @@
 // The sheet's tables. Their rows follow the metal from edge to edge, so they can't be sorted.
 import fields
 import extra/data_table { Column }
+import ../rules/inches { Inches, in_decimal }
+import ../rules/job_sheet { JobSheet }
 import ../rules/layout { Layout }
+import ../rules/shop { strap_length }
 import ./wording { letter }
+
+data PartRow { part: Text, count: Text, blank: Text }
+PartRow is fields.Fields
 
 data FlangeRow { flange: Text, inside: Text, outside: Text }
 FlangeRow is fields.Fields
 
 data BendRow { bend: Text, angle: Text, radius: Text, deduction: Text, mark: Text }
 BendRow is fields.Fields
+
+pub view PartTable(sheet: JobSheet) {
+  live columns = [words("part", "Part"), figures("count", "Make"), figures("blank", "Blank")]
+  live table = data_table.table(part_rows(sheet), row => row.part, @columns)
+
+  <data_table.Table class="parts" table={@table} label="Parts" cards={false}/>
+}
 
 pub view FlangeTable(layout: Layout) {
   live columns = [
@@ -35,6 +48,26 @@ pub view BendTable(layout: Layout) {
 fn words(field: Str, label: Str) -> Column { data_table.column(field, label, sortable: false) }
 
 fn figures(field: Str, label: Str) -> Column { Column { ..words(field, label), numeric: true } }
+
+fn part_rows(sheet: JobSheet) -> List<PartRow> {
+  name = if sheet.job.piece is :cap(_) { "Cap section" } else { "Liner section" }
+  var rows: List<PartRow> = [
+    part_row(name, sheet.blank_count(), sheet.piece, sheet.sections.length),
+  ]
+  if sheet.strap is some(strap) {
+    rows.push(part_row("Joint strap", sheet.strap_count(), strap, strap_length))
+  }
+
+  rows
+}
+
+fn part_row(part: Str, count: Int, across: Layout, length: Inches) -> PartRow {
+  PartRow {
+    part,
+    count: "{count}",
+    blank: "{in_decimal(across.blank_length)} by {in_decimal(length)}",
+  }
+}
 
 fn flange_rows(layout: Layout) -> List<FlangeRow> {
   List.filled_by(layout.flanges.size, i => {

@@ -1,11 +1,12 @@
 // The words on a job sheet. They come from the sheet alone, and never from the answers, so nothing
 // on an abandoned branch can get into them.
 import ../rules/bending { Bend, Part }
-import ../rules/inches { in_decimal, on_tape }
+import ../rules/inches { Inches, in_decimal, on_tape }
 import ../rules/job { Job, Setting }
-import ../rules/job_sheet { JobSheet }
+import ../rules/job_sheet { JobSheet, Sections }
+import ../rules/layout { Layout }
 import ../rules/pieces { Cap, Piece }
-import ../rules/shop { cap_slip }
+import ../rules/shop { cap_slip, sealant_gap }
 
 pub fn title(piece: Piece) -> Str {
   match piece {
@@ -32,38 +33,73 @@ pub fn finish(setting: Setting) -> Text {
   }
 }
 
+pub fn joints_and_ends(sheet: JobSheet) -> Text {
+  ends = match sheet.job.ends {
+    :both_open => "Both ends are open."
+    :one_closed => "One end is closed."
+    :both_closed => "Both ends are closed."
+  }
+
+  if sheet.strap is none { return ends }
+  "Leave a {on_tape(sheet.sections.gap)} gap between sections. {ends}"
+}
+
+pub fn sections_in_a_run(sections: Sections) -> Text {
+  if sections.count == 1 { return "" }
+  "{sections.count} {if sections.gap == 0 { "butt" } else { "are strapped" }} together for each run"
+}
+
+// Where a strap goes, or a plate's tabs.
+pub fn seat(piece: Piece) -> Text {
+  place = if piece is :cap(_) { "over the cap" } else { "inside the liner" }
+  "{place}, with {on_tape(sealant_gap)} for sealant"
+}
+
 // The dimension that makes the piece fit, which the shop has to get right above all.
 pub fn hold(sheet: JobSheet) -> Text {
-  claim result == line_to_hold(sheet.job.piece)
+  claim result == line_to_hold(sheet.job.piece, 0)
 
   match sheet.job.piece {
-    :cap(_) => "Hold {held(sheet, :top, is_inside: true)}"
-    :liner(_) => "Hold {held(sheet, :floor, is_inside: false)}"
+    :cap(_) => "Hold {held(sheet.piece, :top, is_inside: true)}"
+    :liner(_) => "Hold {held(sheet.piece, :floor, is_inside: false)}"
     :guard(guard) => {
       is_inside = guard.corner.turn == :toward
-      "Hold {held(sheet, :left_wing, is_inside)} and {held(sheet, :right_wing, is_inside)}"
+      "Hold {held(sheet.piece, :left_wing, is_inside)} and {held(sheet.piece, :right_wing, is_inside)}"
     }
   }
 }
 
-// What the line has to say follows from the customer's object, with no mention of the stock.
-spec fn line_to_hold(piece: Piece) -> [u8] {
+// What the line has to say follows from the customer's object, and from how far each side of the
+// part stands off the piece's fit face. So the piece's own line doesn't depend on the stock.
+spec fn line_to_hold(piece: Piece, standoff: Inches) -> [u8] {
   match piece {
-    :cap(cap) if cap.front_drip is none => "Hold B at {cap.wall_width + 0.125} in INSIDE"
-    :cap(cap) => "Hold C at {cap.wall_width + 0.125} in INSIDE"
+    :cap(cap) if cap.front_drip is none =>
+      "Hold B at {cap.wall_width + 0.125 + standoff * 2} in INSIDE"
+    :cap(cap) => "Hold C at {cap.wall_width + 0.125 + standoff * 2} in INSIDE"
     :liner(liner) if liner.lip is none =>
-      "Hold B at {liner.opening - liner.clearance * 2} in OUTSIDE"
-    :liner(liner) => "Hold C at {liner.opening - liner.clearance * 2} in OUTSIDE"
+      "Hold B at {liner.opening - liner.clearance * 2 - standoff * 2} in OUTSIDE"
+    :liner(liner) => "Hold C at {liner.opening - liner.clearance * 2 - standoff * 2} in OUTSIDE"
     :guard(guard) if guard.corner is :outside_square | :outside_wide =>
       "Hold A at {guard.left} in INSIDE and B at {guard.right} in INSIDE"
     :guard(guard) => "Hold A at {guard.left} in OUTSIDE and B at {guard.right} in OUTSIDE"
   }
 }
 
-fn held(sheet: JobSheet, part: Part, is_inside: Bool) -> Text {
-  index = sheet.piece.flanges.find_where(row => row.flange.part == part)
+pub fn hold_strap(sheet: JobSheet) -> Text {
+  claim result == line_to_hold(sheet.job.piece, sheet.job.stock.thickness + 0.0625)
+
+  strap = sheet.strap else panic("the job has no strap")
+  if sheet.job.piece is :cap(_) {
+    "Hold {held(strap, :top, is_inside: true)}"
+  } else {
+    "Hold {held(strap, :floor, is_inside: false)}"
+  }
+}
+
+fn held(layout: Layout, part: Part, is_inside: Bool) -> Text {
+  index = layout.flanges.find_where(row => row.flange.part == part)
     else panic("the piece has no such part")
-  row = sheet.piece.flanges[index]
+  row = layout.flanges[index]
   size = if is_inside {
     "{in_decimal(row.inside)} INSIDE"
   } else {
