@@ -75,10 +75,11 @@ fn walk(flanges: [Flange], length_of: fn(Flange) -> F64) -> List<Face> {
   faces
 }
 
-// This makes a top or a floor level, and a guard's wings symmetrical.
+// This makes a top or a floor level, or else the tab that lies along one. A guard's wings are
+// symmetrical.
 fn first_heading(flanges: [Flange]) -> F64 {
-  level =
-    flanges.find_where(it => it.part is :top | :floor) else return -turning(flanges[0].end) / 2.0
+  if flanges[0].part == :left_wing { return -turning(flanges[0].end) / 2.0 }
+  level = flanges.find_where(it => it.part is :top | :floor) else return 0.0
   0.0 - flanges[..level].sum(flange => turning(flange.end))
 }
 

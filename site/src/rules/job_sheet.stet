@@ -2,8 +2,13 @@
 import ./fittings { strap_for }
 import ./inches { Inches }
 import ./job { Job }
-import ./layout { Layout }
+import ./layout { BendLine, Layout }
 import ./shop { brake_length, joint_gap }
+
+pub data PlateLayout { across: Layout, down: Layout }
+
+// The three tabs are alike, so each has this line, with its mark taken from the tab's own edge.
+pub fn PlateLayout.tab_bend(self) -> BendLine { @down.bends[0] }
 
 // Only `JobSheet.of` can make one, so no view can show a sheet for a job that has a snag.
 pub type JobSheet {
@@ -11,6 +16,7 @@ pub type JobSheet {
   pub readonly piece: Layout,
   pub readonly sections: Sections,
   pub readonly strap: Layout?,
+  pub readonly plate: PlateLayout?,
 }
   claim @piece.is_of(@job.piece.flanges(), @job.stock)
   claim not @job.is_too_deep_anywhere()
@@ -18,6 +24,12 @@ pub type JobSheet {
   claim (@strap is not none) == @job.has_straps()
   claim if @strap is some(strap) {
     strap.is_of(strap_for(@job.piece, @job.stock), @job.stock) and strap.blank_length <= 48
+  }
+  claim (@plate is not none) == (@job.ends != :both_open and @job.piece is not :guard(_))
+  claim if @plate is some(layout) {
+    @job.plate() is some(plate)
+      and layout.across.is_of(plate.across(@job.stock), @job.stock)
+      and layout.down.is_of(plate.down(@job.stock), @job.stock)
   }
   // With their gaps, the sections come to within a thousandth of what they have to cover, and are
   // never longer. One section fewer wouldn't fit the brake.
@@ -45,6 +57,10 @@ pub fn JobSheet.of(job: Job) -> JobSheet? {
     piece: Layout(job.piece.flanges(), job.stock),
     sections: Sections.of(job.metal_run(), if job.has_straps() { joint_gap } else { 0 }),
     strap: job.strap().map(strap => Layout(strap, job.stock)),
+    plate: job.plate().map(plate => PlateLayout {
+      across: Layout(plate.across(job.stock), job.stock),
+      down: Layout(plate.down(job.stock), job.stock),
+    }),
   }
 }
 
@@ -62,6 +78,19 @@ pub fn JobSheet.strap_count(self) -> Int {
   claim (result > 0) == (@strap is not none)
 
   if @strap is none { 0 } else { @job.quantity * (@sections.count - 1) }
+}
+
+pub fn JobSheet.plate_count(self) -> Int {
+  claim @job.piece is :guard(_)
+    or result == match @job.ends {
+      :both_open => 0
+      :one_closed => @job.quantity
+      :both_closed => @job.quantity * 2
+    }
+
+  claim (result > 0) == (@plate is not none)
+
+  if @plate is none { 0 } else { @job.quantity * @job.ends.plates }
 }
 
 // A run that's too long for the brake is made in equal sections. Butted ones have a gap of 0.

@@ -61,10 +61,10 @@ test "strapped sections are the fewest that make up the run with their gaps" {
     == Sections { count: 3, length: 80.0833 }
 }
 
-test "the largest order has a strap for each gap" {
+test "the largest order has a strap for each gap, and a plate for each end" {
   sheet = sheet_for(Job { ..strapped_cap(1200), quantity: 99 })
   expect sheet.sections.length == 119.775
-  expect (sheet.blank_count(), sheet.strap_count()) == (990, 891)
+  expect (sheet.blank_count(), sheet.strap_count(), sheet.plate_count()) == (990, 891, 198)
 }
 
 test "a liner has clearance at its ends" {

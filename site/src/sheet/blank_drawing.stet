@@ -1,5 +1,6 @@
 // The shop's drawing of the flat blank, with a line to mark for each bend.
 import ../rules/inches { Inches, to_float }
+import ../rules/job_sheet { PlateLayout }
 import ../rules/layout { Layout }
 import ./wording { letter }
 
@@ -8,6 +9,7 @@ const width = 490.0
 
 // Every flange gets this much of the width, so that the narrowest has room for its labels.
 const least_band = 52.0
+const tab_band = 64.0
 
 pub view BlankDrawing(layout: Layout, length: Inches) {
   edges = band_edges(layout)
@@ -31,11 +33,41 @@ pub view BlankDrawing(layout: Layout, length: Inches) {
         <text transform="translate(-8 175) rotate(-90)">{wording.fold(line.bend)}</text>
       </g>
     }
-    <path class="dimension" d="M{left},255 v22 m0,-6 h{width} m0,6 v-22"/>
-    <text class="size" x={left + width / 2.0} y="294">"{layout.blank_length} flat"</text>
-    <path class="dimension" d="M{left + width + 5.0},60 h22 m-6,0 v190 m6,0 h-22"/>
-    <text class="size" transform="translate(574 155) rotate(-90)">{length}</text>
+    <Overall across={layout.blank_length} along={length}/>
   </svg>
+}
+
+pub view PlateBlankDrawing(plate: PlateLayout) {
+  line = plate.tab_bend()
+  fold = wording.fold(line.bend)
+  (first, last, middle) = (left + tab_band, left + width - tab_band, left + width / 2.0)
+
+  <svg
+    class="blank"
+    viewBox="0 0 600 320"
+    role="img"
+    aria-label="The plate's flat blank, with its bend lines and its two notched corners"
+  >
+    <path class="notched" d="M{left},250 V124 H{first} V60 H{last} V124 h{tab_band} V250 Z"/>
+    <path class="fold" d="M{first},250 V124 H{last} V250"/>
+    for i, x in [left + tab_band / 2.0, last + tab_band / 2.0] key i {
+      <text class="letter" x={x - 10.0} y="194">{letter(i * 2)}</text>
+      <text x={x} y="114">{line.mark}</text>
+      <text transform="translate({x + 23.0} 187) rotate(-90)">{fold}</text>
+    }
+    <text class="letter" x={middle} y="88">"D"</text>
+    <text transform="translate({first + 20.0} 92) rotate(-90)">{line.mark}</text>
+    <text x={middle} y="114">{fold}</text>
+    <text class="letter" x={middle} y="194">"B by E"</text>
+    <Overall across={plate.across.blank_length} along={plate.down.blank_length}/>
+  </svg>
+}
+
+view Overall(across: Inches, along: Inches) {
+  <path class="dimension" d="M{left},255 v22 m0,-6 h{width} m0,6 v-22"/>
+  <text class="size" x={left + width / 2.0} y="294">"{across} flat"</text>
+  <path class="dimension" d="M{left + width + 5.0},60 h22 m-6,0 v190 m6,0 h-22"/>
+  <text class="size" transform="translate(574 155) rotate(-90)">{along}</text>
 }
 
 // Where the blank's first edge, each of its bends and its last edge are drawn.

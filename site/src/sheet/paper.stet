@@ -6,9 +6,9 @@ import ../rules/inches { Inches, in_decimal }
 import ../rules/job_sheet { JobSheet }
 import ../rules/layout { Layout }
 import ../rules/shop { strap_length }
-import ./blank_drawing { BlankDrawing }
+import ./blank_drawing { BlankDrawing, PlateBlankDrawing }
 import ./profile_drawing { ProfileDrawing }
-import ./tables { BendTable, FlangeTable, PartTable }
+import ./tables { BendTable, FlangeTable, PartTable, bend_rows, tab_rows }
 import ./wording
 import ../rules/job { Job }
 
@@ -16,6 +16,7 @@ pub view Paper(sheet: JobSheet) {
   <article>
     <PiecePart sheet={sheet}/>
     <StrapPart sheet={sheet}/>
+    <PlatePart sheet={sheet}/>
     if not sheet.job.note.is_blank() {
       <p class="note"><strong>"Note: "</strong>{sheet.job.note.trim()}</p>
     }
@@ -23,7 +24,8 @@ pub view Paper(sheet: JobSheet) {
       "Sizes are in inches, and the drawings aren't to scale. The profile's lines are outside sizes. "
       "Inside and outside run to the sharp corner on that side of each bend. "
       "Lay the blank with the side that shows facing up, and mark from the edge of A to the middle "
-      "of each bend. Radii are inside, and the K-factor is {sheet.job.stock.metal.k_factor}. "
+      if sheet.plate is none { "of each bend. " } else { "of each bend, except on an end plate. " }
+      "Radii are inside, and the K-factor is {sheet.job.stock.metal.k_factor}. "
       "The blank is the outside sizes less the deductions."
     </p>
     <div class="signatures"><p>"Customer: sizes checked"</p><p>"Cut by"</p><p>"Bent by"</p></div>
@@ -82,6 +84,50 @@ view StrapPart(sheet: JobSheet) {
   </section>
 }
 
+view PlatePart(sheet: JobSheet) {
+  plate = sheet.plate else return
+
+  <section class="part plate">
+    <header><h2>"End plate"</h2><p class="customer">{sheet.job.customer.trim()}</p></header>
+    <Facts
+      job={sheet.job}
+      across={plate.across.blank_length}
+      along={in_decimal(plate.down.blank_length)}
+      count={sheet.plate_count().with_noun("plate", "plates")}
+      detail="1 for each closed end"
+    />
+    <div class="fit">
+      <p class="hold">{wording.hold_plate(sheet)}</p>
+      <p>
+        "Its tabs lie {wording.seat(sheet.job.piece)}. Mark each bend from its own tab's edge, "
+        "and notch out the two corners between tabs to the marks."
+      </p>
+    </div>
+    <div class="halves">
+      <section>
+        <h3>"From above"</h3>
+        <ProfileDrawing layout={plate.across} label="The bent plate, seen from above"/>
+      </section>
+      <section>
+        <h3>"From the side"</h3>
+        <ProfileDrawing
+          layout={plate.down}
+          label="The bent plate, seen from the side"
+          first_letter={plate.across.flanges.size}
+        />
+      </section>
+      <section>
+        <h3>"Flat blank"</h3>
+        <PlateBlankDrawing plate={plate}/>
+      </section>
+      <section class="stack">
+        <FlangeTable flanges={plate.across.flanges + plate.down.flanges}/>
+        <BendTable rows={tab_rows(plate)}/>
+      </section>
+    </div>
+  </section>
+}
+
 view Facts(job: Job, across: Inches, along: Str, count: Str, detail: Str) {
   <dl>
     <div>
@@ -110,13 +156,13 @@ view Figures(layout: Layout, length: Inches) {
   <div class="halves">
     <section>
       <h3>"Profile"</h3>
-      <ProfileDrawing layout={layout}/>
-      <FlangeTable layout={layout}/>
+      <ProfileDrawing layout={layout} label="The bent piece, seen from its end"/>
+      <FlangeTable flanges={layout.flanges}/>
     </section>
     <section>
       <h3>"Flat blank"</h3>
       <BlankDrawing layout={layout} length={length}/>
-      <BendTable layout={layout}/>
+      <BendTable rows={bend_rows(layout)}/>
     </section>
   </div>
 }

@@ -54,3 +54,121 @@ test "a liner's strap holds its outside" {
   expect tab.texts(css(".strap .flanges td:last-child"))
     == ["1.2427", "3.9026", "9.5698", "3.9026", "1.2427"]
 }
+
+fn two_closed_caps() -> BrowserTab {
+  tab = with_wall(length: "24 ft")
+  open_joints_outdoors(tab)
+  click_each(tab, ["Both closed", "Next", "One more", "Next"])
+  tab
+}
+
+test "two closed caps have their parts counted together, and their plates hold their inside" {
+  tab = two_closed_caps()
+  expect parts(tab) == [
+    "Cap section", "6", "14.7304 in by 95.8333 in",
+    "Joint strap", "4", "15.0162 in by 6.0000 in",
+    "End plate", "4", "9.8856 in by 4.0678 in",
+  ]
+
+  expect tab.is_visible("Leave a 1/4 in gap between sections. Both ends are closed.")
+  expect tab.texts(css(".plate dd"))[2..5] == ["9.8856 in", "by 4.0678 in", "4 plates"]
+  expect tab.texts(css(".plate .hold")) == ["Hold B by E at 7.9302 in by 3.0901 in INSIDE"]
+  expect tab.texts(css(".plate .flanges td")) == [
+    "A · Front tab", "0.9724", "1.0000",
+    "B · Width", "7.9302", "7.9854",
+    "C · Back tab", "0.9724", "1.0000",
+    "D · Top tab", "0.9724", "1.0000",
+    "E · Height", "3.0901", "3.1177",
+  ]
+
+  expect tab.texts(css(".plate .bends td")) == [
+    "A–B", "90° down", "0.0300", "0.0499", "0.9751",
+    "B–C", "90° down", "0.0300", "0.0499", "0.9751",
+    "D–E", "90° down", "0.0300", "0.0499", "0.9751",
+  ]
+
+  expect tab.texts(css(".plate .profile .letter")) == ["A", "B", "C", "D", "E"]
+  expect tab.texts(css(".plate .blank text")) == [
+    "A", "0.9751", "90° down", "C", "0.9751", "90° down", "D", "0.9751", "90° down",
+    "B by E", "9.8856 flat", "4.0678",
+  ]
+
+  click_each(tab, ["Edges", "1 in", "Metal", "Aluminum", ".125 sheet", "Sheet"])
+  expect tab.texts(css(".hold")) == [
+    "Hold C at 7.7500 in INSIDE",
+    "Hold C at 8.1250 in INSIDE",
+    "Hold B by E at 8.1250 in by 3.1875 in INSIDE",
+  ]
+}
+
+test "a liner's plate holds its outside, and stops at the rim" {
+  tab = with_recess(length: "15 ft")
+  open_joints_outdoors(tab)
+  click_each(tab, ["One closed", "Sheet"])
+  expect parts(tab) == [
+    "Liner section", "2", "17.6502 in by 89.7500 in",
+    "Joint strap", "1", "17.2898 in by 6.0000 in",
+    "End plate", "1", "11.4700 in by 4.8600 in",
+  ]
+
+  expect tab.has_text(css(".joints"), "One end is closed.")
+  expect tab.texts(css(".plate .hold")) == ["Hold B by E at 9.5698 in by 3.9099 in OUTSIDE"]
+  expect tab.texts(css(".plate .bends td"))[1] == "90° up"
+
+  click_each(tab, ["Clearance", "With lips", "Sheet"])
+  expect tab.texts(css(".plate .hold")) == ["Hold B by E at 9.5698 in by 3.7849 in OUTSIDE"]
+}
+
+test "straps and plates stay off a sheet that they don't apply to, and come back" {
+  tab = with_wall(length: "24 ft")
+  click_each(tab, ["Place", "Indoors", "Next", "Strapped", "Both closed", "Wall"])
+  tab.type("Wall length", "8 ft")
+  tab.click("Sheet")
+  expect parts(tab)[3..] == ["End plate", "2", "9.8856 in by 4.0678 in"]
+  expect ["strap", "gap"].all(word => not tab.screen().lower_ascii().contains(word))
+
+  click_each(tab, ["Job", "Line a recess"])
+  tab.type("Opening width", "10")
+  tab.type("Recess depth", "4")
+  tab.type("Recess length", "15 ft")
+  tab.click("Sheet")
+  expect parts(tab) == ["Liner section", "2", "17.6502 in by 89.8750 in"]
+
+  click_each(tab, ["Job", "Guard a corner", "Sticks out, square"])
+  tab.type("Corner height", "12 ft")
+  click_each(tab, ["Place", "Outdoors", "Sheet"])
+  expect tab.texts(css("dd"))[3..5] == ["by 72.0000 in along the bends", "2 pieces"]
+  expect not tab.is_visible("Joints") and tab.count(css(".summary, .water-note")) == 0
+
+  click_each(tab, ["Job", "Cap a wall"])
+  tab.type("Wall length", "24 ft")
+  finish_indoors(tab)
+  tab.reload()
+  expect tab.texts(css(".parts td:nth-child(2)")) == ["3", "2", "2"]
+}
+
+test "a plate that can't be made shows at once, and blocks the sheet until it's sorted out" {
+  tab = with_wall(length: "24 ft")
+  tab.type("Cover down each face", "1 1/2")
+  open_joints_outdoors(tab)
+  tab.click("One closed")
+  expect tab.texts(css(".snag h2")) == ["The end plate is too small to bend"]
+  tab.click("Sheet")
+  expect tab.count(css("article")) == 0
+  tab.click(each("Cover 1 15/16 in", "Leave the ends open"))
+  expect tab.count(css("article")) == 1
+}
+
+test "in print, each part has the customer's name, and is short enough for a page" {
+  set_time_limit(120s)
+  tab = two_closed_caps()
+  click_each(tab, ["Edges", "1 in", "Metal", "16 gauge", "Name"])
+  tab.type("Your name and phone", "Rosa 555-0142")
+  tab.click("Next")
+
+  // This is a letter page, within margins of half an inch.
+  tab.resize(720, 960)
+  tab.set_printing(true)
+  expect tab.texts(css(".part .customer")) == ["Rosa 555-0142", "Rosa 555-0142", "Rosa 555-0142"]
+  expect tab.bounding_boxes(css(".part")).all(box => box.height <= 960.0)
+}

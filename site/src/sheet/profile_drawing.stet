@@ -1,25 +1,24 @@
-// The shop's drawing of the bent piece, with both sizes of every flange.
+// The shop's drawing of a bent part, with both sizes of every flange.
 import ../drawing/point { Point, path_through }
 import ../drawing/profile { Face, Profile }
 import ../rules/layout { Layout, SizedFlange }
 import ./wording { letter }
 
-pub view ProfileDrawing(layout: Layout) {
+pub view ProfileDrawing(layout: Layout, label: Str, first_letter: Int = 0) {
   flanges = layout.flanges.map(row => row.flange)
   profile = Profile(flanges, layout.stock, Point(300.0, 160.0), Point(260.0, 130.0))
 
-  <svg
-    class="profile"
-    viewBox="0 0 600 320"
-    role="img"
-    aria-label="The bent piece, seen from its end"
-  >
+  <svg class="profile" viewBox="0 0 600 320" role="img" aria-label={label}>
     <path class="outline" d={profile.outline()}/>
     for i, face in profile.faces key i {
       if face.flange.part != :drip {
         <path class="dimension" d={outside_dimension(profile, face)}/>
       }
-      <Sizes at={label_center(profile, face)} name={letter(i)} row={layout.flanges[i]}/>
+      <Sizes
+        at={label_center(profile, face)}
+        name={letter(first_letter + i)}
+        row={layout.flanges[i]}
+      />
     }
   </svg>
 }

@@ -2,9 +2,9 @@
 import fields
 import extra/data_table { Column }
 import ../rules/inches { Inches, in_decimal }
-import ../rules/job_sheet { JobSheet }
-import ../rules/layout { Layout }
-import ../rules/shop { strap_length }
+import ../rules/job_sheet { JobSheet, PlateLayout }
+import ../rules/layout { BendLine, Layout, SizedFlange }
+import ../rules/shop { Stock, strap_length }
 import ./wording { letter }
 
 data PartRow { part: Text, count: Text, blank: Text }
@@ -13,7 +13,7 @@ PartRow is fields.Fields
 data FlangeRow { flange: Text, inside: Text, outside: Text }
 FlangeRow is fields.Fields
 
-data BendRow { bend: Text, angle: Text, radius: Text, deduction: Text, mark: Text }
+pub data BendRow { bend: Text, angle: Text, radius: Text, deduction: Text, mark: Text }
 BendRow is fields.Fields
 
 pub view PartTable(sheet: JobSheet) {
@@ -23,16 +23,16 @@ pub view PartTable(sheet: JobSheet) {
   <data_table.Table class="parts" table={@table} label="Parts" cards={false}/>
 }
 
-pub view FlangeTable(layout: Layout) {
+pub view FlangeTable(flanges: [SizedFlange]) {
   live columns = [
     words("flange", "Flange"), figures("inside", "Inside"), figures("outside", "Outside"),
   ]
-  live table = data_table.table(flange_rows(layout), row => row.flange, @columns)
+  live table = data_table.table(flange_rows(flanges), row => row.flange, @columns)
 
   <data_table.Table class="flanges" table={@table} label="Flanges" cards={false}/>
 }
 
-pub view BendTable(layout: Layout) {
+pub view BendTable(rows: List<BendRow>) {
   live columns = [
     words("bend", "Bend"),
     words("angle", "From flat"),
@@ -40,7 +40,7 @@ pub view BendTable(layout: Layout) {
     figures("deduction", "Deduct"),
     figures("mark", "Mark at"),
   ]
-  live table = data_table.table(bend_rows(layout), row => row.bend, @columns)
+  live table = data_table.table(rows, row => row.bend, @columns)
 
   <data_table.Table class="bends" table={@table} label="Bends" cards={false}/>
 }
@@ -58,6 +58,10 @@ fn part_rows(sheet: JobSheet) -> List<PartRow> {
     rows.push(part_row("Joint strap", sheet.strap_count(), strap, strap_length))
   }
 
+  if sheet.plate is some(plate) {
+    rows.push(part_row("End plate", sheet.plate_count(), plate.across, plate.down.blank_length))
+  }
+
   rows
 }
 
@@ -69,9 +73,9 @@ fn part_row(part: Str, count: Int, across: Layout, length: Inches) -> PartRow {
   }
 }
 
-fn flange_rows(layout: Layout) -> List<FlangeRow> {
-  List.filled_by(layout.flanges.size, i => {
-    row = layout.flanges[i]
+fn flange_rows(flanges: [SizedFlange]) -> List<FlangeRow> {
+  List.filled_by(flanges.size, i => {
+    row = flanges[i]
     FlangeRow {
       flange: "{letter(i)} · {row.flange.name}",
       inside: "{row.inside}",
@@ -80,15 +84,21 @@ fn flange_rows(layout: Layout) -> List<FlangeRow> {
   })
 }
 
-fn bend_rows(layout: Layout) -> List<BendRow> {
-  List.filled_by(layout.bends.size, i => {
-    line = layout.bends[i]
-    BendRow {
-      bend: "{letter(i)}–{letter(i + 1)}",
-      angle: wording.fold(line.bend),
-      radius: "{layout.stock.radius}",
-      deduction: "{line.deduction}",
-      mark: "{line.mark}",
-    }
-  })
+pub fn bend_rows(layout: Layout) -> List<BendRow> {
+  List.filled_by(layout.bends.size, i => bend_after(i, layout.bends[i], layout.stock))
+}
+
+// A plate's flanges are lettered A to C across it, and D and E down it.
+pub fn tab_rows(plate: PlateLayout) -> List<BendRow> {
+  [0, 1, 3].map(i => bend_after(i, plate.tab_bend(), plate.down.stock))
+}
+
+fn bend_after(index: Int, line: BendLine, stock: Stock) -> BendRow {
+  BendRow {
+    bend: "{letter(index)}–{letter(index + 1)}",
+    angle: wording.fold(line.bend),
+    radius: "{stock.radius}",
+    deduction: "{line.deduction}",
+    mark: "{line.mark}",
+  }
 }

@@ -96,6 +96,33 @@ pub fn hold_strap(sheet: JobSheet) -> Text {
   }
 }
 
+pub fn hold_plate(sheet: JobSheet) -> Text {
+  claim result == plate_line(sheet.job.piece, sheet.job.stock.thickness + 0.0625)
+
+  plate = sheet.plate else panic("the job has no plate")
+  (width, height) = (plate.across.flanges[1], plate.down.flanges[1])
+  if sheet.job.piece is :cap(_) {
+    "Hold B by E at {in_decimal(width.inside)} by {in_decimal(height.inside)} INSIDE"
+  } else {
+    "Hold B by E at {in_decimal(width.outside)} by {in_decimal(height.outside)} OUTSIDE"
+  }
+}
+
+spec fn plate_line(piece: Piece, standoff: Inches) -> [u8] {
+  match piece {
+    :cap(cap) => {
+      width = cap.wall_width + 0.125 + standoff * 2
+      "Hold B by E at {width} in by {cap.cover + standoff} in INSIDE"
+    }
+    :liner(liner) => {
+      width = liner.opening - liner.clearance * 2 - standoff * 2
+      height = liner.depth - (if liner.lip is none { 0 } else { liner.clearance }) - standoff
+      "Hold B by E at {width} in by {height} in OUTSIDE"
+    }
+    :guard(_) => ""
+  }
+}
+
 fn held(layout: Layout, part: Part, is_inside: Bool) -> Text {
   index = layout.flanges.find_where(row => row.flange.part == part)
     else panic("the piece has no such part")
