@@ -42,7 +42,7 @@ fn describe(purpose: Purpose, callouts: [Callout]) -> Text {
   (["Cross-section of your {purpose.name}"] + callouts.map(callout => callout.text)).join(". ")
 }
 
-view CalloutLine(callout: Callout) {
+pub view CalloutLine(callout: Callout) {
   (from, to) = (callout.from.plus(callout.offset), callout.to.plus(callout.offset))
   line = path_through([from, to])
 
@@ -59,7 +59,7 @@ view CalloutLine(callout: Callout) {
   </g>
 }
 
-view CalloutLabel(callout: Callout) {
+pub view CalloutLabel(callout: Callout) {
   middle = callout.from.halfway_to(callout.to).plus(callout.offset).plus(callout.label_shift)
   half_width = F64(callout.text.size) * 4.1 + 10.0
   x = middle.x.clamp(half_width + 4.0, scene.width - half_width - 4.0)

@@ -1,13 +1,15 @@
 // The picture beside the questions, with a sentence on how the piece keeps its fit.
 import ../drawing/picture { Picture }
+import ../drawing/run_picture { RunPicture }
 import ../rules/questions { Purpose }
 import ../visit
 
 pub view Preview() {
   purpose = visit.given.purpose else return
+  shows_run = visit.step == :joints
 
   <figure>
-    <Picture answers={visit.given}/>
+    if shows_run { <RunPicture answers={visit.given}/> } else { <Picture answers={visit.given}/> }
     <figcaption>
       if visit.given.snags().is_empty() {
         <strong>{promise(purpose)}</strong>
@@ -15,7 +17,11 @@ pub view Preview() {
         <p class="complaint">"We can't bend this yet. The red box says what would work."</p>
       }
       <small>
-        "{viewpoint(purpose)} Thickness, gaps and small edges are drawn larger than life."
+        if shows_run {
+          "Seen from the side. Small parts are enlarged and colored, but it's all the same metal."
+        } else {
+          "{viewpoint(purpose)} Thickness, gaps and small edges are drawn larger than life."
+        }
       </small>
     </figcaption>
   </figure>

@@ -15,3 +15,8 @@ li button {
 
 li button:disabled { border-style: dashed; background: none; }
 li button[aria-current] { border-color: var(--ink); background: var(--ink); color: white; }
+
+/* This keeps the longest row of steps on one line with the rest of a tablet's header. */
+@media (max-width: 68rem) {
+  li button { padding-inline: 0.5rem; }
+}

@@ -55,7 +55,7 @@ pub fn JobSheet.of(job: Job) -> JobSheet? {
   JobSheet {
     job,
     piece: Layout(job.piece.flanges(), job.stock),
-    sections: Sections.of(job.metal_run(), if job.has_straps() { joint_gap } else { 0 }),
+    sections: sections_for(job),
     strap: job.strap().map(strap => Layout(strap, job.stock)),
     plate: job.plate().map(plate => PlateLayout {
       across: Layout(plate.across(job.stock), job.stock),
@@ -97,6 +97,10 @@ pub fn JobSheet.plate_count(self) -> Int {
 pub data Sections { count: Int, length: Inches, gap: Inches = 0 }
 
 spec fn Sections.span(self) -> Inches { @length * @count + @gap * (@count - 1) }
+
+pub fn sections_for(job: Job) -> Sections {
+  Sections.of(job.metal_run(), if job.has_straps() { joint_gap } else { 0 })
+}
 
 fn Sections.of(run: Inches, gap: Inches) -> Sections {
   require run > 0 and (gap == 0 or gap == joint_gap)
