@@ -17,7 +17,7 @@ pub fn depth_limit(job: Job) -> Inches {
     if size >= result + 0.0625 { with_depth(job, size).is_too_deep_anywhere() }
   }
 
-  spare = with_depth(job, 1).piece.spare_depth() else panic("only a guard has no channel")
+  spare = with_depth(job, 1).spare_depth() else panic("only a guard has no channel")
   down_to_tape(1 + spare)
 }
 

@@ -100,6 +100,12 @@ test "a size that's too deep for the customer's own wall says which wall it's fo
   expect told[2].ends_with("to 3/4 in would make room. That's only if the wall is 1/4 in wide.")
 }
 
+test "the tools' limit is the strap's, when a narrow plate rules out every depth" {
+  long = recess("2", "3 3/8").after(:measure(:recess_length, "15 ft"))
+  expect remedies(long.after(:joints(:strapped)).after(:ends(:one_closed)))[0]
+    .starts_with("At this opening and fit, our limit is 3 3/16 in deep, and another problem")
+}
+
 type Channel = Purpose where it != :guard
 type Narrow = Inches where 0.0625 <= it <= 2
 type Broad = Inches where 2 <= it <= 50
