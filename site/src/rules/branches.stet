@@ -36,8 +36,9 @@ spec fn end_alike(one: Answers, other: Answers) -> Bool {
 
 // A sheet is never out of reach, and a last step that has no sheet has a snag to explain why.
 pub proof fn the_last_step_has_a_sheet_or_a_snag(answers: Answers) {
-  claim (answers.sheet() is not none)
-    == (reachable(answers).has(:sheet) and answers.snags().is_empty())
+  claim if answers.sheet() returns sheet {
+    (sheet is not none) == (reachable(answers).has(:sheet) and answers.snags().is_empty())
+  }
 }
 
 // A new form has no corner, only picking one gives it that corner, and a guard's sheet is for the

@@ -1,5 +1,6 @@
 // The cover or the recess that would work in place of one that's too deep for the shop's tools.
 import ./bending { Part }
+import ./formulas { is_short }
 import ./inches { Inches, Length, down_to_tape, sixteenth }
 import ./job { Job }
 import ./sizes { has_workable_profile, is_ruled_out, lengthened, remedy_for, resized }
@@ -27,10 +28,10 @@ pub fn greatest_depth(job: Job) -> Inches? {
   require job.piece is not :guard(_)
 
   spec shallow = with_depth(job, sixteenth)
-  spec is_too_narrow = shallow.is_too_short_anywhere(:top) or shallow.is_too_short_anywhere(:floor)
+  spec is_too_narrow = is_short(shallow, :top) or is_short(shallow, :floor)
   claim every size: Length {
     if result == size {
-      has_workable_profile(with_depth(lengthened(shallow), size))
+      has_workable_profile(resized(lengthened(shallow), deep_part(job), size))
         and not is_too_narrow
         and not with_depth(job, size).is_too_deep_anywhere()
     }
@@ -38,7 +39,7 @@ pub fn greatest_depth(job: Job) -> Inches? {
 
   claim every size: Length {
     if size.units % 625 == 0
-        and not is_ruled_out(with_depth(lengthened(shallow), size), deep_part(job)) {
+        and not is_ruled_out(resized(lengthened(shallow), deep_part(job), size), deep_part(job)) {
       is_too_narrow or (result is some(most) and size <= most)
     }
   }
@@ -47,7 +48,29 @@ pub fn greatest_depth(job: Job) -> Inches? {
   shallowest = with_depth(job, sixteenth)
   if shallowest.needs_more(:top) or shallowest.needs_more(:floor) { return none }
 
-  :between(_, most) = try remedy_for(shallowest, deep_part(job)) else return none
+  prove is_short(shallowest, deep_part(job))
+  prove if lengthened(shallowest) returns bendable {
+    formulas.sizes(bendable.piece, :top) == formulas.sizes(job.piece, :top)
+      and formulas.sizes(bendable.piece, :floor) == formulas.sizes(job.piece, :floor)
+  }
+
+  most_advised(shallowest, deep_part(job))
+}
+
+fn most_advised(job: Job, part: Part) -> Inches? {
+  proved require is_short(job, part) and part != :drip
+
+  claim every size: Length {
+    if result == size { has_workable_profile(resized(lengthened(job), part, size)) }
+  }
+
+  claim every size: Length {
+    if size.units % 625 == 0 and not is_ruled_out(resized(lengthened(job), part, size), part) {
+      result is some(most) and size <= most
+    }
+  }
+
+  :between(_, most) = try remedy_for(job, part) else return none
   most
 }
 

@@ -9,7 +9,8 @@ import ./shop { Stock, sealant_gap, tab_length }
 fn standoff(stock: Stock) -> Inches { stock.thickness + sealant_gap }
 
 pub fn strap_for(piece: Piece, stock: Stock) -> List<Flange> {
-  claim bending.is_strip(result)
+  claim bending.is_strip(result) and result.size == piece.flanges().size
+  claim every i, under in piece.flanges() { result[i] == strap_flange(under, stock) }
 
   piece.flanges().map(flange => strap_flange(flange, stock))
 }

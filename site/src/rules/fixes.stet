@@ -42,6 +42,10 @@ fn works(answers: Answers, before: Job, snag: Snag, answer: Answer) -> Bool {
 
 // Each group is one idea, with its smallest change first.
 fn ideas(job: Job, snag: Snag) -> List<List<Fix>> {
+  claim every group in result {
+    every fix in group { fix.answer is not (:purpose(_) | :corner(_)) }
+  }
+
   match snag {
     :short_flange(:drip) => [larger_drips(), other_stocks(job.stock), [no_drips]]
     :short_flange(:floor | :side) => [tighter_fits(), other_stocks(job.stock), [no_lips]]
@@ -74,12 +78,16 @@ fn tighter_fits() -> List<Fix> {
 
 // Keeping the customer's metal matters most, and then keeping its thickness.
 fn other_stocks(chosen: Stock) -> List<Fix> {
+  claim every fix in result { fix.answer is :stock(_) }
+
   by_likeness = Stock.all.sorted_by(stock => (stock.metal != chosen.metal, -stock.thickness.units))
   by_likeness.map(switch_to)
 }
 
 // A strap or a plate changes size with the thickness, so it may need thicker metal or thinner.
 fn nearest_stocks(chosen: Stock) -> List<Fix> {
+  claim every fix in result { fix.answer is :stock(_) }
+
   Stock.all
     .sorted_by(it => (it.metal != chosen.metal, (it.thickness - chosen.thickness).abs()))
     .map(switch_to)

@@ -1,46 +1,143 @@
-// A job's limits as plain formulas over its sizes. They're only for the proofs in sizes.stet, which
-// can then compare two jobs without going through the lists of their flanges.
-import ./bending { Bend, Flange, Part, total_deduction }
+// A job's limits as plain formulas over its sizes. They're only for claims and proofs, which can
+// then compare two jobs without going through the lists of their flanges.
+import ./bending { Bend, Flange, Part, blank_length, total_deduction }
+import ./fittings { strap_for }
 import ./inches { Inches, Length }
 import ./job { Job }
-import ./pieces { Piece }
+import ./pieces { Piece, spare_depth_of }
 import ./shop { Stock }
 
 pub proof fn agree_with(job: Job) {
-  claim every part: Part { job.is_too_short(part) == is_short(job, part) }
-  claim every part: Part {
-    job.piece.flanges().count(it => it.part == part) == copies(job.piece, part)
+  claim every part: Part { job.is_too_short_anywhere(part) == is_short(job, part) }
+
+  prove every part: Part { job.is_too_short_anywhere(part) == is_short(job, part) } by {
+    shortness_agrees(job, part)
   }
-
-  claim job.blank_length() == blank(job)
-
-  blank_adds_up(job)
 }
 
-proof fn blank_adds_up(job: Job) {
-  claim job.blank_length() == blank(job)
+pub proof fn strap_depth_agrees(job: Job) {
+  require job.has_straps()
 
-  spec flanges = job.piece.flanges()
-  adds_up_row_by_row(flanges, job.stock)
-  prove job.blank_length() == shares(flanges, job.stock)
+  claim job.piece.spare_depth() is some(own)
+    and spare_depth_of(strap_for(job.piece, job.stock)) is some(straps)
+    and min(own, straps) == spare_depth(job)
+
   match job.piece {
     :cap(cap) => {
-      prove shares(flanges, job.stock) == blank(job) by {
+      cases cap.front_drip is none
+      cases cap.back_drip is none
+    }
+    :liner(liner) => { cases liner.lip is none }
+    :guard(_) => {}
+  }
+}
+
+pub proof fn copies_agree(piece: Piece, part: Part) {
+  claim piece.flanges().count(it => it.part == part) == copies(piece, part)
+}
+
+pub proof fn shortness_agrees(job: Job, part: Part) {
+  claim job.is_too_short_anywhere(part) == is_short(job, part)
+
+  prove job.is_too_short(part)
+      == is_under(job.piece, part, job.stock.least_flange - margin(job, part)) by {
+    cases part
+  }
+
+  prove (job.is_too_short(part) or job.is_strap_too_short(part))
+      == is_under(job.piece, part, needed_to_grip(job, part)) by {
+    cases part
+  }
+
+  prove job.is_plate_too_small(part) == is_under(job.piece, part, needed_for_plate(job, part)) by {
+    cases part
+  }
+}
+
+pub proof fn blank_adds_up(job: Job) {
+  claim job.blank_length() == piece_blank(job)
+
+  blank_is_its_shares(job.piece.flanges(), job.stock)
+  shares_add_up(job)
+}
+
+proof fn shares_add_up(job: Job) {
+  spec flanges = job.piece.flanges()
+  claim shares(flanges, job.stock) == piece_blank(job)
+
+  match job.piece {
+    :cap(cap) => {
+      prove shares(flanges, job.stock) == piece_blank(job) by {
         cases cap.front_drip is none
         cases cap.back_drip is none
       }
     }
     :liner(liner) => {
-      prove shares(flanges, job.stock) == blank(job) by { cases liner.lip is none }
+      prove shares(flanges, job.stock) == piece_blank(job) by { cases liner.lip is none }
     }
     :guard(guard) => {
-      prove shares(flanges, job.stock) == blank(job) by { cases guard.corner }
+      prove shares(flanges, job.stock) == piece_blank(job) by { cases guard.corner }
     }
   }
 }
 
+pub proof fn strap_adds_up(job: Job) {
+  spec strap = strap_for(job.piece, job.stock)
+  claim job.piece is :guard(_)
+    or blank_length(strap, job.stock) == piece_blank(job) + strap_gain(job)
+
+  blank_is_its_shares(strap, job.stock)
+  strap_shares_add_up(job)
+}
+
+proof fn strap_shares_add_up(job: Job) {
+  spec strap = strap_for(job.piece, job.stock)
+  claim job.piece is :guard(_) or shares(strap, job.stock) == piece_blank(job) + strap_gain(job)
+
+  shares_add_up(job)
+  shares_follow_fits(strap, job.piece.flanges(), job.stock)
+  strap_fits_add_up(job)
+}
+
+proof fn strap_fits_add_up(job: Job) {
+  claim job.piece is :guard(_)
+    or fits(strap_for(job.piece, job.stock)) == fits(job.piece.flanges()) + strap_gain(job)
+
+  match job.piece {
+    :cap(cap) => {
+      cases cap.front_drip is none
+      cases cap.back_drip is none
+    }
+    :liner(liner) => { cases liner.lip is none }
+    :guard(_) => {}
+  }
+}
+
+proof fn shares_follow_fits(one: [Flange], other: [Flange], stock: Stock) {
+  require one.size == other.size
+  require every i, flange in one {
+    flange.start == other[i].start and flange.end == other[i].end
+  }
+
+  claim shares(one, stock) - fits(one) == shares(other, stock) - fits(other)
+
+  prove share(one, 0, stock) - fit(one, 0) == share(other, 0, stock) - fit(other, 0)
+  prove share(one, 1, stock) - fit(one, 1) == share(other, 1, stock) - fit(other, 1)
+  prove share(one, 2, stock) - fit(one, 2) == share(other, 2, stock) - fit(other, 2)
+  prove share(one, 3, stock) - fit(one, 3) == share(other, 3, stock) - fit(other, 3)
+  prove share(one, 4, stock) - fit(one, 4) == share(other, 4, stock) - fit(other, 4)
+}
+
+spec fn fits(flanges: [Flange]) -> Inches {
+  opaque
+  fit(flanges, 0) + fit(flanges, 1) + fit(flanges, 2) + fit(flanges, 3) + fit(flanges, 4)
+}
+
+spec fn fit(flanges: [Flange], index: Int) -> Inches { flanges.get(index)?.fit else 0 }
+
 // No piece has more than five flanges, so their sum can be written out.
 spec fn shares(flanges: [Flange], stock: Stock) -> Inches {
+  opaque
   share(flanges, 0, stock)
     + share(flanges, 1, stock)
     + share(flanges, 2, stock)
@@ -48,8 +145,21 @@ spec fn shares(flanges: [Flange], stock: Stock) -> Inches {
     + share(flanges, 4, stock)
 }
 
+// A piece or a strap has few enough flanges to write out, and none that could overflow.
+spec fn is_modest(flanges: [Flange]) -> Bool {
+  flanges.size <= 5 and every flange in flanges { -10_000 <= flange.fit <= 10_000 }
+}
+
+proof fn blank_is_its_shares(flanges: [Flange], stock: Stock) {
+  require is_modest(flanges) and bending.is_strip(flanges)
+
+  claim blank_length(flanges, stock) == shares(flanges, stock)
+
+  adds_up_row_by_row(flanges, stock)
+}
+
 proof fn adds_up_row_by_row(flanges: [Flange], stock: Stock) {
-  require flanges.size <= 5
+  require is_modest(flanges)
 
   claim flanges.sum(it => it.outside(stock)) - total_deduction(flanges, stock)
     == shares(flanges, stock)
@@ -59,14 +169,50 @@ proof fn adds_up_row_by_row(flanges: [Flange], stock: Stock) {
 
 spec fn share(flanges: [Flange], index: Int, stock: Stock) -> Inches {
   flange = flanges.get(index) else return 0
-  flange.outside(stock) - (flange.end?.deduction(stock) else 0)
+  outside = flange.fit + wrapping(flange.start, stock) + wrapping(flange.end, stock)
+  outside - (flange.end?.deduction(stock) else 0)
 }
 
-pub spec fn is_short(job: Job, part: Part) -> Bool {
-  needed = job.stock.least_flange - margin(job, part)
-  (one, other) = sizes(job.piece, part)
-  (one is some(size) and size < needed) or (other is some(size) and size < needed)
+spec fn wrapping(end: Bend?, stock: Stock) -> Inches {
+  if end is some(bend) and bend.turn == :toward { bend.growth(stock) } else { 0 }
 }
+
+pub spec fn is_short(job: Job, part: Part) -> Bool { is_under(job.piece, part, needed(job, part)) }
+
+spec fn is_under(piece: Piece, part: Part, least: Inches) -> Bool {
+  (one, other) = sizes(piece, part)
+  (one is some(size) and size < least) or (other is some(size) and size < least)
+}
+
+// The least answer that a part can have.
+pub spec fn needed(job: Job, part: Part) -> Inches {
+  max(needed_to_grip(job, part), needed_for_plate(job, part))
+}
+
+// Only a liner's strap has flanges that are shorter than its piece's.
+spec fn needed_to_grip(job: Job, part: Part) -> Inches {
+  strap_loss: Inches = match (job.piece, part) {
+    (:liner(_), :floor) => standoff(job) * 2
+    (:liner(liner), :side) if liner.lip is none => standoff(job)
+    else => 0
+  }
+
+  job.stock.least_flange - margin(job, part) + (if job.has_straps() { strap_loss } else { 0 })
+}
+
+spec fn needed_for_plate(job: Job, part: Part) -> Inches {
+  if job.ends == :both_open { return 0 }
+  match (job.piece, part) {
+    (:cap(_), :top) => 2 - margin(job, part) - standoff(job) * 2
+    (:cap(_), :leg) => 2 - margin(job, part) - standoff(job)
+    (:liner(_), :floor) => 2 - margin(job, part) + standoff(job) * 2
+    (:liner(liner), :side) =>
+      2 + standoff(job) + (if liner.lip is none { 0 } else { liner.clearance })
+    else => 0
+  }
+}
+
+spec fn standoff(job: Job) -> Inches { job.stock.thickness + 0.0625 }
 
 // How much longer a flange's outside is than the answer that sizes it.
 spec fn margin(job: Job, part: Part) -> Inches {
@@ -94,6 +240,22 @@ pub spec fn copies(piece: Piece, part: Part) -> Int {
 }
 
 pub spec fn blank(job: Job) -> Inches {
+  piece_blank(job) + (if job.has_straps() { max(strap_gain(job), 0) } else { 0 })
+}
+
+// How much wider a strap's blank is than its piece's.
+pub spec fn strap_gain(job: Job) -> Inches {
+  kick = Bend { angle: :shallow, turn: :away }.growth_over(job.stock.thickness + 0.0625)
+  match job.piece {
+    :cap(cap) => standoff(job) * 4
+      - (if cap.front_drip is none { 0 } else { kick })
+      - (if cap.back_drip is none { 0 } else { kick })
+    :liner(liner) if liner.lip is none => standoff(job) * -4
+    else => 0
+  }
+}
+
+pub spec fn piece_blank(job: Job) -> Inches {
   square = Bend { angle: :square, turn: :toward }.deduction(job.stock)
   shallow = Bend { angle: :shallow, turn: :toward }.deduction(job.stock)
   match job.piece {
@@ -126,5 +288,19 @@ pub spec fn sizes(piece: Piece, part: Part) -> (Length?, Length?) {
     (:guard(guard), :left_wing) => (guard.left, none)
     (:guard(guard), :right_wing) => (guard.right, none)
     else => (none, none)
+  }
+}
+
+pub spec fn spare_depth(job: Job) -> Inches {
+  match job.piece {
+    :cap(cap) => (cap.wall_width + 0.125) * 2 - cap.cover
+    :liner(liner) => {
+      floor = liner.opening - liner.clearance * 2
+      side = liner.depth - (if liner.lip is none { 0 } else { liner.clearance })
+      inset = if job.has_straps() { standoff(job) } else { 0 }
+      strap_side = if liner.lip is none { side - inset } else { side }
+      min(max(floor, 0) * 2 - side, max(floor - inset * 2, 0) * 2 - strap_side)
+    }
+    :guard(_) => 0
   }
 }

@@ -1,5 +1,6 @@
 // The figures that the shop works from.
 import ./fittings { strap_for }
+import ./formulas
 import ./inches { Inches }
 import ./job { Job }
 import ./layout { BendLine, Layout }
@@ -20,6 +21,7 @@ pub type JobSheet {
 }
   claim @piece.is_of(@job.piece.flanges(), @job.stock)
   claim not @job.is_too_deep_anywhere()
+  claim @piece.blank_length == formulas.piece_blank(@job)
   claim @piece.blank_length <= 48 and 2 <= @sections.length <= 120
   claim (@strap is not none) == @job.has_straps()
   claim if @strap is some(strap) {
@@ -28,12 +30,16 @@ pub type JobSheet {
   claim (@plate is not none) == (@job.ends != :both_open and @job.piece is not :guard(_))
   claim if @plate is some(layout) {
     @job.plate() is some(plate)
+      and plate.width.outside(@job.stock) >= 2
+      and plate.height.outside(@job.stock) >= 2
       and layout.across.is_of(plate.across(@job.stock), @job.stock)
       and layout.down.is_of(plate.down(@job.stock), @job.stock)
   }
   // With their gaps, the sections come to within a thousandth of what they have to cover, and are
   // never longer. One section fewer wouldn't fit the brake.
+  claim @job.metal_run() > 0 and @sections == sections_for(@job)
   claim @sections.gap == if @strap is none { 0 } else { 0.25 }
+  claim @sections.count >= if @strap is none { 1 } else { 2 }
   claim 0 <= run_to_cover(@job) - @sections.span() < 0.001
   claim brake_length * (@sections.count - 1) + @sections.gap * (@sections.count - 2)
     < run_to_cover(@job)
@@ -52,6 +58,8 @@ pub fn JobSheet.of(job: Job) -> JobSheet? {
   claim if result is some(sheet) { sheet.sections.span() <= job.run }
 
   if not job.snags().is_empty() { return none }
+  proof formulas.blank_adds_up(job)
+  proof formulas.strap_adds_up(job)
   JobSheet {
     job,
     piece: Layout(job.piece.flanges(), job.stock),
@@ -99,11 +107,13 @@ pub data Sections { count: Int, length: Inches, gap: Inches = 0 }
 spec fn Sections.span(self) -> Inches { @length * @count + @gap * (@count - 1) }
 
 pub fn sections_for(job: Job) -> Sections {
+  proved require job.metal_run() > 0
+
   Sections.of(job.metal_run(), if job.has_straps() { joint_gap } else { 0 })
 }
 
 fn Sections.of(run: Inches, gap: Inches) -> Sections {
-  require run > 0 and (gap == 0 or gap == joint_gap)
+  proved require run > 0 and (gap == 0 or gap == joint_gap)
 
   // They're as few as possible, never longer than the run, and short of it only by rounding.
   claim result.gap == gap

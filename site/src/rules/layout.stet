@@ -23,7 +23,8 @@ pub type Layout {
 
 pub spec fn Layout.is_of(self, strip: [Flange], stock: Stock) -> Bool {
   @stock == stock
-    and @flanges.map(row => row.flange) == strip
+    and @flanges.size == strip.size
+    and (every i, row in @flanges { row.flange == strip[i] })
     and are_bend_lines(@bends, strip, stock)
     // The blank is worked out from straights and curves, but the shop will check it this way.
     and @blank_length == @flanges.sum(row => row.outside) - @bends.sum(line => line.deduction)

@@ -2,7 +2,7 @@
 // suits the job's strap and end plate as well as its piece.
 import ./answers { Answers }
 import ./bending { Flange, Part }
-import ./formulas
+import ./formulas { is_short }
 import ./inches { Inches, Length, down_to_tape, up_to_tape }
 import ./job { Job }
 import ./pieces { Cap, Guard, Liner, Piece }
@@ -18,7 +18,7 @@ pub type Remedy =
 
 // Each remedy leaves room for the job's other short parts to be lengthened too.
 pub fn remedy_for(job: Job, part: Part) -> Remedy? {
-  claim (result is not none) == job.is_too_short_anywhere(part)
+  claim (result is not none) == is_short(job, part)
   claim if result is some(:too_wide(least) | :too_deep(least)) { least_size(job, part) == least }
 
   // Whoever follows the advice isn't then told that a flange is too short, the channel too deep or
@@ -38,20 +38,14 @@ pub fn remedy_for(job: Job, part: Part) -> Remedy? {
     }
   }
 
-  claim if result is some(:too_wide(_)) { lengthened(job).widest_blank() > 48 }
+  claim if result is some(:too_wide(_)) { formulas.blank(lengthened(job)) > 48 }
   claim if result is some(:too_deep(_)) { lengthened(job).is_too_deep_anywhere() }
 
   least = try least_size(job, part)
   bendable = lengthened(job)
 
-  proof formulas.agree_with(job)
   prove every size: Length {
-    if size < least and is_choice(part, size) {
-      resized(bendable, part, size).is_too_short_anywhere(part)
-    }
-  } by {
-    formulas.agree_with(resized(job, part, size))
-    formulas.agree_with(resized(bendable, part, size))
+    if size < least and is_choice(part, size) { is_short(resized(bendable, part, size), part) }
   }
 
   remedy_from(bendable, part, least)
@@ -59,7 +53,7 @@ pub fn remedy_for(job: Job, part: Part) -> Remedy? {
 
 // Which sizes would work, from the least that the brake can grip upward.
 fn remedy_from(job: Job, part: Part, least: Length) -> Remedy {
-  proved require every other: Part { not job.is_too_short_anywhere(other) }
+  proved require every other: Part { not is_short(job, other) }
   proved require resized(job, part, least) == job
   proved require formulas.copies(job.piece, part) > 0 and is_choice(part, least)
 
@@ -67,7 +61,7 @@ fn remedy_from(job: Job, part: Part, least: Length) -> Remedy {
     :between(from, most) => from <= most and every size: Length {
       if from <= size <= most { has_workable_profile(resized(job, part, size)) }
     }
-    :too_wide(needed) => needed == least and job.widest_blank() > 48
+    :too_wide(needed) => needed == least and formulas.blank(job) > 48
     :too_deep(needed) => needed == least and job.is_too_deep_anywhere()
   }
 
@@ -91,7 +85,7 @@ fn remedy_from(job: Job, part: Part, least: Length) -> Remedy {
 
 // The least that a part can grow to for the tools to reach in. Only a top or a floor can help.
 fn size_to_reach_in(job: Job, part: Part, given: Length) -> Length? {
-  proved require not job.is_too_short_anywhere(part) and resized(job, part, given) == job
+  proved require not is_short(job, part) and resized(job, part, given) == job
   proved require formulas.copies(job.piece, part) > 0 and is_choice(part, given)
 
   claim if result is some(least) {
@@ -109,7 +103,6 @@ fn size_to_reach_in(job: Job, part: Part, given: Length) -> Length? {
     }
   }
 
-  proof formulas.agree_with(job)
   spare = job.spare_depth() else return given
   if spare >= 0 { return given }
   if part is not (:top | :floor) { return none }
@@ -137,18 +130,20 @@ fn greatest_size(job: Job, part: Part, given: Length) -> Inches {
   if part is :leg | :side and job.spare_depth() is some(depth) { growth = min(growth, depth) }
   limit = given + growth
 
-  proof formulas.agree_with(job)
+  proof formulas.copies_agree(job.piece, part)
   prove count == 1 or count == 2
   prove every size: Length {
     if given <= size <= limit { has_workable_profile(resized(job, part, size)) }
   } by {
     growing_uses_spare_metal(job, part, given, size)
+    growing_uses_spare_depth(job, part, given, size)
   }
 
   prove every size: Length {
     if size > limit { is_too_large(resized(job, part, size)) }
   } by {
     growing_uses_spare_metal(job, part, given, size)
+    growing_uses_spare_depth(job, part, given, size)
   }
 
   down_to_choice(part, limit)
@@ -161,7 +156,6 @@ proof fn growing_lengthens(job: Job, part: Part, given: Length) {
     if size >= given { is_no_shorter(resized(job, part, size), job) }
   }
 
-  formulas.agree_with(job)
   prove every size: Length {
     if size >= given { is_no_shorter(resized(job, part, size), job) }
   } by {
@@ -170,38 +164,49 @@ proof fn growing_lengthens(job: Job, part: Part, given: Length) {
 }
 
 spec fn is_no_shorter(grown: Job, job: Job) -> Bool {
-  formulas.blank(grown) >= job.widest_blank() and every part: Part {
-    job.is_too_short_anywhere(part) or not grown.is_too_short_anywhere(part)
+  formulas.blank(grown) >= formulas.blank(job)
+    and every part: Part { is_short(job, part) or not is_short(grown, part) }
+}
+
+proof fn growing_uses_spare_depth(job: Job, part: Part, given: Length, size: Length) {
+  claim if resized(job, part, given) == job and size >= given and has_workable_profile(job) {
+    resized(job, part, size).is_too_deep_anywhere()
+      == (part is :leg | :side
+        and formulas.copies(job.piece, part) > 0
+        and size - given > formulas.spare_depth(job))
   }
+
+  cases part
 }
 
 proof fn growing_uses_spare_metal(job: Job, part: Part, given: Length, size: Length) {
   spec grown = resized(job, part, size)
   spec is_growing = resized(job, part, given) == job and size >= given
   claim if is_growing {
-    every other: Part {
-      job.is_too_short_anywhere(other) or not grown.is_too_short_anywhere(other)
-    }
+    every other: Part { is_short(job, other) or not is_short(grown, other) }
   }
 
-  claim grown.widest_blank() == formulas.blank(grown)
   claim if is_growing {
     formulas.blank(grown) == formulas.blank(job) + (size - given) * formulas.copies(job.piece, part)
   }
-
-  formulas.agree_with(job)
-  formulas.agree_with(grown)
 }
 
 pub spec fn has_workable_profile(job: Job) -> Bool {
-  job.widest_blank() <= 48
+  formulas.blank(job) <= 48
     and not job.is_too_deep_anywhere()
-    and every part: Part { not job.is_too_short_anywhere(part) }
+    and every part: Part { not is_short(job, part) }
 }
 
-pub spec fn is_ruled_out(job: Job, part: Part) -> Bool {
-  job.is_too_short_anywhere(part) or is_too_large(job)
+// So advice that leads to such a profile leads to a sheet.
+pub proof fn a_workable_profile_can_be_made(job: Job) {
+  claim if job.widest_blank() returns _ {
+    job.can_be_made() == (has_workable_profile(job) and job.metal_run() >= 2)
+  }
+
+  formulas.agree_with(job)
 }
+
+pub spec fn is_ruled_out(job: Job, part: Part) -> Bool { is_short(job, part) or is_too_large(job) }
 
 spec fn is_too_large(job: Job) -> Bool { formulas.blank(job) > 48 or job.is_too_deep_anywhere() }
 
@@ -227,20 +232,22 @@ pub fn least_run(job: Job) -> Inches {
 
 // For a part that's too short, returns the least answer that makes it long enough.
 pub fn least_size(job: Job, part: Part) -> Length? {
-  claim (result is not none) == job.is_too_short_anywhere(part)
+  claim (result is not none) == is_short(job, part)
   claim if result is some(least) {
     is_choice(part, least) and every size: Length {
       if size >= least {
-        not resized(job, part, size).is_too_short_anywhere(part)
+        not is_short(resized(job, part, size), part)
       } else {
-        not is_choice(part, size) or resized(job, part, size).is_too_short_anywhere(part)
+        not is_choice(part, size) or is_short(resized(job, part, size), part)
       }
     }
   }
 
-  claim if result is some(least) { not formulas.is_short(resized(job, part, least), part) }
-
   if not job.needs_more(part) { return none }
+
+  prove every size: Length {
+    is_short(resized(job, part, size), part) == (size < formulas.needed(job, part))
+  }
 
   // A flange grows by as much as the answer that sizes it does, so any one size tells the rest.
   Length(up_to_choice(part, 1 + shortfall(resized(job, part, 1), part)))
@@ -248,6 +255,8 @@ pub fn least_size(job: Job, part: Part) -> Length? {
 
 // The most that a part lacks, in the piece, its strap or its plate.
 fn shortfall(job: Job, part: Part) -> Inches {
+  claim if resized(job, part, 1) == job { max(1 + result, 0) == formulas.needed(job, part) }
+
   grip = job.stock.least_flange
   var most =
     lack(job.piece.flanges(), part, grip, job.stock) else panic("resizing a part doesn't remove it")
@@ -295,7 +304,7 @@ fn down_to_choice(part: Part, size: Inches) -> Inches {
 
 // The job with each short part at its least size.
 pub fn lengthened(job: Job) -> Job {
-  claim every part: Part { not result.is_too_short_anywhere(part) }
+  claim every part: Part { not is_short(result, part) }
   claim every part: Part {
     if least_size(job, part) is some(least) { resized(result, part, least) == result }
   }
@@ -303,14 +312,17 @@ pub fn lengthened(job: Job) -> Job {
   // A part that was long enough is left as it was.
   claim result == Job { ..job, piece: result.piece }
   claim every part: Part {
-    formulas.sizes(result.piece, part) == formulas.sizes(job.piece, part)
-      or job.is_too_short_anywhere(part)
+    formulas.sizes(result.piece, part) == formulas.sizes(job.piece, part) or is_short(job, part)
   }
 
-  bendable = with_sizes(job, (part, given) => least_size(job, part) else given)
-  proof formulas.agree_with(job)
-  proof formulas.agree_with(bendable)
-  bendable
+  claim match (job.piece, result.piece) {
+    (:cap(_), :cap(_)) | (:guard(_), :guard(_)) => true
+    (:liner(before), :liner(after)) =>
+      after.clearance == before.clearance and (after.lip is none) == (before.lip is none)
+    else => false
+  }
+
+  with_sizes(job, (part, given) => least_size(job, part) else given)
 }
 
 pub fn resized(job: Job, part: Part, size: Length) -> Job {

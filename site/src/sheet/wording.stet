@@ -6,6 +6,7 @@ import ../rules/job { Job, Setting }
 import ../rules/job_sheet { JobSheet, Sections }
 import ../rules/layout { Layout }
 import ../rules/pieces { Cap, Piece }
+import ../rules/seals
 import ../rules/shop { cap_slip, sealant_gap }
 
 pub fn title(piece: Piece) -> Str {
@@ -89,6 +90,7 @@ pub fn hold_strap(sheet: JobSheet) -> Text {
   claim result == line_to_hold(sheet.job.piece, sheet.job.stock.thickness + 0.0625)
 
   strap = sheet.strap else panic("the job has no strap")
+  proof seals.a_strap_has_its_width(sheet.job.piece, sheet.job.stock)
   if sheet.job.piece is :cap(_) {
     "Hold {held(strap, :top, is_inside: true)}"
   } else {
