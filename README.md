@@ -1,6 +1,6 @@
 # Get It Bent to Fit
 
-A form for the tablet on a sheet metal shop's counter. The customer says what their piece has to do (cap a wall, line a recess or guard a corner) and measures only the thing that they already have. A cross-section shows the metal hugging it, and the last step is a job sheet to print, with inside and outside dimensions, bends and the flat blank.
+A form for the tablet on a sheet metal shop's counter. The customer says what their piece has to do (cap a wall, line a recess or guard a corner) and measures only the thing that they already have. A cross-section shows the metal hugging it, and the last step is a job sheet to print, with inside and outside dimensions, bends and the flat blank. A cap or a liner can have straps over its joints and plates on its ends, and each of those gets the same.
 
 Type lengths as they come off a tape: `7 5/8`, `7.625`, `8 ft 6` or `194 mm`. The row of steps goes back to any earlier answer, and **New job** clears the form for the next customer.
 
@@ -20,26 +20,36 @@ It's written in Stet, whose pages are experimental, and it has only been tried i
 - A guard's face against the walls is as wide as was asked, and it's bent to its corner's angle and direction.
 - Each flange's inside and outside differ by just the metal at its bends.
 - Picking another metal or thickness changes the job's stock and nothing else, so any new sheet fits the same object.
-- The "Hold … INSIDE" or "OUTSIDE" line gives the right flange, size and face, word for word, and is the same in every stock.
+- The piece's "Hold … INSIDE" or "OUTSIDE" line gives the right flange, size and face, word for word, and is the same in every stock.
+
+**Every strap and end plate clears its piece by 1/16 in.** These are proved of every sheet, in every stock, and to sharp corners too:
+
+- A strap has its piece's bends, and each flange is sized to run 1/16 in off the piece and end level with it. Its drip edges are the cap's.
+- A plate's tabs are 1 in outside and square, and lie 1/16 in off the top and legs, or the floor and sides. Its fourth edge is level with the foot of the cover or the rim. Each mark is the same distance from its own tab's edge, to 0.0001 in.
+- Their Hold lines are right, word for word, and their blanks fit a sheet of metal.
+- Neither changes the piece's flanges or blank, and a plate changes no section. A job that has neither is held to no more limits than its piece's.
+
+That leaves out one spot. A plate's side tabs end where a drip edge starts to turn out, so their bottom edges pass closer to it: by about 0.036 in for 24 gauge galvanized, and 0.008 in for .125 aluminum.
 
 **A wide bend comes with a warning.** A real bend is round, so it stands slightly off a sharp edge. The Metal step and the sheet then say what radius to round the edge to, which blocks nothing and changes no figure. It's proved that there's such a radius exactly when the stock's is over 1/16 in and the piece is a cap, a liner with lips, or a guard on a corner that sticks out, and that it's the stock's, rounded up to a sixteenth. That the page shows it is only tested.
 
-**The sheet has what the customer said.** It's proved that its job has the lengths that were read, and the drip edges, clearance, lips, corner, stock, finish, quantity, name and note that were chosen. It's also proved that a new form has no corner, and that only picking one gives it one. Reading a typed length is only tested.
+**The sheet has what the customer said.** It's proved that its job has the lengths that were read, and the drip edges, clearance, lips, corner, stock, finish, ends, joints, quantity, name and note that were chosen. It's also proved that a new form has no corner, and that only picking one gives it one. Reading a typed length is only tested.
 
-**Answers on an abandoned branch stay off the sheet, and come back.** It's proved that the sheet, the problems and whether the last step can be reached don't depend on another purpose's answers, or on a finish, color, drip size or lip size that no longer applies. The last step opens exactly when the lengths on the customer's own branch can be read, a guard's corner is picked and a place is chosen. It's also proved that giving an answer changes no other, that each metal remembers its thickness, and that **New job** only clears the form after a yes. That each control gives the right answer, and that answers outlast a reload or a new version of the page, are only tested.
+**Answers on an abandoned branch stay off the sheet, and come back.** It's proved that the sheet, the problems and whether the last step can be reached don't depend on another purpose's answers, or on a finish, color, drip size, lip size or kind of joint that no longer applies. The last step opens exactly when the lengths on the customer's own branch can be read, a guard's corner is picked and a place is chosen. It's also proved that giving an answer changes no other, that each metal remembers its thickness, and that **New job** only clears the form after a yes. That each control gives the right answer, and that answers outlast a reload or a new version of the page, are only tested.
 
 **A flange too short or a channel too deep to bend blocks the sheet, and the page says what would work.** These are proved:
 
-- A filled-in form gets a sheet exactly when every flange is long enough, no channel is more than twice as deep as it's wide, the blank is at most 48 in across and the piece is at least 2 in long. Otherwise just the problems that it has are found, and each gets its advice.
+- A filled-in form gets a sheet exactly when every flange is long enough, no channel is more than twice as deep as it's wide, the blank is at most 48 in across and the piece is at least 2 in long, and any strap or plate is within its limits. Otherwise just the problems that it has are found, and each gets its advice.
+- In the advice that follows, a job's strap counts in its flanges, channel and blank, and a part is also short if it leaves the plate too small.
 - Every size in an advised range leaves all the flanges long enough, the channel within that limit and the blank within a sheet, once any other short part is at its least size. No sixteenth, or drip edge on offer, outside that range would do. No range is given only if no size of that part would do.
 - For a deep channel, the most cover or the deepest recess that's given can be bent at the customer's own wall or opening, once any short edges are at their least size, and no deeper sixteenth can. If none can, the tools' limit is worked out instead, rounded down to a sixteenth.
 - What has to come off a wide blank, and the length that a short run needs, are enough for that problem, with less than 1/16 in to spare.
 - For a wide blank, once any short part is at its least size, the advised cut in cover, drip edges or lips makes room, keeps the channel within the limit, and leaves the object's sizes alone. It keeps the edges if it can, and then the most cover, to a sixteenth. None is advised only if none would do in that stock and clearance.
 - Each button on offer clears its problem, causes no new one, and never changes the customer's object.
 
-Putting those sizes into words is only tested, by a customer who does just what the words say and has to get a sheet. The buttons' labels, and that the useful buttons are found, are only tested too.
+Putting those sizes into words is only tested, by a customer who does just what the words say and has to get a sheet. So is the warning that a strap or a plate would still block the sheet. The buttons' labels, and that the useful buttons are found, are only tested too.
 
-**The sheet adds up.** It's proved that the flat blank is the outside dimensions less the deductions, and that each bend has its mark where those put it. A run is cut into the fewest sections that fit the brake. Together they're never longer than the object, less a liner's clearance at each end, and fall short of that by under 0.001 in. The number of pieces is just enough for the quantity.
+**The sheet adds up.** It's proved that each flat blank is the outside dimensions less the deductions, and that each bend has its mark where those put it. A run is cut into the fewest sections that fit the brake. With their gaps they're never longer than the object, less a liner's clearance at each end, and fall short of that by under 0.001 in. The number of pieces is just enough for the quantity, with one strap for each gap and one plate for each closed end.
 
 The rest is only tested: the bend allowances and setbacks (against the usual formulas), and everything else that the page draws or says, including which figure it prints where. A proof doesn't cover a call that panics.
 
@@ -63,17 +73,20 @@ The rest is only tested: the bend allowances and setbacks (against the usual for
 - A problem shows as soon as the object is measured, but only blocks the last step, since a later choice of metal may solve it.
 - The advice for a short flange gives the least size and the greatest that suit both a sheet of metal and the limit on depth. If even the least doesn't fit a sheet, it says how much is over, and which cover or edges to cut, or that those wouldn't be enough. If the channel's depth rules out every size of a flange or a run, it says that.
 - Advice that's only within the limit once a narrow wall or opening is wider says which width it's for.
+- Advised sizes suit the job's strap and plate too. Where one of them changes the advice, it says so, and that butted joints or open ends don't need it. Where one would still block the sheet after that change alone, it says that instead.
+- A strap or a plate that can't be made offers "Butt the joints" or "Leave the ends open" and, where they're enough, the nearest cover, a tighter clearance, and the nearest thickness, in the same metal if that can be. No button is offered that would pass a problem from the piece to its strap.
 - A deep cap has a button for its most cover. A deep liner is told the deepest recess that the shop can line, and is only offered a tighter clearance. Either depth is less than twice the width where a sheet of metal runs out first. If another problem rules out every depth, the tools' limit is given, and isn't said to work.
 - A liner has its clearance at each end too, whether that's open or closed.
-- Caps and liners have a Joints step, and each remembers its own answers. Both ends start open. Joints are only asked about when the metal's run is over 120 in, and until the customer picks, they're strapped outdoors and butted otherwise. Answers that an earlier version saved get these defaults.
+- Caps and liners have a Joints step, and each remembers its own answers. Both ends start open. Joints are only asked about when the metal's run is over 120 in, and until the customer picks, they're strapped outdoors and butted otherwise. Tapping the one that's already marked picks it, and pressing Next doesn't. Answers that an earlier version saved get these defaults.
 - With butted joints outdoors, the Joints step and the sheet say that they let water in.
 - A cap's or a liner's sheet opens with a list of its parts, counted for the whole quantity. In print, no part is split across pages, and each carries the customer's name.
+- A plate's bends are each marked from their own tab's edge.
 - Answers outlast a reload, and each tab has its own. A job ends with its tab, so that no name stays on the tablet. If the browser won't save, a notice says so, and a reload goes back to what was last saved, even after **New job**.
 - A sheet's date is the day on which it was last opened.
 - No drawing is to scale: thickness, gaps and small flanges are enlarged, so a narrow floor can look wider than a longer lip.
 
 ## The code
 
-In site/src, `rules/` has the shop, the arithmetic and the claims, with no vars or views. Its `fit.stet`, `branches.stet`, `sizes.stet`, `depths.stet` and `trims.stet` have the main promises, and `formulas.stet` is only for proofs. `visit.stet` has the state, `form/` the steps, `drawing/` the cross-section and `sheet/` the job sheet.
+In site/src, `rules/` has the shop, the arithmetic and the claims, with no vars or views. Its `fit.stet`, `seals.stet`, `branches.stet`, `sizes.stet`, `depths.stet` and `trims.stet` have the main promises, and `formulas.stet` is only for proofs. `visit.stet` has the state, `form/` the steps, `drawing/` the cross-section and `sheet/` the job sheet.
 
 The page uses Stet's look, icons, dialog and data table. It leaves out tabs, since the steps are a sequence that's unlocked in order and kept in the address. It leaves out tooltips, since a tablet has no hover, and toasts, since a problem has to stay in view until it's solved. It leaves out zoomable, since the drawings already enlarge their small parts and have to read on paper.
