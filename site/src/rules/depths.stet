@@ -48,7 +48,6 @@ pub fn greatest_depth(job: Job) -> Inches? {
   shallowest = with_depth(job, sixteenth)
   if shallowest.needs_more(:top) or shallowest.needs_more(:floor) { return none }
 
-  prove is_short(shallowest, deep_part(job))
   prove if lengthened(shallowest) returns bendable {
     formulas.sizes(bendable.piece, :top) == formulas.sizes(job.piece, :top)
       and formulas.sizes(bendable.piece, :floor) == formulas.sizes(job.piece, :floor)

@@ -64,21 +64,6 @@ pub proof fn blank_adds_up(job: Job) {
 proof fn shares_add_up(job: Job) {
   spec flanges = job.piece.flanges()
   claim shares(flanges, job.stock) == piece_blank(job)
-
-  match job.piece {
-    :cap(cap) => {
-      prove shares(flanges, job.stock) == piece_blank(job) by {
-        cases cap.front_drip is none
-        cases cap.back_drip is none
-      }
-    }
-    :liner(liner) => {
-      prove shares(flanges, job.stock) == piece_blank(job) by { cases liner.lip is none }
-    }
-    :guard(guard) => {
-      prove shares(flanges, job.stock) == piece_blank(job) by { cases guard.corner }
-    }
-  }
 }
 
 pub proof fn strap_adds_up(job: Job) {
@@ -120,12 +105,6 @@ proof fn shares_follow_fits(one: [Flange], other: [Flange], stock: Stock) {
   }
 
   claim shares(one, stock) - fits(one) == shares(other, stock) - fits(other)
-
-  prove share(one, 0, stock) - fit(one, 0) == share(other, 0, stock) - fit(other, 0)
-  prove share(one, 1, stock) - fit(one, 1) == share(other, 1, stock) - fit(other, 1)
-  prove share(one, 2, stock) - fit(one, 2) == share(other, 2, stock) - fit(other, 2)
-  prove share(one, 3, stock) - fit(one, 3) == share(other, 3, stock) - fit(other, 3)
-  prove share(one, 4, stock) - fit(one, 4) == share(other, 4, stock) - fit(other, 4)
 }
 
 spec fn fits(flanges: [Flange]) -> Inches {

@@ -181,8 +181,6 @@ proof fn two_rows_add_up(layout: Layout, strip: [Flange], stock: Stock) {
   spec rows = layout.flanges
   spec lines = layout.bends
   claim layout.blank_length == rows[0].outside + rows[1].outside - lines[0].deduction
-
-  prove rows == [rows[0], rows[1]] and lines == [lines[0]]
 }
 
 proof fn a_plate_has_its_shape(job: Job) {

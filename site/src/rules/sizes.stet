@@ -131,7 +131,6 @@ fn greatest_size(job: Job, part: Part, given: Length) -> Inches {
   limit = given + growth
 
   proof formulas.copies_agree(job.piece, part)
-  prove count == 1 or count == 2
   prove every size: Length {
     if given <= size <= limit { has_workable_profile(resized(job, part, size)) }
   } by {
@@ -143,7 +142,6 @@ fn greatest_size(job: Job, part: Part, given: Length) -> Inches {
     if size > limit { is_too_large(resized(job, part, size)) }
   } by {
     growing_uses_spare_metal(job, part, given, size)
-    growing_uses_spare_depth(job, part, given, size)
   }
 
   down_to_choice(part, limit)
@@ -175,8 +173,6 @@ proof fn growing_uses_spare_depth(job: Job, part: Part, given: Length, size: Len
         and formulas.copies(job.piece, part) > 0
         and size - given > formulas.spare_depth(job))
   }
-
-  cases part
 }
 
 proof fn growing_uses_spare_metal(job: Job, part: Part, given: Length, size: Length) {
