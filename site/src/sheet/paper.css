@@ -46,5 +46,6 @@ dd.detail { font-size: 0.85rem; font-weight: 400; }
 
 @media print {
   article { padding: 0; border: 0; box-shadow: none; }
+  .part :global(:is(tr, th, td)) { height: auto; padding-block: 0.3rem; }
   .signatures { display: flex; gap: 2rem; margin-top: 2.5rem; }
 }
