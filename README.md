@@ -11,6 +11,10 @@ It's written in Stet, whose pages are experimental, and it has only been tried i
     stet prove          # proves the claims
     stet release        # writes the site to site/dist
 
+## A question for the owner
+
+**Is rounding up right when the last section wouldn't fit the brake?** A butted run of 358 1/4 in has an equal length of 119.4166 in. The nearest inch is 119, which would leave a last section of 120 1/4 in, and the brake takes 120. In just such cases the sheet rounds up instead, and here gives 2 of 120 in and a last of 118 1/4 in.
+
 ## The rules that it keeps
 
 **Thickness never changes the fit.** A piece is laid out by the face that touches the customer's object, and the thickness is added on the other side. These are proved of every sheet, for every size and stock, measuring to where the bends' corners would be if they were sharp:
@@ -29,7 +33,7 @@ It's written in Stet, whose pages are experimental, and it has only been tried i
 - Their Hold lines are right, word for word, and their blanks fit a sheet of metal.
 - Neither changes the piece's flanges or blank, and a plate changes no section. A job that has neither is held to no more limits than its piece's.
 
-That leaves out one spot. A plate's side tabs end where a drip edge starts to turn out, so their bottom edges pass closer to it: by about 0.036 in for 24 gauge galvanized, and 0.008 in for .125 aluminum.
+That leaves out one spot. A plate's side tabs end where a drip edge starts to turn out, so their bottom edges pass closer to it: by about 0.036 in for 24 gauge galvanized, and 0.008 in for .125 aluminum. The owner has chosen not to clip them.
 
 **A wide bend comes with a warning.** A real bend is round, so it stands slightly off a sharp edge. The Metal step and the sheet then say what radius to round the edge to, which blocks nothing and changes no figure. It's proved that there's such a radius exactly when the stock's is over 1/16 in and the piece is a cap, a liner with lips, or a guard on a corner that sticks out, and that it's the stock's, rounded up to a sixteenth. That the page shows it is only tested.
 
@@ -58,7 +62,8 @@ The rest is only tested: the bend allowances and setbacks (against the usual for
 - The stocks, radii, K-factors and limits are those in [shop.stet](site/src/rules/shop.stet). A finish adds no thickness.
 - A channel is at most twice as deep as it's wide, on the face that touches the object: a cap's legs against its top, and a liner's sides against its floor. Drip edges and lips add nothing to the depth, and guards have no such limit.
 - A blank is never turned on the sheet. One that's over 48 in across its bends is refused, however short its run.
-- A run over 10 ft is made in the fewest equal sections that fit the brake. Butted sections have nothing added for a lap, and strapped ones have a 1/4 in gap between them. A guard's are always butted.
+- A run over 10 ft is made in the fewest sections that fit the brake. Butted sections have nothing added for a lap, and strapped ones have a 1/4 in gap between them. A guard's are always butted.
+- Every section but the last is cut to a whole inch: the nearest to an equal share of the run less its gaps, with a half going up. The last takes what's left. If that would be over 120 in, the others are rounded up instead. A run of one section keeps its length.
 - A **strap** covers each gap. It's 6 in long, has the piece's bends, and lies over a cap or inside a liner, 1/16 in off the piece's showing face. Its edges end level with the piece's, except that its drip edges are as long as the cap's.
 - An **end plate** closes an end, and changes no section. It's a rectangle with three square tabs, each 1 in outside, which lie 1/16 in off the top and legs, or the floor and sides. Its fourth edge is level with the foot of the cover, or the rim of the recess. Its blank's two corners between tabs are notched out to the bend marks.
 - Straps and plates have the job's stock and finish. A strap has to meet the limits on flanges, depth and blank width by its own sizes, and a plate's rectangle has to be at least 2 in each way, outside. One that doesn't blocks the sheet, but a problem that the piece has too isn't repeated for its strap.
@@ -80,6 +85,8 @@ The rest is only tested: the bend allowances and setbacks (against the usual for
 - Caps and liners have a Joints step, and each remembers its own answers. Both ends start open. Joints are only asked about when the metal's run is over 120 in, and until the customer picks, they're strapped outdoors and butted otherwise. Tapping the one that's already marked picks it, and pressing Next doesn't. Answers that an earlier version saved get these defaults.
 - With butted joints outdoors, the Joints step and the sheet say that they let water in.
 - A cap's or a liner's sheet opens with a list of its parts, counted for the whole quantity. In print, no part is split across pages, and each carries the customer's name.
+- Where a run's last section differs from the others, the sheet gives both lengths, and how many to cut of each for the whole quantity. They share one Hold line, one profile and one table of bends.
+- A section's length is written as the customer's own sizes are: `96 in`, `95 1/2 in`, or a decimal if it falls between a tape's marks. The shop's other figures, a strap's length among them, have four decimals.
 - A plate's bends are each marked from their own tab's edge.
 - Answers outlast a reload, and each tab has its own. A job ends with its tab, so that no name stays on the tablet. If the browser won't save, a notice says so, and a reload goes back to what was last saved, even after **New job**.
 - A sheet's date is the day on which it was last opened.
