@@ -11,7 +11,7 @@ const width = 490.0
 const least_band = 52.0
 const tab_band = 64.0
 
-pub view BlankDrawing(layout: Layout, length: Inches) {
+pub view BlankDrawing(layout: Layout, length: Str) {
   edges = band_edges(layout)
 
   <svg
@@ -59,11 +59,11 @@ pub view PlateBlankDrawing(plate: PlateLayout) {
     <text transform="translate({first + 20.0} 92) rotate(-90)">{line.mark}</text>
     <text x={middle} y="114">{fold}</text>
     <text class="letter" x={middle} y="194">"B by E"</text>
-    <Overall across={plate.across.blank_length} along={plate.down.blank_length}/>
+    <Overall across={plate.across.blank_length} along="{plate.down.blank_length}"/>
   </svg>
 }
 
-view Overall(across: Inches, along: Inches) {
+view Overall(across: Inches, along: Str) {
   <path class="dimension" d="M{left},255 v22 m0,-6 h{width} m0,6 v-22"/>
   <text class="size" x={left + width / 2.0} y="294">"{across} flat"</text>
   <path class="dimension" d="M{left + width + 5.0},60 h22 m-6,0 v190 m6,0 h-22"/>

@@ -2,7 +2,7 @@
 import locale
 import ../form/edge_note { EdgeNote }
 import ../form/water_note { WaterNote }
-import ../rules/inches { Inches, in_decimal }
+import ../rules/inches { Inches, in_decimal, on_tape }
 import ../rules/job_sheet { JobSheet }
 import ../rules/layout { Layout }
 import ../rules/shop { strap_length }
@@ -51,7 +51,7 @@ view PiecePart(sheet: JobSheet) {
     <Facts
       job={sheet.job}
       across={sheet.piece.blank_length}
-      along="{in_decimal(sheet.sections.length)} along the bends"
+      along="{on_tape(sheet.sections.length)} along the bends"
       count={sheet.blank_count().with_noun("piece", "pieces")}
       detail={wording.sections_in_a_run(sheet.sections)}
     />
@@ -60,7 +60,7 @@ view PiecePart(sheet: JobSheet) {
       <p class="measured">{wording.as_measured(sheet.job)}</p>
     </div>
     <EdgeNote job={sheet.job}/>
-    <Figures layout={sheet.piece} length={sheet.sections.length}/>
+    <Figures layout={sheet.piece} length={on_tape(sheet.sections.length)}/>
   </section>
 }
 
@@ -80,7 +80,7 @@ view StrapPart(sheet: JobSheet) {
       <p class="hold">{wording.hold_strap(sheet)}</p>
       <p>"It lies {wording.seat(sheet.job.piece)}."</p>
     </div>
-    <Figures layout={strap} length={strap_length}/>
+    <Figures layout={strap} length="{strap_length}"/>
   </section>
 }
 
@@ -152,7 +152,7 @@ view Facts(job: Job, across: Inches, along: Str, count: Str, detail: Str) {
   </dl>
 }
 
-view Figures(layout: Layout, length: Inches) {
+view Figures(layout: Layout, length: Str) {
   <div class="halves">
     <section>
       <h3>"Profile"</h3>

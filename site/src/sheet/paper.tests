@@ -33,13 +33,23 @@ test "a long outdoor cap is strapped, unless it's moved indoors or butted" {
   ]
 
   finish_indoors(tab)
-  expect parts(tab) == ["Cap section", "3", "14.7304 in by 96.0000 in"]
+  expect parts(tab) == ["Cap section", "3", "14.7304 in by 96 in"]
   expect tab.texts(css(".summary > p, .strap")) == ["Both ends are open."]
 
   open_joints_outdoors(tab)
   click_each(tab, ["Butted", "Sheet"])
-  expect parts(tab) == ["Cap section", "3", "14.7304 in by 96.0000 in"]
+  expect parts(tab) == ["Cap section", "3", "14.7304 in by 96 in"]
   expect tab.texts(css(".summary > p")) == ["Both ends are open.", "Butted joints let water in."]
+}
+
+test "a run of one section keeps its length, which is written as it's read off a tape" {
+  (typed, length) = each(("95 5/8", "95 5/8 in"), ("10 ft", "120 in"), ("2000 mm", "78.7402 in"))
+  tab = with_wall(length: typed)
+  finish_indoors(tab)
+  expect parts(tab) == ["Cap section", "1", "14.7304 in by {length}"]
+  expect tab.texts(css("dd"))[2..]
+    == ["14.7304 in", "by {length} along the bends", "1 piece", "Indoors"]
+  expect tab.texts(css(".blank .size")) == ["14.7304 flat", length]
 }
 
 test "a liner's strap holds its outside" {
@@ -106,7 +116,7 @@ test "a liner's plate holds its outside, and stops at the rim" {
   open_joints_outdoors(tab)
   click_each(tab, ["One closed", "Sheet"])
   expect parts(tab) == [
-    "Liner section", "2", "17.6502 in by 89.7500 in",
+    "Liner section", "2", "17.6502 in by 89 3/4 in",
     "Joint strap", "1", "17.2898 in by 6.0000 in",
     "End plate", "1", "11.4700 in by 4.8600 in",
   ]
@@ -132,12 +142,12 @@ test "straps and plates stay off a sheet that they don't apply to, and come back
   tab.type("Recess depth", "4")
   tab.type("Recess length", "15 ft")
   tab.click("Sheet")
-  expect parts(tab) == ["Liner section", "2", "17.6502 in by 89.8750 in"]
+  expect parts(tab) == ["Liner section", "2", "17.6502 in by 89 7/8 in"]
 
   click_each(tab, ["Job", "Guard a corner", "Sticks out, square"])
   tab.type("Corner height", "12 ft")
   click_each(tab, ["Place", "Outdoors", "Sheet"])
-  expect tab.texts(css("dd"))[3..5] == ["by 72.0000 in along the bends", "2 pieces"]
+  expect tab.texts(css("dd"))[3..5] == ["by 72 in along the bends", "2 pieces"]
   expect not tab.is_visible("Joints") and tab.count(css(".summary, .water-note")) == 0
 
   click_each(tab, ["Job", "Cap a wall"])

@@ -39,7 +39,7 @@ test "a painted cap for two long walls, from the first step to the last" {
 
   expect tab.texts(css("dd")) == [
     "24 gauge galvanized steel", "0.0276 in thick",
-    "14.7304 in", "by 90.0000 in along the bends",
+    "14.7304 in", "by 90 in along the bends",
     "4 pieces", "2 butt together for each run",
     "Outdoors, forest green powder coat",
   ]
@@ -68,7 +68,7 @@ test "a liner's sheet holds its outside" {
   expect bends(tab)
     == ["A–B | 90° up | 0.1900 | 0.2530 | 3.8735", "B–C | 90° up | 0.1900 | 0.2530 | 13.4955"]
   expect tab.texts(css("dd"))[2..]
-    == ["17.3690 in", "by 29.8750 in along the bends", "1 piece", "Indoors"]
+    == ["17.3690 in", "by 29 7/8 in along the bends", "1 piece", "Indoors"]
   expect tab.texts(css("h2, .fit p")) == [
     "Recess liner",
     "Hold B at 9.8750 in OUTSIDE",
@@ -114,8 +114,8 @@ test "the blank for four long, lipped liners is one section, with each of its ow
 
   // The outsides are 1.1526, 3.9026 and 9.75 and then the same back, and each bend takes 0.0499.
   expect tab.texts(css("dd"))[2..6]
-    == ["19.6608 in", "by 100.0000 in along the bends", "12 pieces", "3 butt together for each run"]
-  expect tab.texts(css(".blank .size")) == ["19.6608 flat", "100.0000"]
+    == ["19.6608 in", "by 100 in along the bends", "12 pieces", "3 butt together for each run"]
+  expect tab.texts(css(".blank .size")) == ["19.6608 flat", "100 in"]
   expect tab.texts(css(".blank .bend text"))
     == ["1.1277", "90° down", "4.9804", "90° up", "14.6805", "90° up", "18.5332", "90° down"]
   expect tab.has_text(css(".small-print"), "the K-factor is 0.42.")
@@ -183,7 +183,7 @@ test "the drawings of a lopsided piece have its figures in the right places" {
   expect tab.texts(css(".profile text"))
     == ["A", "3.0000 inside", "3.0276 outside", "B", "2.0000 inside", "2.0276 outside"]
   expect tab.texts(css(".blank text"))
-    == ["A", "B", "0", "3.0027", "90° down", "5.0053 flat", "48.0000"]
+    == ["A", "B", "0", "3.0027", "90° down", "5.0053 flat", "48 in"]
 
   (blank, fold) = (tab.bounding_box(css(".blank rect")), tab.bounding_box(css(".blank .bend")))
   expect fold.x > blank.x + blank.width / 2.0

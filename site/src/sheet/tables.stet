@@ -1,7 +1,7 @@
 // The sheet's tables. Their rows follow the metal from edge to edge, so they can't be sorted.
 import fields
 import extra/data_table { Column }
-import ../rules/inches { Inches, in_decimal }
+import ../rules/inches { in_decimal, on_tape }
 import ../rules/job_sheet { JobSheet, PlateLayout }
 import ../rules/layout { BendLine, Layout, SizedFlange }
 import ../rules/shop { Stock, strap_length }
@@ -52,24 +52,25 @@ fn figures(field: Str, label: Str) -> Column { Column { ..words(field, label), n
 fn part_rows(sheet: JobSheet) -> List<PartRow> {
   name = if sheet.job.piece is :cap(_) { "Cap section" } else { "Liner section" }
   var rows: List<PartRow> = [
-    part_row(name, sheet.blank_count(), sheet.piece, sheet.sections.length),
+    part_row(name, sheet.blank_count(), sheet.piece, on_tape(sheet.sections.length)),
   ]
   if sheet.strap is some(strap) {
-    rows.push(part_row("Joint strap", sheet.strap_count(), strap, strap_length))
+    rows.push(part_row("Joint strap", sheet.strap_count(), strap, in_decimal(strap_length)))
   }
 
   if sheet.plate is some(plate) {
-    rows.push(part_row("End plate", sheet.plate_count(), plate.across, plate.down.blank_length))
+    height = in_decimal(plate.down.blank_length)
+    rows.push(part_row("End plate", sheet.plate_count(), plate.across, height))
   }
 
   rows
 }
 
-fn part_row(part: Str, count: Int, across: Layout, length: Inches) -> PartRow {
+fn part_row(part: Str, count: Int, across: Layout, length: Str) -> PartRow {
   PartRow {
     part,
     count: "{count}",
-    blank: "{in_decimal(across.blank_length)} by {in_decimal(length)}",
+    blank: "{in_decimal(across.blank_length)} by {length}",
   }
 }
 
