@@ -7,6 +7,8 @@ pub type Length = Inches where 0.0625 <= it <= longest_length
 
 pub const longest_length: Inches = 1200
 
+pub const inch: Inches = 1
+
 // The finest mark on a tape measure.
 pub const sixteenth: Inches = 0.0625
 

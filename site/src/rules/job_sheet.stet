@@ -1,7 +1,7 @@
 // The figures that the shop works from.
 import ./fittings { strap_for }
 import ./formulas
-import ./inches { Inches }
+import ./inches { Inches, inch }
 import ./job { Job }
 import ./layout { BendLine, Layout }
 import ./shop { brake_length, joint_gap }
@@ -22,7 +22,8 @@ pub type JobSheet {
   claim @piece.is_of(@job.piece.flanges(), @job.stock)
   claim not @job.is_too_deep_anywhere()
   claim @piece.blank_length == formulas.piece_blank(@job)
-  claim @piece.blank_length <= 48 and 2 <= @sections.length <= 120
+  claim @piece.blank_length <= 48
+  claim 2 <= @sections.length <= 120 and 2 <= @sections.last <= 120
   claim (@strap is not none) == @job.has_straps()
   claim if @strap is some(strap) {
     strap.is_of(strap_for(@job.piece, @job.stock), @job.stock) and strap.blank_length <= 48
@@ -35,12 +36,12 @@ pub type JobSheet {
       and layout.across.is_of(plate.across(@job.stock), @job.stock)
       and layout.down.is_of(plate.down(@job.stock), @job.stock)
   }
-  // With their gaps, the sections come to within a thousandth of what they have to cover, and are
-  // never longer. One section fewer wouldn't fit the brake.
+  // With their gaps, the sections come to exactly what they have to cover. One section fewer
+  // wouldn't fit the brake.
   claim @job.metal_run() > 0 and @sections == sections_for(@job)
   claim @sections.gap == if @strap is none { 0 } else { 0.25 }
   claim @sections.count >= if @strap is none { 1 } else { 2 }
-  claim 0 <= run_to_cover(@job) - @sections.span() < 0.001
+  claim @sections.span() == run_to_cover(@job)
   claim brake_length * (@sections.count - 1) + @sections.gap * (@sections.count - 2)
     < run_to_cover(@job)
 
@@ -72,12 +73,27 @@ pub fn JobSheet.of(job: Job) -> JobSheet? {
   }
 }
 
-pub fn JobSheet.blank_count(self) -> Int {
-  // There's metal for every wall, recess or corner that was ordered, and no piece left over.
-  spec gaps = joint_gap * @strap_count()
-  claim 0 <= run_to_cover(@job) * @job.quantity - @sections.length * result - gaps < 0.1
+// How many of the piece's blanks to cut to one length, for the whole quantity.
+pub data Cut { count: Int, length: Inches }
 
-  @job.quantity * @sections.count
+// The second cut, if there is one, is of each run's last section.
+pub fn JobSheet.cuts(self) -> List<Cut> {
+  // There's metal for every wall, recess or corner that was ordered, and none left over.
+  spec gaps = joint_gap * @strap_count()
+  claim result.sum(cut => cut.length.units * cut.count) + gaps.units
+    == run_to_cover(@job).units * @job.quantity
+  claim result.sum(cut => cut.count) == @job.quantity * @sections.count
+  claim every cut in result { cut.count > 0 and 2 <= cut.length <= 120 }
+
+  claim result.size == if @sections.last == @sections.length { 1 } else { 2 }
+  claim result[0].length == @sections.length
+  claim if result.size == 2 {
+    result[1] == Cut { count: @job.quantity, length: @sections.last }
+  }
+
+  Sections { count, length, last, .. } = @sections
+  if last == length { return [Cut { count: @job.quantity * count, length }] }
+  [Cut { count: @job.quantity * (count - 1), length }, Cut { count: @job.quantity, length: last }]
 }
 
 pub fn JobSheet.strap_count(self) -> Int {
@@ -101,10 +117,11 @@ pub fn JobSheet.plate_count(self) -> Int {
   if @plate is none { 0 } else { @job.quantity * @job.ends.plates }
 }
 
-// A run that's too long for the brake is made in equal sections. Butted ones have a gap of 0.
-pub data Sections { count: Int, length: Inches, gap: Inches = 0 }
+// A run that's too long for the brake is made in sections, of which all but the last are `length`
+// long. A run of one section has its length in both fields. Butted ones have a gap of 0.
+pub data Sections { count: Int, length: Inches, last: Inches, gap: Inches = 0 }
 
-spec fn Sections.span(self) -> Inches { @length * @count + @gap * (@count - 1) }
+spec fn Sections.span(self) -> Inches { (@length + @gap) * (@count - 1) + @last }
 
 pub fn sections_for(job: Job) -> Sections {
   proved require job.metal_run() > 0
@@ -115,13 +132,19 @@ pub fn sections_for(job: Job) -> Sections {
 fn Sections.of(run: Inches, gap: Inches) -> Sections {
   proved require run > 0 and (gap == 0 or gap == joint_gap)
 
-  // They're as few as possible, never longer than the run, and short of it only by rounding.
+  // They're as few as possible, and make up the run exactly.
   claim result.gap == gap
   claim brake_length * (result.count - 1) + gap * (result.count - 2) < run
-  claim result.span() <= run < result.span() + Inches.units(result.count)
+  claim result.span() == run
+
+  if run <= brake_length { return Sections { count: 1, length: run, last: run, gap } }
 
   // Every section but the last has a gap after it.
   count = (run + gap).units.ceil_div((brake_length + gap).units)
   metal = run - gap * (count - 1)
-  Sections { count, length: Inches.units(metal.units / count), gap }
+  var length = inch * Inches.units(metal.units / count).to_int(:half_up)
+
+  // All that's rounded off the others goes to the last, which still has to fit the brake.
+  if metal - length * (count - 1) > brake_length { length += inch }
+  Sections { count, length, last: metal - length * (count - 1), gap }
 }

@@ -33,38 +33,60 @@ test "a clearance that's larger than its recess is a snag" {
     == [:short_flange(:floor), :short_flange(:side), :short_run]
 }
 
-test "a run that's too long for the brake is made in equal sections" {
-  expect sheet_for(inside_guard(2, run: 120)).sections == Sections { count: 1, length: 120 }
-  expect sheet_for(inside_guard(2, run: 121)).sections == Sections { count: 2, length: 60.5 }
-  expect sheet_for(Job { ..inside_guard(2, run: 300), quantity: 2 }).blank_count() == 6
-}
-
-test "sections that don't divide their run are rounded down" {
-  expect sheet_for(inside_guard(2, run: 120.0001)).sections == Sections { count: 2, length: 60 }
-  expect sheet_for(inside_guard(2, run: 1199.9999)).sections
-    == Sections { count: 10, length: 119.9999 }
-}
-
 fn strapped_cap(run: Length) -> Job {
   cap = Cap { wall_width: 7.625, cover: 3, front_drip: 0.5, back_drip: 0.5 }
   Job { piece: :cap(cap), run, stock: :galvanized_24, ends: :both_closed, joints: :strapped }
 }
 
+fn butted_cap(run: Length) -> Job { Job { ..strapped_cap(run), joints: :butted } }
+
+// One run's sections, from end to end.
+fn lengths(job: Job) -> List<Inches> {
+  sections = sheet_for(job).sections
+  List.filled(sections.count - 1, sections.length) + [sections.last]
+}
+
+test "a run that's too long for the brake is made in sections" {
+  expect sheet_for(inside_guard(2, run: 120)).sections
+    == Sections { count: 1, length: 120, last: 120 }
+  expect lengths(inside_guard(2, run: 120.0001)) == [60, 60.0001]
+  expect sheet_for(Job { ..inside_guard(2, run: 300), quantity: 2 }).cuts()
+    == [Cut { count: 6, length: 100 }]
+}
+
+test "sections are cut to the nearest inch, with a half going up, and the last takes the rest" {
+  expect lengths(inside_guard(2, run: 120.9999)) == [60, 60.9999]
+  expect lengths(inside_guard(2, run: 121)) == [61, 60]
+  expect lengths(inside_guard(2, run: 1199.9999)) == List.filled(9, Inches(120)) + [119.9999]
+  expect lengths(butted_cap(250)) == [83, 83, 84]
+  expect lengths(strapped_cap(250)) == [83, 83, 83.5]
+  expect lengths(strapped_cap(606)) == [101, 101, 101, 101, 101, 99.75]
+}
+
+test "sections are rounded up just where the last wouldn't fit the brake" {
+  expect lengths(butted_cap(358)) == [119, 119, 120]
+  expect lengths(butted_cap(358.0001)) == [120, 120, 118.0001]
+  expect lengths(strapped_cap(358.5)) == [119, 119, 120]
+  expect lengths(strapped_cap(358.75)) == [120, 120, 118.25]
+  expect lengths(butted_cap(1164)) == List.filled(9, Inches(116)) + [120]
+  expect lengths(butted_cap(1164.5)) == List.filled(9, Inches(117)) + [111.5]
+}
+
 test "strapped sections are the fewest that make up the run with their gaps" {
-  expect sheet_for(strapped_cap(120)).sections == Sections { count: 1, length: 120 }
+  expect sheet_for(strapped_cap(120)).sections == Sections { count: 1, length: 120, last: 120 }
   expect sheet_for(strapped_cap(120.0625)).sections
-    == Sections { count: 2, length: 59.9062, gap: 0.25 }
-  expect sheet_for(strapped_cap(240.25)).sections == Sections { count: 2, length: 120, gap: 0.25 }
+    == Sections { count: 2, length: 60, last: 59.8125, gap: 0.25 }
+  expect sheet_for(strapped_cap(240.25)).sections
+    == Sections { count: 2, length: 120, last: 120, gap: 0.25 }
   expect sheet_for(strapped_cap(240.3125)).sections
-    == Sections { count: 3, length: 79.9375, gap: 0.25 }
-  expect sheet_for(Job { ..strapped_cap(240.25), joints: :butted }).sections
-    == Sections { count: 3, length: 80.0833 }
+    == Sections { count: 3, length: 80, last: 79.8125, gap: 0.25 }
+  expect sheet_for(butted_cap(240.25)).sections == Sections { count: 3, length: 80, last: 80.25 }
 }
 
 test "the largest order has a strap for each gap, and a plate for each end" {
   sheet = sheet_for(Job { ..strapped_cap(1200), quantity: 99 })
-  expect sheet.sections.length == 119.775
-  expect (sheet.blank_count(), sheet.strap_count(), sheet.plate_count()) == (990, 891, 198)
+  expect sheet.cuts() == [Cut { count: 891, length: 120 }, Cut { count: 99, length: 117.75 }]
+  expect (sheet.strap_count(), sheet.plate_count()) == (891, 198)
 }
 
 test "a liner has clearance at its ends" {

@@ -2,7 +2,7 @@
 import locale
 import ../form/edge_note { EdgeNote }
 import ../form/water_note { WaterNote }
-import ../rules/inches { Inches, in_decimal, on_tape }
+import ../rules/inches { Inches, in_decimal }
 import ../rules/job_sheet { JobSheet }
 import ../rules/layout { Layout }
 import ../rules/shop { strap_length }
@@ -51,8 +51,8 @@ view PiecePart(sheet: JobSheet) {
     <Facts
       job={sheet.job}
       across={sheet.piece.blank_length}
-      along="{on_tape(sheet.sections.length)} along the bends"
-      count={sheet.blank_count().with_noun("piece", "pieces")}
+      along="{wording.section_lengths(sheet.sections)} along the bends"
+      counts={wording.pieces_to_cut(sheet)}
       detail={wording.sections_in_a_run(sheet.sections)}
     />
     <div class="fit">
@@ -60,7 +60,7 @@ view PiecePart(sheet: JobSheet) {
       <p class="measured">{wording.as_measured(sheet.job)}</p>
     </div>
     <EdgeNote job={sheet.job}/>
-    <Figures layout={sheet.piece} length={on_tape(sheet.sections.length)}/>
+    <Figures layout={sheet.piece} length={wording.section_lengths(sheet.sections)}/>
   </section>
 }
 
@@ -73,7 +73,7 @@ view StrapPart(sheet: JobSheet) {
       job={sheet.job}
       across={strap.blank_length}
       along="{in_decimal(strap_length)} along the bends"
-      count={sheet.strap_count().with_noun("strap", "straps")}
+      counts={[sheet.strap_count().with_noun("strap", "straps")]}
       detail="1 for each gap"
     />
     <div class="fit">
@@ -93,7 +93,7 @@ view PlatePart(sheet: JobSheet) {
       job={sheet.job}
       across={plate.across.blank_length}
       along={in_decimal(plate.down.blank_length)}
-      count={sheet.plate_count().with_noun("plate", "plates")}
+      counts={[sheet.plate_count().with_noun("plate", "plates")]}
       detail="1 for each closed end"
     />
     <div class="fit">
@@ -128,7 +128,7 @@ view PlatePart(sheet: JobSheet) {
   </section>
 }
 
-view Facts(job: Job, across: Inches, along: Str, count: Str, detail: Str) {
+view Facts(job: Job, across: Inches, along: Str, counts: [Text], detail: Str) {
   <dl>
     <div>
       <dt>"Material"</dt>
@@ -142,7 +142,7 @@ view Facts(job: Job, across: Inches, along: Str, count: Str, detail: Str) {
     </div>
     <div>
       <dt>"Make"</dt>
-      <dd>{count}</dd>
+      for count in counts { <dd>{count}</dd> }
       if not detail.is_empty() { <dd class="detail">{detail}</dd> }
     </div>
     <div>

@@ -1,5 +1,7 @@
 import test_tabs { BrowserTab, css }
-import ../customer { click_each, finish_indoors, open_joints_outdoors, with_recess, with_wall }
+import ../customer {
+  click_each, finish_indoors, open_joints_outdoors, with_corner, with_recess, with_wall,
+}
 
 with test_tabs
 
@@ -9,13 +11,24 @@ test "a long outdoor cap is strapped, unless it's moved indoors or butted" {
   tab = with_wall(length: "24 ft")
   click_each(tab, ["Place", "Outdoors", "Sheet"])
   expect parts(tab) == [
-    "Cap section", "3", "14.7304 in by 95.8333 in",
+    "Cap section", "2", "14.7304 in by 96 in",
+    "Last cap section", "1", "14.7304 in by 95 1/2 in",
     "Joint strap", "2", "15.0162 in by 6.0000 in",
   ]
 
   expect tab.texts(css(".summary > p"))
     == ["Leave a 1/4 in gap between sections. Both ends are open."]
-  expect tab.is_visible("3 are strapped together for each run")
+  expect tab.texts(css(".piece dd"))[2..7] == [
+    "14.7304 in",
+    "by 96 in (last 95 1/2 in) along the bends",
+    "2 pieces of 96 in",
+    "and 1 of 95 1/2 in",
+    "3 are strapped together for each run",
+  ]
+
+  expect tab.texts(css(".piece .blank .size")) == ["14.7304 flat", "96 in (last 95 1/2 in)"]
+  expect [".profile", ".blank", ".bends"].all(figure => tab.count(css(".piece {figure}")) == 1)
+  expect not tab.screen().contains("95.8333")
   expect tab.texts(css(".hold")) == ["Hold C at 7.7500 in INSIDE", "Hold C at 7.9302 in INSIDE"]
   expect tab.texts(css(".strap .flanges td"))[..9] == [
     "A · Front drip", "0.4886", "0.5000",
@@ -40,6 +53,7 @@ test "a long outdoor cap is strapped, unless it's moved indoors or butted" {
   click_each(tab, ["Butted", "Sheet"])
   expect parts(tab) == ["Cap section", "3", "14.7304 in by 96 in"]
   expect tab.texts(css(".summary > p")) == ["Both ends are open.", "Butted joints let water in."]
+  expect not tab.screen().lower_ascii().contains("last")
 }
 
 test "a run of one section keeps its length, which is written as it's read off a tape" {
@@ -50,6 +64,47 @@ test "a run of one section keeps its length, which is written as it's read off a
   expect tab.texts(css("dd"))[2..]
     == ["14.7304 in", "by {length} along the bends", "1 piece", "Indoors"]
   expect tab.texts(css(".blank .size")) == ["14.7304 flat", length]
+}
+
+test "a cap's last section has a row of its own, whether it's longer or shorter" {
+  (typed, joints, count, length, last, straps) = each(
+    ("250", "Butted", 2, "83 in", "84 in", 0),
+    ("250", "Strapped", 2, "83 in", "83 1/2 in", 2),
+    ("7000 mm", "Butted", 2, "92 in", "91.5906 in", 0),
+    ("50 ft 6 in", "Strapped", 5, "101 in", "99 3/4 in", 5),
+    ("358 1/4", "Butted", 2, "120 in", "118 1/4 in", 0),
+  )
+  tab = with_wall(length: typed)
+  open_joints_outdoors(tab)
+  click_each(tab, [joints, "Sheet"])
+  expect parts(tab)[..6] == [
+    "Cap section", "{count}", "14.7304 in by {length}",
+    "Last cap section", "1", "14.7304 in by {last}",
+  ]
+
+  strap_row: List<Text> = if straps == 0 {
+    []
+  } else {
+    ["Joint strap", "{straps}", "15.0162 in by 6.0000 in"]
+  }
+
+  expect parts(tab)[6..] == strap_row
+}
+
+test "tall guards are counted by length, with no list of parts" {
+  tab = with_corner("Sticks out, square")
+  tab.click("Corner")
+  tab.type("Corner height", "121")
+  click_each(tab, ["Place", "Outdoors", "Name", "One more", "One more", "Next"])
+  expect tab.texts(css("dd"))[3..7] == [
+    "by 61 in (last 60 in) along the bends",
+    "3 pieces of 61 in",
+    "and 3 of 60 in",
+    "2 butt together for each run",
+  ]
+
+  expect tab.texts(css(".blank .size"))[1] == "61 in (last 60 in)"
+  expect tab.count(css(".parts")) == 0
 }
 
 test "a liner's strap holds its outside" {
@@ -75,12 +130,14 @@ fn two_closed_caps() -> BrowserTab {
 test "two closed caps have their parts counted together, and their plates hold their inside" {
   tab = two_closed_caps()
   expect parts(tab) == [
-    "Cap section", "6", "14.7304 in by 95.8333 in",
+    "Cap section", "4", "14.7304 in by 96 in",
+    "Last cap section", "2", "14.7304 in by 95 1/2 in",
     "Joint strap", "4", "15.0162 in by 6.0000 in",
     "End plate", "4", "9.8856 in by 4.0678 in",
   ]
 
   expect tab.is_visible("Leave a 1/4 in gap between sections. Both ends are closed.")
+  expect tab.texts(css(".piece dd"))[4..6] == ["4 pieces of 96 in", "and 2 of 95 1/2 in"]
   expect tab.texts(css(".plate dd"))[2..5] == ["9.8856 in", "by 4.0678 in", "4 plates"]
   expect tab.texts(css(".plate .hold")) == ["Hold B by E at 7.9302 in by 3.0901 in INSIDE"]
   expect tab.texts(css(".plate .flanges td")) == [
@@ -116,7 +173,8 @@ test "a liner's plate holds its outside, and stops at the rim" {
   open_joints_outdoors(tab)
   click_each(tab, ["One closed", "Sheet"])
   expect parts(tab) == [
-    "Liner section", "2", "17.6502 in by 89 3/4 in",
+    "Liner section", "1", "17.6502 in by 90 in",
+    "Last liner section", "1", "17.6502 in by 89 1/2 in",
     "Joint strap", "1", "17.2898 in by 6.0000 in",
     "End plate", "1", "11.4700 in by 4.8600 in",
   ]
@@ -142,7 +200,10 @@ test "straps and plates stay off a sheet that they don't apply to, and come back
   tab.type("Recess depth", "4")
   tab.type("Recess length", "15 ft")
   tab.click("Sheet")
-  expect parts(tab) == ["Liner section", "2", "17.6502 in by 89 7/8 in"]
+  expect parts(tab) == [
+    "Liner section", "1", "17.6502 in by 90 in",
+    "Last liner section", "1", "17.6502 in by 89 3/4 in",
+  ]
 
   click_each(tab, ["Job", "Guard a corner", "Sticks out, square"])
   tab.type("Corner height", "12 ft")
@@ -154,7 +215,7 @@ test "straps and plates stay off a sheet that they don't apply to, and come back
   tab.type("Wall length", "24 ft")
   finish_indoors(tab)
   tab.reload()
-  expect tab.texts(css(".parts td:nth-child(2)")) == ["3", "2", "2"]
+  expect tab.texts(css(".parts td:nth-child(2)")) == ["2", "1", "2", "2"]
 }
 
 test "a plate that can't be made shows at once, and blocks the sheet until it's sorted out" {

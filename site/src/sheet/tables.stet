@@ -50,10 +50,17 @@ fn words(field: Str, label: Str) -> Column { data_table.column(field, label, sor
 fn figures(field: Str, label: Str) -> Column { Column { ..words(field, label), numeric: true } }
 
 fn part_rows(sheet: JobSheet) -> List<PartRow> {
-  name = if sheet.job.piece is :cap(_) { "Cap section" } else { "Liner section" }
-  var rows: List<PartRow> = [
-    part_row(name, sheet.blank_count(), sheet.piece, on_tape(sheet.sections.length)),
-  ]
+  names = if sheet.job.piece is :cap(_) {
+    ["Cap section", "Last cap section"]
+  } else {
+    ["Liner section", "Last liner section"]
+  }
+
+  var rows = List<PartRow>()
+  for i, cut in sheet.cuts() {
+    rows.push(part_row(names[i], cut.count, sheet.piece, on_tape(cut.length)))
+  }
+
   if sheet.strap is some(strap) {
     rows.push(part_row("Joint strap", sheet.strap_count(), strap, in_decimal(strap_length)))
   }

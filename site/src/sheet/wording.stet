@@ -47,7 +47,21 @@ pub fn joints_and_ends(sheet: JobSheet) -> Text {
 
 pub fn sections_in_a_run(sections: Sections) -> Text {
   if sections.count == 1 { return "" }
-  "{sections.count} {if sections.gap == 0 { "butt" } else { "are strapped" }} together for each run"
+  joined = if sections.gap == 0 { "butt" } else { "are strapped" }
+  "{sections.count} {joined} together for each run"
+}
+
+pub fn section_lengths(sections: Sections) -> Text {
+  if sections.last == sections.length { return on_tape(sections.length) }
+  "{on_tape(sections.length)} (last {on_tape(sections.last)})"
+}
+
+// There's a line for each length.
+pub fn pieces_to_cut(sheet: JobSheet) -> List<Text> {
+  cuts = sheet.cuts()
+  pieces = cuts[0].count.with_noun("piece", "pieces")
+  [most, last] = cuts else return [pieces]
+  ["{pieces} of {on_tape(most.length)}", "and {last.count} of {on_tape(last.length)}"]
 }
 
 // Where a strap goes, or a plate's tabs.
