@@ -53,9 +53,9 @@ That leaves out one spot. A plate's side tabs end where a drip edge starts to tu
 
 Putting those sizes into words is only tested, by a customer who does just what the words say and has to get a sheet. So is the warning that a strap or a plate would still block the sheet. The buttons' labels, and that the useful buttons are found, are only tested too.
 
-**The sheet adds up.** It's proved that each flat blank is the outside dimensions less the deductions, and that each bend has its mark where those put it. A run is cut into the fewest sections that fit the brake. With their gaps they're never longer than the object, less a liner's clearance at each end, and fall short of that by under 0.001 in. The number of pieces is just enough for the quantity, with one strap for each gap and one plate for each closed end.
+**The sheet adds up.** It's proved that each flat blank is the outside dimensions less the deductions, and that each bend has its mark where those put it. A run is cut into the fewest sections that fit the brake, and each is from 2 to 120 in long, the last included. With their gaps they come to exactly the object's length, less a liner's clearance at each end. Where there are several, all but the last are the nearest whole inch to an equal share, or an inch more just where the last wouldn't otherwise fit the brake. The numbers to cut of each length are just enough for the quantity, with one strap for each gap and one plate for each closed end.
 
-The rest is only tested: the bend allowances and setbacks (against the usual formulas), and everything else that the page draws or says, including which figure it prints where. A proof doesn't cover a call that panics.
+The rest is only tested: the bend allowances and setbacks (against the usual formulas), and everything else that the page draws or says, including which figure it prints where, and how a length is written. A proof doesn't cover a call that panics.
 
 ## The shop's rules
 

@@ -1,7 +1,7 @@
 // The figures that the shop works from.
 import ./fittings { strap_for }
 import ./formulas
-import ./inches { Inches, inch }
+import ./inches { Inches, inch, longest_length }
 import ./job { Job }
 import ./layout { BendLine, Layout }
 import ./shop { brake_length, joint_gap }
@@ -44,6 +44,7 @@ pub type JobSheet {
   claim @sections.span() == run_to_cover(@job)
   claim brake_length * (@sections.count - 1) + @sections.gap * (@sections.count - 2)
     < run_to_cover(@job)
+  claim @sections.is_in_whole_inches(run_to_cover(@job))
 
 // A cap or a guard goes from end to end, and a liner stops short of each by its clearance.
 spec fn run_to_cover(job: Job) -> Inches {
@@ -123,6 +124,16 @@ pub data Sections { count: Int, length: Inches, last: Inches, gap: Inches = 0 }
 
 spec fn Sections.span(self) -> Inches { (@length + @gap) * (@count - 1) + @last }
 
+// All but the last are the whole inch that's nearest to an equal share, with a half going up.
+// They're an inch longer just where the last would then be too long for the brake.
+spec fn Sections.is_in_whole_inches(self, run: Inches) -> Bool {
+  opaque
+  if @count == 1 { return @length == run and @last == run }
+  metal = run - @gap * (@count - 1)
+  nearest = Inches.units((metal.units + 5000 * @count) / (10_000 * @count) * 10_000)
+  @length == if metal - nearest * (@count - 1) <= 120 { nearest } else { nearest + 1 }
+}
+
 pub fn sections_for(job: Job) -> Sections {
   proved require job.metal_run() > 0
 
@@ -130,12 +141,14 @@ pub fn sections_for(job: Job) -> Sections {
 }
 
 fn Sections.of(run: Inches, gap: Inches) -> Sections {
-  proved require run > 0 and (gap == 0 or gap == joint_gap)
+  proved require 0 < run <= longest_length and (gap == 0 or gap == joint_gap)
 
   // They're as few as possible, and make up the run exactly.
   claim result.gap == gap
   claim brake_length * (result.count - 1) + gap * (result.count - 2) < run
   claim result.span() == run
+  claim min(run, 2) <= result.length <= 120 and min(run, 2) <= result.last <= 120
+  claim result.is_in_whole_inches(run)
 
   if run <= brake_length { return Sections { count: 1, length: run, last: run, gap } }
 

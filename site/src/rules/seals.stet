@@ -1,6 +1,6 @@
 // The promises about straps and end plates, proved of every sheet in every stock.
 import ./bending { Bend, Flange, Part }
-import ./fittings { strap_for }
+import ./fittings { plate_for, strap_for }
 import ./formulas
 import ./job { Job }
 import ./job_sheet { JobSheet, PlateLayout }
@@ -131,6 +131,21 @@ spec fn closes(width: SizedFlange, height: SizedFlange, under: SizedFlange) -> B
     :leg => height.inside == under.outside + 0.0625
     :side => height.outside == under.inside - 0.0625
     else => true
+  }
+}
+
+// Its rectangle follows from the customer's object, and from how far its tabs stand off that.
+pub proof fn a_plate_has_its_size(piece: Piece, stock: Stock) {
+  spec standoff = stock.thickness + 0.0625
+  claim if piece is :cap(cap) and plate_for(piece, stock) is some(plate) {
+    plate.width.inside(stock) == cap.wall_width + 0.125 + standoff * 2
+      and plate.height.inside(stock) == cap.cover + standoff
+  }
+
+  claim if piece is :liner(liner) and plate_for(piece, stock) is some(plate) {
+    side = liner.depth - (if liner.lip is none { 0 } else { liner.clearance })
+    plate.width.outside(stock) == liner.opening - liner.clearance * 2 - standoff * 2
+      and plate.height.outside(stock) == side - standoff
   }
 }
 

@@ -74,11 +74,7 @@ fn part_rows(sheet: JobSheet) -> List<PartRow> {
 }
 
 fn part_row(part: Str, count: Int, across: Layout, length: Str) -> PartRow {
-  PartRow {
-    part,
-    count: "{count}",
-    blank: "{in_decimal(across.blank_length)} by {length}",
-  }
+  PartRow { part, count: "{count}", blank: "{in_decimal(across.blank_length)} by {length}" }
 }
 
 fn flange_rows(flanges: [SizedFlange]) -> List<FlangeRow> {

@@ -116,6 +116,7 @@ pub fn hold_plate(sheet: JobSheet) -> Text {
   claim result == plate_line(sheet.job.piece, sheet.job.stock.thickness + 0.0625)
 
   plate = sheet.plate else panic("the job has no plate")
+  proof seals.a_plate_has_its_size(sheet.job.piece, sheet.job.stock)
   (width, height) = (plate.across.flanges[1], plate.down.flanges[1])
   if sheet.job.piece is :cap(_) {
     "Hold B by E at {in_decimal(width.inside)} by {in_decimal(height.inside)} INSIDE"
