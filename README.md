@@ -31,27 +31,31 @@ It's written in Stet, whose pages are experimental, and it has only been tried i
 - A strap has its piece's bends, and each flange is sized to run 1/16 in off the piece and end level with it. Its drip edges are the cap's.
 - A plate's tabs are 1 in outside and square, and lie 1/16 in off the top and legs, or the floor and sides. Its fourth edge is level with the foot of the cover or the rim. Each mark is the same distance from its own tab's edge, to 0.0001 in.
 - Their Hold lines are right, word for word, and their blanks fit a sheet of metal.
-- Neither changes the piece's flanges or blank, and a plate changes no section. A job that has neither is held to no more limits than its piece's.
+- Neither changes the piece's flanges or the width of its blank, and a plate changes no section. A job that has neither only has to meet its piece's limits.
 
 That leaves out one spot. A plate's side tabs end where a drip edge starts to turn out, so their bottom edges pass closer to it: by about 0.036 in for 24 gauge galvanized, and 0.008 in for .125 aluminum. The owner has chosen not to clip them.
 
 **A wide bend comes with a warning.** A real bend is round, so it stands slightly off a sharp edge. The Metal step and the sheet then say what radius to round the edge to, which blocks nothing and changes no figure. It's proved that there's such a radius exactly when the stock's is over 1/16 in and the piece is a cap, a liner with lips, or a guard on a corner that sticks out, and that it's the stock's, rounded up to a sixteenth. That the page shows it is only tested.
 
-**The sheet has what the customer said.** It's proved that its job has the lengths that were read, and the drip edges, clearance, lips, corner, stock, finish, ends, joints, quantity, name and note that were chosen. It's also proved that a new form has no corner, and that only picking one gives it one. Reading a typed length is only tested.
+**The sheet has what the customer said.** It's proved that its job has the lengths that were read, and the drip edges, clearance, lips, corner, stock, finish, ends, joints, quantity, name and note that were chosen. It's also proved that a new form has no corner, and that only picking one gives it one. Reading a typed length is only tested. That Strapped joints then get straps and gaps, and Butted ones get neither, is only tested too.
 
 **Answers on an abandoned branch stay off the sheet, and come back.** It's proved that the sheet, the problems and whether the last step can be reached don't depend on another purpose's answers, or on a finish, color, drip size, lip size or kind of joint that no longer applies. The last step opens exactly when the lengths on the customer's own branch can be read, a guard's corner is picked and a place is chosen. It's also proved that giving an answer changes no other, that each metal remembers its thickness, and that **New job** only clears the form after a yes. That each control gives the right answer, and that answers outlast a reload or a new version of the page, are only tested.
 
 **A flange too short or a channel too deep to bend blocks the sheet, and the page says what would work.** These are proved:
 
-- A filled-in form gets a sheet exactly when every flange is long enough, no channel is more than twice as deep as it's wide, the blank is at most 48 in across and the piece is at least 2 in long, and any strap or plate is within its limits. Otherwise just the problems that it has are found, and each gets its advice.
-- In the advice that follows, a job's strap counts in its flanges, channel and blank, and a part is also short if it leaves the plate too small.
-- Every size in an advised range leaves all the flanges long enough, the channel within that limit and the blank within a sheet, once any other short part is at its least size. No sixteenth, or drip edge on offer, outside that range would do. No range is given only if no size of that part would do.
-- For a deep channel, the most cover or the deepest recess that's given can be bent at the customer's own wall or opening, once any short edges are at their least size, and no deeper sixteenth can. If none can, the tools' limit is worked out instead, rounded down to a sixteenth.
-- What has to come off a wide blank, and the length that a short run needs, are enough for that problem, with less than 1/16 in to spare.
-- For a wide blank, once any short part is at its least size, the advised cut in cover, drip edges or lips makes room, keeps the channel within the limit, and leaves the object's sizes alone. It keeps the edges if it can, and then the most cover, to a sixteenth. None is advised only if none would do in that stock and clearance.
+- A filled-in form gets a sheet exactly when every flange is long enough, no channel is more than twice as deep as it's wide, the blank is at most 48 in across, the piece is at least 2 in long, and any strap or plate is within its limits. Otherwise every problem that it has is found, and no others, and each gets advice.
 - Each button on offer clears its problem, causes no new one, and never changes the customer's object.
+- The length that's advised for a short run is enough, with less than 1/16 in to spare.
 
-Putting those sizes into words is only tested, by a customer who does just what the words say and has to get a sheet. So is the warning that a strap or a plate would still block the sheet. The buttons' labels, and that the useful buttons are found, are only tested too.
+These are proved of the other sizes that advice is made from, allowing for any strap or plate:
+
+- **A short flange or a small plate** has a range of sizes, if any size would do. Every size in it leaves the flanges and the plate large enough, the channel within its limit and the blank within a sheet. No sixteenth, or drip edge on offer, outside it would do.
+- **A deep channel** has a greatest cover or depth that can be bent at the customer's own wall or opening, and no deeper sixteenth can. If no depth can, the tools' limit is worked out, rounded down to a sixteenth.
+- **A wide blank** has an amount that must come off, which is enough, with less than 1/16 in to spare. A cut in cover, drip edges or lips is found whenever one would make room in that stock and clearance. It keeps the edges if it can, and then the most cover, to a sixteenth. It leaves the object's sizes alone, and the channel within its limit.
+
+All three assume that any other short part is first brought up to its least size. For a range or a cut, that can mean a larger wall or recess than the customer has. So an advised size may not be enough by itself, and the page can say that no cut would do when one would ([REVIEWS.md](REVIEWS.md), bug 1).
+
+Putting the sizes into words is only tested, by a customer who does just what the words say and has to get a sheet. So is the warning that a strap or a plate would still block the sheet. That the useful buttons are found, and what their labels say, are only tested too, and one label can be wrong (bug 2).
 
 **The sheet adds up.** It's proved that each flat blank is the outside dimensions less the deductions, and that each bend has its mark where those put it. A run is cut into the fewest sections that fit the brake, and each is from 2 to 120 in long, the last included. With their gaps they come to exactly the object's length, less a liner's clearance at each end. Where there are several, all but the last are the nearest whole inch to an equal share, or an inch more just where the last wouldn't otherwise fit the brake. The numbers to cut of each length are just enough for the quantity, with one strap for each gap and one plate for each closed end.
 
