@@ -39,3 +39,29 @@ Both are in 24 gauge galvanized, with defaults for whatever isn't given.
 - README.md's question about rounding up is still open. The page does as it says: 358 1/4 in is 120, 120 and 118 1/4 in.
 
 Already settled, and seen to be as README.md says: if the browser won't save, a reload after New job brings back the last customer's sheet, with their name.
+
+## 2027-01-08, of 6bffa0a
+
+One new bug: a customer's name outlasts their tab. The code hasn't changed since the review above, so its bugs 1 and 2 are still open.
+
+**Tried,** on the built page in Chromium, mostly by touch at a tablet's sizes:
+
+- The words in about 2,600 red boxes, from 2,291 random jobs with sizes in sixteenths, thirty-seconds and millimeters, against a separate model of the shop's limits. Where a job had one problem, the advised sizes and cuts got a sheet, and no advice left out that a strap or a plate would block it. For each of 863 boxes that say nothing would do, a search by sixteenths found nothing either. These jobs didn't hit bug 1.
+- Those jobs' drawings, for labels that overlap or are cut off. Three sheets at 28 widths, whose tables only overflow on a phone of 360 px or less. Printing to PDF, with straps, plates and notes.
+- Double taps, tapping a tile in the middle of typing, editing inside a length, undo, a keyboard that composes words, 34 ways to type a length, odd names and odd addresses. Dark mode, other languages and time zones, and the time that a key takes with several red boxes showing (about 55 ms).
+- Leaving the page and coming back after New job, reopening a closed tab, and restarting the browser.
+
+### Bugs
+
+**3. A closed tab's job comes back, with the customer's name and phone.**
+
+- Input: Cap a wall, 7 5/8 in wide and 8 ft long, Indoors, for `Ann Lee 555-0142`. Go to Sheet, and close the tab without pressing New job. Then reopen the closed tab from another (Ctrl+Shift+T).
+- Right answer: an empty form. README.md says "A job ends with its tab, so that no name stays on the tablet", which is the owner's own rule, from the ticket in 1ff24e9.
+- What it did: it showed her job sheet, headed "Ann Lee 555-0142", to whoever had the tablet next.
+- It also comes back after the browser is quit and started again, if it's set to restore its tabs (`--restore-last-session`). A new tab starts empty, and so does a reopened one if New job was pressed before it was closed.
+
+### For the owner to decide
+
+- **Should a cap that's closed at both ends have room to slip on lengthwise?** For a wall 8 ft long it's cut to exactly 96 in, with a plate on each end. That leaves 1/16 in to spare on each side and none at the ends, so a wall that's a hair longer than measured may not take it. It follows the rule that a plate changes no section, but neither the form nor the sheet warns of it.
+- **Should the phone number have a field of its own?** After a name in Arabic script, as in `محمد علي 555-123-4567`, the browser shows the number's groups in reverse, and the sheet prints "4567-123-555".
+- **Should a small plate offer "Leave off the lips"?** A lipped liner for a recess 10 in wide, 2 1/8 in deep and 8 ft long, with one end closed, is only told to have a deeper recess or to leave the ends open. Flush, it gets a sheet with its plate.
