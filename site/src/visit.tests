@@ -67,3 +67,47 @@ test "answers that an earlier version saved open without their name, which is er
     expect has_saved(tab, "to the street") and not has_saved(tab, "Ann")
   }
 }
+
+type Move = one_more | write_note | reload | see_sheet | pick_copper
+
+// What's saved, and the address that the browser remembers, after each move.
+fn traces(name: Str, moves: [Move]) -> List<List<Text>> {
+  tab = with_wall()
+  finish_indoors(tab)
+  moves.map(move => {
+    tab.click("Name")
+    tab.type(name_field, name)
+    match move {
+      :one_more => tab.click("One more")
+      :write_note => tab.type("Anything else the shop should know?", "By Friday")
+      :reload => tab.reload()
+      :see_sheet => tab.click("Next")
+      :pick_copper => click_each(tab, ["Metal", "Copper"])
+    }
+
+    all_saved(tab) + [tab.address()]
+  })
+}
+
+test "a customer who gives a name leaves just the same traces as one who doesn't" (
+  name: Text,
+  moves: [Move; 3],
+) {
+  set_time_limit(120s)
+  expect traces(name, moves) == traces("", moves)
+}
+
+// A slot keeps a copy of text that it couldn't read, or that lost a field when it was next saved.
+test "an old name is erased wherever it was left, even if it can't be read or nothing can be saved" {
+  tab = open_tab("/?step=sheet")
+  key = each("answers", "answers.replaced", "answers.unread")
+  start = each(`{`, `{"stet_version":2,`, `{"stet_version":99,`, `{"stock":"tin",`, "damaged")
+  tab.store(:session, key, start + old_answers, is_heard: false)
+  tab.set_storage_full(each(false, true))
+  tab.reload()
+  expect not has_saved(tab, "Ann") and not tab.screen().contains("Ann")
+
+  tab.set_storage_full(false)
+  click_each(tab, ["Job", "Line a recess"])
+  expect has_saved(tab, "liner") and not has_saved(tab, "Ann")
+}

@@ -417,3 +417,8 @@ pub proof fn each_metal_remembers_its_thickness(answers: Answers, answer: Answer
   claim if answers.stock.metal == metal { remembered == answers.stock }
   claim if later.stock.metal != metal { later.after(:metal(metal)).stock == remembered }
 }
+
+// The tablet is shared, so what's saved of the answers tells nothing of whose they are.
+pub proof fn the_name_is_never_saved(answers: Answers, customer: Text) {
+  claim json.encode(Answers { ..answers, customer }) == json.encode(answers)
+}
