@@ -39,7 +39,7 @@ That leaves out one spot. A plate's side tabs end where a drip edge starts to tu
 
 **The sheet has what the customer said.** It's proved that its job has the lengths that were read, and the drip edges, clearance, lips, corner, stock, finish, ends, joints, quantity, name and note that were chosen. It's also proved that a new form has no corner, and that only picking one gives it one. Reading a typed length is only tested. That Strapped joints then get straps and gaps, and Butted ones get neither, is only tested too.
 
-**Answers on an abandoned branch stay off the sheet, and come back.** It's proved that the sheet, the problems and whether the last step can be reached don't depend on another purpose's answers, or on a finish, color, drip size, lip size or kind of joint that no longer applies. The last step opens exactly when the lengths on the customer's own branch can be read, a guard's corner is picked and a place is chosen. It's also proved that giving an answer changes no other, that each metal remembers its thickness, and that **New job** only clears the form after a yes. That each control gives the right answer, and that answers outlast a reload or a new version of the page, are only tested.
+**Answers on an abandoned branch stay off the sheet, and come back.** It's proved that the sheet, the problems and whether the last step can be reached don't depend on another purpose's answers, or on a finish, color, drip size, lip size or kind of joint that no longer applies. The last step opens exactly when the lengths on the customer's own branch can be read, a guard's corner is picked and a place is chosen. It's also proved that giving an answer changes no other, that each metal remembers its thickness, and that **New job** only clears the form after a yes. That each control gives the right answer, that answers outlast a reload or a new version of the page, and that the name is never saved, are only tested.
 
 **A flange too short or a channel too deep to bend blocks the sheet, and the page says what would work.** These are proved:
 
@@ -92,7 +92,8 @@ The rest is only tested: the bend allowances and setbacks (against the usual for
 - Where a run's last section differs from the others, the sheet gives both lengths, and how many to cut of each for the whole quantity. They share one Hold line, one profile and one table of bends.
 - A section's length is written as the customer's own sizes are: `96 in`, `95 1/2 in`, or a decimal if it falls between a tape's marks. The shop's other figures, a strap's length among them, have four decimals.
 - A plate's bends are each marked from their own tab's edge.
-- Answers outlast a reload, and each tab has its own. A job ends with its tab, so that no name stays on the tablet. If the browser won't save, a notice says so, and a reload goes back to what was last saved, even after **New job**.
+- What's typed in "Your name and phone" is never saved. It lasts from step to step, and is empty after a reload or in a reopened tab. A name that an earlier version saved is erased when the page opens, along with any saved text that can't be read.
+- Every other answer, the note included, outlasts a reload, and each tab has its own. A browser may bring those back when it reopens a closed tab or restores its tabs, and **New job** clears them. If the browser won't save, a notice says so, and a reload goes back to what was last saved, even after **New job**.
 - A sheet's date is the day on which it was last opened.
 - No drawing is to scale: thickness, gaps and small flanges are enlarged, so a narrow floor can look wider than a longer lip.
 

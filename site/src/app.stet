@@ -14,8 +14,9 @@ import ./sheet/sheet_step { SheetStep }
 import ./visit
 
 // Answers are only cleared once the customer has agreed, and otherwise only change one at a time.
+// The exception is a name that an earlier version saved.
 claim before visit.start_over() { dialog.confirm returned true }
-claim never uses Storage.set except [visit.give, visit.start_over]
+claim never uses Storage.set except [visit.give, visit.start_over, visit.erase_saved_name]
 
 action ask_to_start_over() {
   skip if running

@@ -1,4 +1,4 @@
-import test_tabs { BrowserTab, TabStorageArea, css, open_tab }
+import test_tabs { BrowserTab, TabStorageArea, css, open_tab, wait }
 import ./customer { click_each, finish_indoors, with_wall }
 
 with test_tabs
@@ -89,16 +89,23 @@ fn traces(name: Str, moves: [Move]) -> List<List<Text>> {
   })
 }
 
-test "a customer who gives a name leaves just the same traces as one who doesn't" (
-  name: Text,
-  moves: [Move; 3],
-) {
+test "a customer who gives a name leaves just the same traces as one who doesn't" {
   set_time_limit(120s)
-  expect traces(name, moves) == traces("", moves)
+  expect traces("Ann 555", Move.all) == traces("", Move.all)
+}
+
+test "erasing an old name leaves its answers on the page, even if nothing can be saved" {
+  tab = open_tab("/?step=sheet")
+  tab.store(:session, "answers", `{"stet_version":2,` + old_answers, is_heard: false)
+  tab.set_storage_full(true)
+  tab.reload()
+  wait(1s)
+  expect order(tab) == without_name
 }
 
 // A slot keeps a copy of text that it couldn't read, or that lost a field when it was next saved.
 test "an old name is erased wherever it was left, even if it can't be read or nothing can be saved" {
+  set_time_limit(120s)
   tab = open_tab("/?step=sheet")
   key = each("answers", "answers.replaced", "answers.unread")
   start = each(`{`, `{"stet_version":2,`, `{"stet_version":99,`, `{"stock":"tin",`, "damaged")

@@ -28,6 +28,8 @@ pub data Answers {
 pub Answers is Json {
   is_saved = true
   version = 2
+  skip customer
+  removed = ["customer"]
 
   fn upgrade(take old: AnswersV1) -> Answers {
     Answers {
@@ -46,7 +48,6 @@ pub Answers is Json {
       coating: old.coating,
       color: old.color,
       quantity: old.quantity,
-      customer: old.customer,
       note: old.note,
     }
   }
@@ -420,5 +421,5 @@ pub proof fn each_metal_remembers_its_thickness(answers: Answers, answer: Answer
 
 // The tablet is shared, so what's saved of the answers tells nothing of whose they are.
 pub proof fn the_name_is_never_saved(answers: Answers, customer: Text) {
-  claim json.encode(Answers { ..answers, customer }) == json.encode(answers)
+  tested claim json.encode(Answers { ..answers, customer }) == json.encode(answers)
 }

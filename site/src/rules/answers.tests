@@ -37,7 +37,8 @@ test "a finish only counts outdoors" {
   expect painted.after(:place(:indoors)).job()?.setting == :indoors
 }
 
-test "all that the first version saved is read as it was" (saved: AnswersV1) {
-  text = json.encode(saved)
-  expect json.encode(json.decode_saved<Answers>(text)) == `{"stet_version":2,` + text[1..]
+test "all that the first version saved is read as it was, but for the name" (saved: AnswersV1) {
+  read = json.decode_saved<Answers>(json.encode(saved))
+  nameless = json.encode(AnswersV1 { ..saved, customer: "" }).replace(`"customer":"",`, "")
+  expect read.customer == "" and json.encode(read) == `{"stet_version":2,` + nameless[1..]
 }
