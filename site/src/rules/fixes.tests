@@ -85,3 +85,21 @@ test "no button passes a problem from the piece to its strap" {
   expect offered(deep) == ["The channel is too deep to bend"]
   expect offered(deep.after(:joints(:butted)))[1..] == ["Tighten the clearance to 1/16 in"]
 }
+
+fn of_length(answers: Answers, length: Str) -> Answers {
+  answers.after(:measure(:recess_length, length))
+}
+
+test "a looser fit isn't offered, though it would shorten the run until it had no joints" {
+  shallow = of_length(recess("10", "7/16"), "10 ft 1/2")
+  expect offered(shallow) == ["The strap's sides are too short to bend", "Butt the joints"]
+
+  deep = of_length(recess("2", "3 1/2"), "10 ft 1/4").after(:clearance(:snug))
+  expect offered(deep) == ["The strap is too deep to bend", "Butt the joints"]
+}
+
+test "a looser fit isn't offered, though it would leave no channel to be too deep" {
+  slot = of_length(recess("1/4", "1/4"), "30").after(:place(:indoors)).after(:rim(:lips))
+  expect offered(slot)[2..]
+    == ["The channel is too deep to bend", "Tighten the clearance to 1/16 in"]
+}
