@@ -28,6 +28,13 @@ pub fn fixes_for(answers: Answers, snag: Snag) -> List<Fix> {
   // Nor does it swap the object for another.
   claim every fix in result { fix.answer is not (:purpose(_) | :corner(_)) }
 
+  // No button loosens the fit, and one that's about the clearance tightens it.
+  spec chosen_gap = answers.liner.clearance.gap
+  claim every fix in result { answers.after(fix.answer).liner.clearance.gap <= chosen_gap }
+  claim every fix in result {
+    if fix.answer is :clearance(fit) { fit.gap < chosen_gap }
+  }
+
   job = answers.job() else return []
   ideas(job, snag).filter_map(group => {
     group.first_where(fix => works(answers, job, snag, fix.answer))

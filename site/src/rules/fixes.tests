@@ -1,5 +1,8 @@
 import ./advice { advise }
 import ./answers { CapAnswers, LinerAnswers }
+import ./inches { read_length }
+import ./pieces { Corner }
+import ./questions { Measure, Purpose }
 
 fn wall(wall_width: Str, cover: Str) -> Answers {
   cap = CapAnswers { wall_width, wall_length: "24 ft", cover, drips: :neither }
@@ -102,4 +105,80 @@ test "a looser fit isn't offered, though it would leave no channel to be too dee
   slot = of_length(recess("1/4", "1/4"), "30").after(:place(:indoors)).after(:rim(:lips))
   expect offered(slot)[2..]
     == ["The channel is too deep to bend", "Tighten the clearance to 1/16 in"]
+}
+
+// Sizes near the brake's grip, a plate's least size or a sheet's width, and runs near the brake's
+// least length or its greatest.
+type Small = Inches where 0.0625 <= it <= 1
+type Modest = Inches where 1.75 <= it <= 4
+type Wide = Inches where 40 <= it <= 48
+type NearALimit = small(Small) | modest(Modest) | wide(Wide)
+type Run = Inches where 120 <= it <= 120.75
+
+data Order { chosen: Answers, corner: Corner, sizes: [NearALimit; 3], run: Run, is_stub: Bool }
+
+fn Order.answers(self, purpose: Purpose) -> Answers {
+  var answers = Answers { ..@chosen, purpose }.after(:corner(@corner))
+  var sizes = @sizes.map(size => match size {
+    :small(it) => "{it}"
+    :modest(it) => "{it}"
+    :wide(it) => "{it}"
+  })
+
+  for measure in Measure.all.filter(it => it.purpose == purpose) {
+    typed = if measure is :wall_length | :recess_length | :corner_height {
+      "{if @is_stub { @run - 118.25 } else { @run }}"
+    } else {
+      sizes.remove(0)
+    }
+
+    answers.give(:measure(measure, typed))
+  }
+
+  answers
+}
+
+fn clears(before: Answers, after: Answers, snag: Snag) -> Bool {
+  after.snags().all(left => left != snag and before.snags().has(left))
+}
+
+test "every button does what its label says" (order: Order) {
+  before = order.answers(each(Purpose.all))
+  for snag in before.snags() {
+    for fix in fixes_for(before, snag) {
+      expect is_as_labeled(fix.label, before, before.after(fix.answer))
+    }
+  }
+}
+
+fn is_as_labeled(label: Str, before: Answers, after: Answers) -> Bool {
+  if label.strip_prefix("Tighten the clearance to ") is some(gap) {
+    return after.liner.clearance.gap == read_length(gap) < before.liner.clearance.gap
+  }
+
+  if label.strip_prefix("Cover ") is some(size) {
+    changed = Measure.all.filter(it => after.length(it) != before.length(it))
+    return changed is [only] and not only.is_fact and after.length(only) == read_length(size)
+  }
+
+  match label {
+    "Leave off the drip edges" => after.cap.drips == :neither
+    "Leave off the lips" => after.liner.rim == :flush
+    "Butt the joints" => after.joints() == :butted
+    "Leave the ends open" => after.ends() == :both_open
+    else => label == "Switch to {after.stock.label()}"
+      or label == "Use a {on_tape(after.cap.drip_size.length)} drip edge"
+  }
+}
+
+test "the clearance on offer is the nearest smaller one that works" (order: Order) {
+  answers = order.answers(:liner)
+  for snag in answers.snags().filter(it => it != :wide_blank and it != :wide_strap) {
+    nearest = Clearance.all
+      .filter(fit => fit.gap < answers.liner.clearance.gap)
+      .filter(fit => clears(answers, answers.after(:clearance(fit)), snag))
+      .max_by(fit => fit.gap)
+    offer = fixes_for(answers, snag).first_where(fix => fix.answer is :clearance(_))
+    expect offer?.answer == nearest.map(fit => Answer.clearance(fit))
+  }
 }
