@@ -44,7 +44,7 @@ That leaves out one spot. A plate's side tabs end where a drip edge starts to tu
 **A flange too short or a channel too deep to bend blocks the sheet, and the page says what would work.** These are proved:
 
 - A filled-in form gets a sheet exactly when every flange is long enough, no channel is more than twice as deep as it's wide, the blank is at most 48 in across, the piece is at least 2 in long, and any strap or plate is within its limits. Otherwise every problem that it has is found, and no others, and each gets advice.
-- Each button on offer clears its problem, causes no new one, and never changes the customer's object.
+- Each button on offer clears its problem, causes no new one, and never changes the customer's object. None loosens the fit, and one about the clearance makes it smaller.
 - The length that's advised for a short run is enough, with less than 1/16 in to spare.
 
 These are proved of the other sizes that advice is made from, allowing for any strap or plate:
@@ -55,7 +55,7 @@ These are proved of the other sizes that advice is made from, allowing for any s
 
 All three assume that any other short part is first brought up to its least size. For a range or a cut, that can mean a larger wall or recess than the customer has. So an advised size may not be enough by itself, and the page can say that no cut would do when one would ([REVIEWS.md](REVIEWS.md), bug 1).
 
-Putting the sizes into words is only tested, by a customer who does just what the words say and has to get a sheet. So is the warning that a strap or a plate would still block the sheet. That the useful buttons are found, and what their labels say, are only tested too, and one label can be wrong (bug 2).
+Putting the sizes into words is only tested, by a customer who does just what the words say and has to get a sheet. So is the warning that a strap or a plate would still block the sheet. That the useful buttons are found, and what their labels say, are only tested too.
 
 **The sheet adds up.** It's proved that each flat blank is the outside dimensions less the deductions, and that each bend has its mark where those put it. A run is cut into the fewest sections that fit the brake, and each is from 2 to 120 in long, the last included. With their gaps they come to exactly the object's length, less a liner's clearance at each end. Where there are several, all but the last are the nearest whole inch to an equal share, or an inch more just where the last wouldn't otherwise fit the brake. The numbers to cut of each length are just enough for the quantity, with one strap for each gap and one plate for each closed end.
 
@@ -84,6 +84,7 @@ The rest is only tested: the bend allowances and setbacks (against the usual for
 - Advice that's only within the limit once a narrow wall or opening is wider says which width it's for.
 - Advised sizes suit the job's strap and plate too. Where one of them changes the advice, it says so, and that butted joints or open ends don't need it. Where one would still block the sheet after that change alone, it says that instead.
 - A strap or a plate that can't be made offers "Butt the joints" or "Leave the ends open" and, where they're enough, the nearest cover, a tighter clearance, and the nearest thickness, in the same metal if that can be. No button is offered that would pass a problem from the piece to its strap.
+- "Tighten the clearance" offers the nearest clearance that works, of those that are smaller than the one chosen.
 - A deep cap has a button for its most cover. A deep liner is told the deepest recess that the shop can line, and is only offered a tighter clearance. Either depth is less than twice the width where a sheet of metal runs out first. If another problem rules out every depth, the tools' limit is given, and isn't said to work.
 - A liner has its clearance at each end too, whether that's open or closed.
 - Caps and liners have a Joints step, and each remembers its own answers. Both ends start open. Joints are only asked about when the metal's run is over 120 in, and until the customer picks, they're strapped outdoors and butted otherwise. Tapping the one that's already marked picks it, and pressing Next doesn't. Answers that an earlier version saved get these defaults.

@@ -53,16 +53,31 @@ fn ideas(job: Job, snag: Snag) -> List<List<Fix>> {
     every fix in group { fix.answer is not (:purpose(_) | :corner(_)) }
   }
 
+  claim every group in result {
+    every fix in group {
+      if fix.answer is :clearance(fit) { job.piece is :liner(liner) and fit.gap < liner.clearance }
+    }
+  }
+
   match snag {
     :short_flange(:drip) => [larger_drips(), other_stocks(job.stock), [no_drips]]
-    :short_flange(:floor | :side) => [tighter_fits(), other_stocks(job.stock), [no_lips]]
+    :short_flange(:floor | :side) => [tighter_fits(job), other_stocks(job.stock), [no_lips]]
     :short_flange(part) => [more_cover(job, part), other_stocks(job.stock), [no_lips]]
-    :deep_channel => [less_cover(job), tighter_fits()]
+    :deep_channel => [less_cover(job), tighter_fits(job)]
     :wide_blank => [[no_drips], [no_lips]]
-    :short_run => [tighter_fits()]
-    :short_strap_flange(_) | :deep_strap => [tighter_fits(), nearest_stocks(job.stock), [no_straps]]
+    :short_run => [tighter_fits(job)]
+    :short_strap_flange(_) | :deep_strap => [
+      tighter_fits(job),
+      nearest_stocks(job.stock),
+      [no_straps],
+    ]
     :wide_strap => [cover_for_strap(job), nearest_stocks(job.stock), [no_straps]]
-    :small_plate => [cover_for_plate(job), tighter_fits(), nearest_stocks(job.stock), [no_plates]]
+    :small_plate => [
+      cover_for_plate(job),
+      tighter_fits(job),
+      nearest_stocks(job.stock),
+      [no_plates],
+    ]
   }
 }
 
@@ -77,8 +92,9 @@ fn larger_drips() -> List<Fix> {
   })
 }
 
-fn tighter_fits() -> List<Fix> {
-  Clearance.all.reversed().map(fit => {
+fn tighter_fits(job: Job) -> List<Fix> {
+  :liner(liner) = job.piece else return []
+  Clearance.all.reversed().filter(fit => fit.gap < liner.clearance).map(fit => {
     Fix { label: "Tighten the clearance to {on_tape(fit.gap)}", answer: :clearance(fit) }
   })
 }
