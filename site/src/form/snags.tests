@@ -1,4 +1,4 @@
-import test_tabs { css }
+import test_tabs { BrowserTab, css }
 import ../customer { click_each, finish_indoors, question, with_corner, with_recess, with_wall }
 
 with test_tabs
@@ -90,4 +90,35 @@ test "short legs on a thin wall are only advised as far as the tools reach" {
   tab.type("Cover down each face", "1/4")
   expect tab.texts(css(".snag strong"))
     == ["Cover down each face: 3/8 in or more would work, up to 1 3/4 in."]
+}
+
+const caution =
+  "We make it to the sizes that you give, so only change a measurement if it was wrong."
+
+// How many times each red box has the caution.
+fn cautions(tab: BrowserTab) -> List<Int> {
+  tab.texts(css(".snag")).map(box => box.split_text(caution).list().size - 1)
+}
+
+test "advice to change a measurement says to do so only if it was wrong" {
+  shallow = with_recess(depth: "1/4")
+  expect shallow.is_visible("Recess depth: 3/8 in or more would work, up to 19 1/8 in.")
+  expect cautions(shallow) == [1]
+
+  low = with_corner("Sticks out, square")
+  low.click("Corner")
+  low.type("Corner height", "1")
+  expect cautions(low) == [1]
+
+  thin = with_wall(width: "1/8", length: "30")
+  expect thin.texts(css(".snag h2"))
+    == ["The top is too narrow to bend", "The channel is too deep to bend"]
+  expect cautions(thin) == [1, 0]
+}
+
+test "advice on cover, and our limit on a deep recess, have no such caution" {
+  tab = with_wall(length: "30")
+  tab.type("Cover down each face", "1/4")
+  expect cautions(tab) == [0]
+  expect cautions(with_recess(opening: "2", depth: "3 5/8")) == [0]
 }
