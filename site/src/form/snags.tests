@@ -1,5 +1,8 @@
-import test_tabs { BrowserTab, css }
+import json
+import test_tabs { BrowserTab, css, open_blank_tab }
 import ../customer { click_each, finish_indoors, question, with_corner, with_recess, with_wall }
+import ../rules/orders { Order }
+import ../rules/questions { Purpose }
 
 with test_tabs
 
@@ -121,4 +124,19 @@ test "advice on cover, and our limit on a deep recess, have no such caution" {
   tab.type("Cover down each face", "1/4")
   expect cautions(tab) == [0]
   expect cautions(with_recess(opening: "2", depth: "3 5/8")) == [0]
+}
+
+test "a red box has the caution, once, just when it advises another size of the object" (
+  order: Order,
+  purpose: Purpose,
+) {
+  set_time_limit(120s)
+  tab = open_blank_tab()
+  tab.store(:session, "answers", json.encode(order.answers(purpose)))
+  tab.visit("/?step=metal")
+
+  measurements = ["Wall width: ", "Opening width: ", "Recess depth: ", "A run of "]
+  expect tab.texts(css("h1")) == ["Which metal, and how thick?"]
+  expect cautions(tab)
+    == tab.texts(css(".snag")).map(box => Int(measurements.any(it => box.contains(it))))
 }

@@ -1,7 +1,7 @@
 import ./advice { advise }
 import ./answers { CapAnswers, LinerAnswers }
 import ./inches { read_length }
-import ./pieces { Corner }
+import ./orders { Order }
 import ./questions { Measure, Purpose }
 
 fn wall(wall_width: Str, cover: Str) -> Answers {
@@ -105,37 +105,6 @@ test "a looser fit isn't offered, though it would leave no channel to be too dee
   slot = of_length(recess("1/4", "1/4"), "30").after(:place(:indoors)).after(:rim(:lips))
   expect offered(slot)[2..]
     == ["The channel is too deep to bend", "Tighten the clearance to 1/16 in"]
-}
-
-// Sizes near the brake's grip, a plate's least size or a sheet's width, and runs near the brake's
-// least length or its greatest.
-type Small = Inches where 0.0625 <= it <= 1
-type Modest = Inches where 1.75 <= it <= 4
-type Wide = Inches where 40 <= it <= 48
-type NearALimit = small(Small) | modest(Modest) | wide(Wide)
-type Run = Inches where 120 <= it <= 120.75
-
-data Order { chosen: Answers, corner: Corner, sizes: [NearALimit; 3], run: Run, is_stub: Bool }
-
-fn Order.answers(self, purpose: Purpose) -> Answers {
-  var answers = Answers { ..@chosen, purpose }.after(:corner(@corner))
-  var sizes = @sizes.map(size => match size {
-    :small(it) => "{it}"
-    :modest(it) => "{it}"
-    :wide(it) => "{it}"
-  })
-
-  for measure in Measure.all.filter(it => it.purpose == purpose) {
-    typed = if measure is :wall_length | :recess_length | :corner_height {
-      "{if @is_stub { @run - 118.25 } else { @run }}"
-    } else {
-      sizes.remove(0)
-    }
-
-    answers.give(:measure(measure, typed))
-  }
-
-  answers
 }
 
 fn clears(before: Answers, after: Answers, snag: Snag) -> Bool {
