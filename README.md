@@ -81,7 +81,8 @@ The rest is only tested: the bend allowances and setbacks (against the usual for
 - A bare number is in inches. `75/8` is refused, since it's probably `7 5/8` with the space missed. `8ft.6` is 102 in, but `8'.6` is refused, since its point could be a period.
 - A problem shows as soon as the object is measured, but only blocks the last step, since a later choice of metal may solve it.
 - The advice for a short flange gives the least size and the greatest that suit both a sheet of metal and the limit on depth. If even the least doesn't fit a sheet, it says how much is over, and which cover or edges to cut, or that those wouldn't be enough. If the channel's depth rules out every size of a flange or a run, it says that.
-- Advice that's only within the limit once a narrow wall or opening is wider says which width it's for.
+- A red box that advises another wall width, opening, recess depth or length of run also says, once, "We make it to the sizes that you give, so only change a measurement if it was wrong." Advice on cover, lips or drip edges doesn't, and nor does the limit on a deep recess.
+- Advice that's only within the limit once a narrow wall or opening is wider says which width it's for. Advice on cover or edges leaves the caution to the box about that width.
 - Advised sizes suit the job's strap and plate too. Where one of them changes the advice, it says so, and that butted joints or open ends don't need it. Where one would still block the sheet after that change alone, it says that instead.
 - A strap or a plate that can't be made offers "Butt the joints" or "Leave the ends open" and, where they're enough, the nearest cover, a tighter clearance, and the nearest thickness, in the same metal if that can be. No button is offered that would pass a problem from the piece to its strap.
 - "Tighten the clearance" offers the nearest clearance that works, of those that are smaller than the one chosen.

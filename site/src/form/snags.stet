@@ -13,6 +13,11 @@ pub view Snags() {
         <h2><Icon name={icons.triangle_alert}/>{advice.title}</h2>
         <p>{advice.reason}</p>
         <p><strong>{advice.remedy}</strong></p>
+        if advice.resizes_object {
+          <p>
+            "We make it to the sizes that you give, so only change a measurement if it was wrong."
+          </p>
+        }
         <div class="fixes">
           for fix in advice.fixes {
             <button type="button" on.click={visit.give(fix.answer)}>{fix.label}</button>

@@ -11,7 +11,14 @@ import ./shop { least_length, least_plate, sheet_width }
 import ./sizes { excess_width, least_run, lengthened, measure_for, remedy_for, least_size, resized }
 import ./trims { Trim, lightest_trim, trimmed }
 
-pub data Advice { key title: Text, reason: Text, remedy: Text, fixes: List<Fix> = [] }
+pub data Advice {
+  key title: Text,
+  reason: Text,
+  remedy: Text,
+  // Whether the remedy is another size of the customer's object, which only they can vouch for.
+  resizes_object: Bool,
+  fixes: List<Fix> = [],
+}
 
 pub fn advise(answers: Answers) -> List<Advice> {
   // Every snag is explained, with the fixes that are for it.
@@ -23,6 +30,7 @@ pub fn advise(answers: Answers) -> List<Advice> {
     title: title(snag),
     reason: reason(job, snag),
     remedy: remedy_with_caveats(job, snag, answers.joints()),
+    resizes_object: resizes_object(job, snag),
     fixes: fixes_for(answers, snag),
   })
 }
@@ -86,6 +94,17 @@ fn remedy(job: Job, snag: Snag) -> Way {
     :small_plate => plate_remedy(job)
   }
 }
+
+fn resizes_object(job: Job, snag: Snag) -> Bool {
+  match snag {
+    :short_flange(part) | :short_strap_flange(part) => is_measured_on_object(part)
+    :small_plate => Part.all.any(part => job.has_small_plate(part) and is_measured_on_object(part))
+    :short_run => true
+    :deep_channel | :deep_strap | :wide_blank | :wide_strap => false
+  }
+}
+
+fn is_measured_on_object(part: Part) -> Bool { measure_for(part)?.is_fact else false }
 
 fn flange_remedy(job: Job, part: Part) -> Way {
   question = measure_for(part)?.label else "Drip edge size"
