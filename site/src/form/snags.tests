@@ -140,3 +140,38 @@ test "a red box has the caution, once, just when it advises another size of the 
   expect cautions(tab)
     == tab.texts(css(".snag")).map(box => Int(measurements.any(it => box.contains(it))))
 }
+
+fn lipped(opening: Str, depth: Str, ends: Str) -> BrowserTab {
+  tab = with_recess(opening: opening, depth: depth, length: "8 ft")
+  click_each(tab, ["With lips", "Place", "Indoors", "Joints", ends, "Sheet"])
+  tab
+}
+
+test "a liner that only fits a sheet flush is told so in both boxes, each with the button" {
+  (opening, depth, ends) = each(("44", "2 1/8", "One closed"), ("47 3/8", "7/16", "Both open"))
+  tab = lipped(opening, depth, ends)
+  boxes = tab.texts(css(".snag"))
+  expect boxes.size == 2 and boxes.all(it => it.contains("Leaving off the lips would make room."))
+  expect not boxes.any(it => it.contains("wouldn't be enough"))
+
+  tab.click(css(each(".snag:first-child button", ".snag:last-child button"), text: no_lips))
+  expect tab.texts(css(".piece dd"))[2] == "47.9002 in"
+}
+
+const no_lips = "Leave off the lips"
+
+test "a liner that's too wide even when it's flush is still told so" {
+  tab = lipped("47 3/8", "2", "Both open")
+  expect tab.has_text(css(".snag"), "Less cover or plainer edges wouldn't be enough.")
+  expect tab.count(css(".snag button")) == 0
+}
+
+test "a small plate offers to leave off the lips, if that's enough" {
+  expect lipped("10", "2", "One closed").texts(css(".snag button")) == ["Leave the ends open"]
+
+  tab = lipped("10", "2 1/8", "One closed")
+  expect tab.texts(css(".snag button")) == [no_lips, "Leave the ends open"]
+  tab.click(no_lips)
+  expect tab.texts(css(".piece dd"))[2] == "13.9002 in"
+  expect tab.texts(css(".plate dd"))[2..4] == ["11.4700 in", "by 2.9850 in"]
+}

@@ -96,6 +96,17 @@ test "a cover between two sixteenths can fit where neither of them does" {
   expect answers.after(:measure(:cover, each("7/16", "1/2"))).sheet() is none
 }
 
+test "a cut that only works between two sixteenths is advised" {
+  // The legs need 0.3474 of cover, and 3/8 would take the blank to 48.0106.
+  answers = wide_cap("47 1/8").after(:place(:indoors))
+  expect answers.after(:measure(:cover, "0.3474")).sheet() is not none
+
+  // The last of these is too deep as well.
+  remedies = said(answers.after(:measure(:cover, each("3/8", "3", "100"))))
+  cut = "Cutting the cover down each face to 0.3474 in would make room."
+  expect not remedies.is_empty() and remedies.all(it => it.ends_with(cut))
+}
+
 test "a cut isn't advised where only the wall itself could give it" {
   expect not told(wide_cap("47.2"))[1].contains("would work")
 }
