@@ -9,7 +9,7 @@ import ./pieces { Piece }
 import ./questions { Measure }
 import ./shop { least_length, least_plate, sheet_width }
 import ./sizes { excess_width, least_run, lengthened, measure_for, remedy_for, least_size, resized }
-import ./trims { Trim, lightest_trim, trimmed }
+import ./trims { Trim, trim_to_advise, trimmed }
 
 pub data Advice {
   key title: Text,
@@ -189,9 +189,8 @@ fn recess_limit(job: Job) -> Way {
 }
 
 fn way_to_make_room(job: Job) -> Way {
-  bendable = lengthened(job)
-  trim = lightest_trim(bendable) else {
-    is_out_of_reach = job.piece is :liner(_) and bendable.has_deep_channel()
+  trim = trim_to_advise(job) else {
+    is_out_of_reach = job.piece is :liner(_) and lengthened(job).has_deep_channel()
     why = if is_out_of_reach { ", since the channel is too deep as well" } else { "" }
     return Way { words: "Less cover or plainer edges wouldn't be enough{why}." }
   }
@@ -216,9 +215,9 @@ fn proviso(advised: Job) -> Text {
 
 fn describe_trim(job: Job, trim: Trim) -> Text {
   cuts = covers(job.piece)
-    .filter(((_, size)) => size > trim.most_cover())
+    .filter(((_, size)) => size > trim.most_cover)
     .map(((measure, _)) => "the {measure.label.lower_ascii()}")
-  cut = "{cuts.join(" and ")} to {on_tape(trim.most_cover())}"
+  cut = "{cuts.join(" and ")} to {on_tape(trim.most_cover)}"
   if trim.keeps_edges { return "Cutting {cut} would make room." }
   if job.piece is :liner(_) { return "Leaving off the lips would make room." }
   if cuts.is_empty() { return "Leaving off the drip edges would make room." }

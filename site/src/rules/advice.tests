@@ -1,5 +1,6 @@
 import ./answers { Answer, CapAnswers, GuardAnswers, LinerAnswers }
 import ./inches { Inches, read_length, sixteenth }
+import ./orders { Order }
 import ./pieces { Corner }
 import ./questions { DripSize, Measure, Purpose }
 import ./shop { Stock }
@@ -286,6 +287,54 @@ fn some_cover_fits(answers: Answers) -> Bool {
   }
 
   false
+}
+
+// The least cover that a cap's legs, its plate or a liner's lips can have, by the shop's rules.
+fn least_covers(answers: Answers) -> List<Inches> {
+  (grip, thickness) = (answers.stock.least_flange, answers.stock.thickness)
+  [grip - thickness, 1.9375 - thickness * 2, grip - thickness - answers.liner.clearance.gap]
+}
+
+// The answers with their own cover or less, each with and without their edges.
+fn cuts(answers: Answers) -> List<Answers> {
+  covered = least_covers(answers).map(size => {
+    var cut = answers
+    for measure in Measure.all.filter(it => not it.is_fact) {
+      if answers.length(measure) is some(own) and own > size {
+        cut.give(:measure(measure, "{size}"))
+      }
+    }
+
+    cut
+  })
+
+  ([answers] + covered).flat_map(it => [it, it.after(:drips(:neither)).after(:rim(:flush))])
+}
+
+// How much a size is over a limit.
+type Slack = Inches where 0 <= it <= 0.125
+
+test "cuts are never said to be too little when one gets a sheet, however narrowly" (
+  order: Order,
+  slack: Slack,
+  spare: Slack,
+) {
+  purpose = each(Purpose.cap, Purpose.liner)
+  var answers = order.answers(purpose).after(:place(:indoors))
+  least_depths = [answers.stock.least_flange, answers.stock.thickness + 2.0625]
+  answers.give(:measure(:depth, "{least_depths[Int(answers.ends() != :both_open)] + slack}"))
+
+  // Widen the object until one of the cuts only just fits a sheet.
+  width = run_and_width(purpose).1
+  job = cuts(answers)[each(0..8)].job() else panic("everything has been measured")
+  given = answers.length(width) else panic("everything has been measured")
+  wide = given + 48 - job.widest_blank() - spare
+  if wide < sixteenth { return }
+  answers.give(:measure(width, "{wide}"))
+
+  if cuts(answers).any(cut => cut.sheet() is not none) {
+    expect not said(answers).any(words => words.contains("wouldn't be enough"))
+  }
 }
 
 fn make_room(edit answers: Answers, words: Str) {

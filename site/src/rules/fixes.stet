@@ -35,6 +35,11 @@ pub fn fixes_for(answers: Answers, snag: Snag) -> List<Fix> {
     if fix.answer is :clearance(fit) { fit.gap < chosen_gap }
   }
 
+  // If going flush is all that it takes, that's offered whatever the snag.
+  claim if answers.snags().has(snag) and answers.after(:rim(:flush)).snags().is_empty() {
+    result.has(Fix { label: "Leave off the lips", answer: :rim(:flush) })
+  }
+
   job = answers.job() else return []
   ideas(job, snag).filter_map(group => {
     group.first_where(fix => works(answers, job, snag, fix.answer))

@@ -5,23 +5,37 @@ import ./inches { Length, sixteenth }
 import ./job { Job }
 import ./pieces { Cap, Guard, Liner, Piece }
 import ./shop { sheet_width }
-import ./sizes { has_workable_profile }
+import ./sizes { has_workable_profile, lengthened }
 
 // No cover that's wider than a sheet could work.
 type Sixteenths = Int where 1 <= it <= 48 * 16
 
 // The edges are a cap's drip edges, or a liner's lips.
-pub data Trim { keeps_edges: Bool, sixteenths: Sixteenths }
+pub data Trim { keeps_edges: Bool, most_cover: Length }
 
-pub fn Trim.most_cover(self) -> Length { sixteenth * @sixteenths }
+fn to_mark(keeps_edges: Bool, sixteenths: Sixteenths) -> Trim {
+  Trim { keeps_edges, most_cover: sixteenth * sixteenths }
+}
+
+// The cut to advise, which leaves room for any short part to be lengthened if it can.
+pub fn trim_to_advise(job: Job) -> Trim? {
+  // Nobody is turned away whom a cut of any size would help, with their object as they measured it.
+  claim every other: Trim {
+    if has_workable_profile(trimmed(job, other)) { result is not none }
+  }
+
+  lightest_trim(lengthened(job))
+}
 
 // Keeping the edges matters most, and then keeping the cover.
-pub fn lightest_trim(job: Job) -> Trim? {
+fn lightest_trim(job: Job) -> Trim? {
   claim if result is some(trim) { has_workable_profile(trimmed(job, trim)) }
-  claim every other: Trim {
-    if has_workable_profile(trimmed(job, other)) {
-      result is some(trim)
-        and (trim.keeps_edges, trim.sixteenths) >= (other.keeps_edges, other.sixteenths)
+  claim every keeps_edges: Bool {
+    every sixteenths: Sixteenths {
+      if has_workable_profile(trimmed(job, to_mark(keeps_edges, sixteenths))) {
+        result is some(trim)
+          and (trim.keeps_edges, trim.most_cover) >= (keeps_edges, sixteenth * sixteenths)
+      }
     }
   }
 
@@ -31,17 +45,17 @@ pub fn lightest_trim(job: Job) -> Trim? {
 fn widest_trim(job: Job, keeps_edges: Bool) -> Trim? {
   claim if result is some(trim) { trim.keeps_edges == keeps_edges and works(job, trim) }
   claim every sixteenths: Sixteenths {
-    if works(job, Trim { keeps_edges, sixteenths }) {
-      result is some(trim) and trim.sixteenths >= sixteenths
+    if works(job, to_mark(keeps_edges, sixteenths)) {
+      result is some(trim) and trim.most_cover >= sixteenth * sixteenths
     }
   }
 
   for sixteenths in reverse 1..=48 * 16 {
     invariant every more: Sixteenths {
-      more <= sixteenths or not works(job, Trim { keeps_edges, sixteenths: more })
+      more <= sixteenths or not works(job, to_mark(keeps_edges, more))
     }
 
-    trim = Trim { keeps_edges, sixteenths }
+    trim = to_mark(keeps_edges, sixteenths)
     if works(job, trim) { return trim }
   }
 
@@ -67,7 +81,7 @@ pub fn trimmed(job: Job, trim: Trim) -> Job {
     else => false
   }
 
-  most = trim.most_cover()
+  most = trim.most_cover
   piece: Piece = match job.piece {
     :cap(cap) if trim.keeps_edges => :cap(Cap { ..cap, cover: min(cap.cover, most) })
     :cap(cap) => :cap(Cap { ..cap, cover: min(cap.cover, most), front_drip: none, back_drip: none })
