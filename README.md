@@ -45,6 +45,7 @@ That leaves out one spot. A plate's side tabs end where a drip edge starts to tu
 
 - A filled-in form gets a sheet exactly when every flange is long enough, no channel is more than twice as deep as it's wide, the blank is at most 48 in across, the piece is at least 2 in long, and any strap or plate is within its limits. Otherwise every problem that it has is found, and no others, and each gets advice.
 - Each button on offer clears its problem, causes no new one, and never changes the customer's object. None loosens the fit, and one about the clearance makes it smaller.
+- Whenever going flush would by itself leave a job with no problem, each of its problems has the button "Leave off the lips".
 - The length that's advised for a short run is enough, with less than 1/16 in to spare.
 
 These are proved of the other sizes that advice is made from, allowing for any strap or plate:
@@ -53,9 +54,9 @@ These are proved of the other sizes that advice is made from, allowing for any s
 - **A deep channel** has a greatest cover or depth that can be bent at the customer's own wall or opening, and no deeper sixteenth can. If no depth can, the tools' limit is worked out, rounded down to a sixteenth.
 - **A wide blank** has an amount that must come off, which is enough, with less than 1/16 in to spare. A cut in cover, drip edges or lips is found whenever one would make room in that stock and clearance. It keeps the edges if it can, and then the most cover, to a sixteenth. It leaves the object's sizes alone, and the channel within its limit.
 
-All three assume that any other short part is first brought up to its least size. For a range or a cut, that can mean a larger wall or recess than the customer has. So an advised size may not be enough by itself, and the page can say that no cut would do when one would ([REVIEWS.md](REVIEWS.md), bug 1).
+All three assume that any other short part is first brought up to its least size. For a range or a cut, that can mean a larger wall or recess than the customer has. So an advised size may not be enough by itself. But it's also proved that a cut is found whenever one of any size would do for the object as it was measured. That the page then doesn't say that cuts wouldn't be enough is only tested.
 
-Putting the sizes into words is only tested, by a customer who does just what the words say and has to get a sheet. So is the warning that a strap or a plate would still block the sheet. That the useful buttons are found, and what their labels say, are only tested too.
+Putting the sizes into words is only tested, by a customer who does just what the words say and has to get a sheet. So is the warning that a strap or a plate would still block the sheet. That the other useful buttons are found, and what their labels say, are only tested too.
 
 **The sheet adds up.** It's proved that each flat blank is the outside dimensions less the deductions, and that each bend has its mark where those put it. A run is cut into the fewest sections that fit the brake, and each is from 2 to 120 in long, the last included. With their gaps they come to exactly the object's length, less a liner's clearance at each end. Where there are several, all but the last are the nearest whole inch to an equal share, or an inch more just where the last wouldn't otherwise fit the brake. The numbers to cut of each length are just enough for the quantity, with one strap for each gap and one plate for each closed end.
 
@@ -81,6 +82,7 @@ The rest is only tested: the bend allowances and setbacks (against the usual for
 - A bare number is in inches. `75/8` is refused, since it's probably `7 5/8` with the space missed. `8ft.6` is 102 in, but `8'.6` is refused, since its point could be a period.
 - A problem shows as soon as the object is measured, but only blocks the last step, since a later choice of metal may solve it.
 - The advice for a short flange gives the least size and the greatest that suit both a sheet of metal and the limit on depth. If even the least doesn't fit a sheet, it says how much is over, and which cover or edges to cut, or that those wouldn't be enough. If the channel's depth rules out every size of a flange or a run, it says that.
+- Cuts are never said to be too little when one gets a sheet for the object as it was measured. If only a cover between two sixteenths would do, the least that can be bent is advised, as a decimal. If a shallow recess only has room to go flush, its box adds that it then needn't be any deeper.
 - A red box that advises another wall width, opening, recess depth or length of run also says, once, "We make it to the sizes that you give, so only change a measurement if it was wrong." Advice on cover, lips or drip edges doesn't, and nor does the limit on a deep recess.
 - Advice that's only within the limit once a narrow wall or opening is wider says which width it's for. Advice on cover or edges leaves the caution to the box about that width.
 - Advised sizes suit the job's strap and plate too. Where one of them changes the advice, it says so, and that butted joints or open ends don't need it. Where one would still block the sheet after that change alone, it says that instead.

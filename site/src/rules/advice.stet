@@ -9,7 +9,7 @@ import ./pieces { Piece }
 import ./questions { Measure }
 import ./shop { least_length, least_plate, sheet_width }
 import ./sizes { excess_width, least_run, lengthened, measure_for, remedy_for, least_size, resized }
-import ./trims { Trim, trim_to_advise, trimmed }
+import ./trims { Trim, trim_to_advise, trim_to_least, trimmed }
 
 pub data Advice {
   key title: Text,
@@ -123,7 +123,14 @@ fn flange_remedy(job: Job, part: Part) -> Way {
       room = way_to_make_room(job)
       words = "{question}: {on_tape(least)} is needed, and then it's {on_tape(excess_width(job))} "
         + "too wide for one sheet of metal. {room.words}"
-      Way { words, jobs: room.jobs.map(cut => resized(cut, part, least)) }
+      jobs = room.jobs.map(cut => resized(cut, part, least))
+
+      // Without lips the sides are longer, and there may be no room to deepen the recess as well.
+      if part == :side and jobs.any(deeper => deeper.widest_blank() > sheet_width) {
+        return Way { ..room, words: "{words} The recess then needn't be any deeper." }
+      }
+
+      Way { words, jobs }
     }
     :too_deep(least) => Way {
       words: "{question}: {on_tape(least)} is needed, {no_size_would_do(job)}",
@@ -164,6 +171,7 @@ fn cover_remedy(job: Job) -> Way {
     return Way { words, jobs: [resized(job, :leg, most)] }
   }
 
+  if trim_to_least(job) is some(trim) and trim.keeps_edges { return way_to_trim(job, trim) }
   Way {
     words: "{question}: {on_tape(depth_limit(job))} is our limit on this wall, "
       + "but less cover alone wouldn't be enough.",
@@ -195,6 +203,10 @@ fn way_to_make_room(job: Job) -> Way {
     return Way { words: "Less cover or plainer edges wouldn't be enough{why}." }
   }
 
+  way_to_trim(job, trim)
+}
+
+fn way_to_trim(job: Job, trim: Trim) -> Way {
   cut = trimmed(job, trim)
   Way { words: describe_trim(job, trim) + proviso(cut), jobs: [cut] }
 }

@@ -108,6 +108,15 @@ test "a cut that only works between two sixteenths is advised" {
   expect not remedies.is_empty() and remedies.all(it => it.ends_with(cut))
 }
 
+test "a recess that only has room to go flush isn't also told to be deeper" {
+  liner = LinerAnswers { opening: "47 3/8", depth: "7/16", recess_length: "8 ft", rim: :lips }
+  expect said(Answers { purpose: :liner, liner }) == [
+    "Recess depth: 1/2 in is needed, and then it's 2 1/16 in too wide for one sheet of metal. "
+      + "Leaving off the lips would make room. The recess then needn't be any deeper.",
+    "2 1/16 in has to come off. Leaving off the lips would make room.",
+  ]
+}
+
 test "a cut isn't advised where only the wall itself could give it" {
   expect not told(wide_cap("47.2"))[1].contains("would work")
 }
@@ -273,11 +282,11 @@ test "advice on a wide blank leads to a sheet for the same object, if any cover 
   expect remedies.all(words => words.contains("would ") == is_possible)
 }
 
-// With no drip edges or lips, tries the customer's own cover, and then each up to 2 in, which suits
-// any stock and end plate.
+// With no drip edges or lips, tries the customer's own cover, the least ones, and then each
+// sixteenth up to 2 in, which suits any stock and end plate.
 fn some_cover_fits(answers: Answers) -> Bool {
   var plain = answers.after(:drips(:neither)).after(:rim(:flush))
-  if plain.sheet() is not none { return true }
+  if cuts(plain).any(cut => cut.sheet() is not none) { return true }
   for marks in 1..=32 {
     for measure in Measure.all.filter(it => not it.is_fact) {
       plain.give(:measure(measure, "{sixteenth * marks}"))

@@ -41,9 +41,15 @@ pub fn fixes_for(answers: Answers, snag: Snag) -> List<Fix> {
   }
 
   job = answers.job() else return []
-  ideas(job, snag).filter_map(group => {
+  var fixes = ideas(job, snag).filter_map(group => {
     group.first_where(fix => works(answers, job, snag, fix.answer))
   })
+
+  prove every fix in fixes { answers.after(fix.answer).liner.clearance.gap <= chosen_gap }
+
+  is_flush_enough = answers.after(no_lips.answer).job() is some(flush) and flush.snags().is_empty()
+  if is_flush_enough and not fixes.has(no_lips) { fixes.insert(0, no_lips) }
+  fixes
 }
 
 fn works(answers: Answers, before: Job, snag: Snag, answer: Answer) -> Bool {

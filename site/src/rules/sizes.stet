@@ -245,8 +245,15 @@ pub fn least_size(job: Job, part: Part) -> Length? {
     is_short(resized(job, part, size), part) == (size < formulas.needed(job, part))
   }
 
+  Length(up_to_choice(part, exact_least(job, part)))
+}
+
+// The least answer that a part can have, whether or not it's on a tape's mark.
+pub fn exact_least(job: Job, part: Part) -> Inches {
+  claim max(result, 0) == formulas.needed(job, part)
+
   // A flange grows by as much as the answer that sizes it does, so any one size tells the rest.
-  Length(up_to_choice(part, 1 + shortfall(resized(job, part, 1), part)))
+  1 + shortfall(resized(job, part, 1), part)
 }
 
 // The most that a part lacks, in the piece, its strap or its plate.

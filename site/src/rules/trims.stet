@@ -5,7 +5,7 @@ import ./inches { Length, sixteenth }
 import ./job { Job }
 import ./pieces { Cap, Guard, Liner, Piece }
 import ./shop { sheet_width }
-import ./sizes { has_workable_profile, lengthened }
+import ./sizes { exact_least, has_workable_profile, lengthened }
 
 // No cover that's wider than a sheet could work.
 type Sixteenths = Int where 1 <= it <= 48 * 16
@@ -24,7 +24,38 @@ pub fn trim_to_advise(job: Job) -> Trim? {
     if has_workable_profile(trimmed(job, other)) { result is not none }
   }
 
-  lightest_trim(lengthened(job))
+  // One that's found does help, as it stands or once the short parts are lengthened.
+  claim if result is some(trim) {
+    has_workable_profile(trimmed(lengthened(job), trim)) or has_workable_profile(trimmed(job, trim))
+  }
+
+  lightest_trim(lengthened(job)) else trim_to_least(job)
+}
+
+// Cuts the cover to the very least that can be bent, which may be between two sixteenths. Nothing
+// is lengthened, so this finds a recess that's only deep enough for a flush liner.
+pub fn trim_to_least(job: Job) -> Trim? {
+  claim if result is some(trim) { has_workable_profile(trimmed(job, trim)) }
+  claim every other: Trim {
+    if has_workable_profile(trimmed(job, other)) {
+      result is some(trim) and trim.keeps_edges >= other.keeps_edges
+    }
+  }
+
+  most_cover = least_cover(job)
+  with_edges = Trim { keeps_edges: true, most_cover }
+  if works(job, with_edges) { return with_edges }
+  plain = Trim { keeps_edges: false, most_cover }
+  if works(job, plain) { plain } else { none }
+}
+
+fn least_cover(job: Job) -> Length {
+  match job.piece {
+    :cap(_) => Length(exact_least(job, :leg))
+    :liner(liner) if liner.lip is none => sixteenth  // It has no cover to cut.
+    :liner(_) => Length(exact_least(job, :lip))
+    :guard(_) => Length(exact_least(job, :left_wing))
+  }
 }
 
 // Keeping the edges matters most, and then keeping the cover.
