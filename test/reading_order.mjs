@@ -55,4 +55,39 @@ await with_tab(async (tab) => {
   await expect_everywhere("Ann Lee 555-0142", "Ann Lee 555-0142");
   await expect_everywhere("محمد علي 555-123-4567", `555-123-4567 ${backward("محمد علي")}`);
   await expect_everywhere("דוד לוי 555 123 4567", `555 123 4567 ${backward("דוד לוי")}`);
+
+  // However a number is written and wherever it stands, it's drawn as typed, among words in order.
+  const numbers = [
+    "555-123-4567", "555 123 4567", "555.123.4567", "555 – 123 – 4567", "+1 (555) 123-4567",
+    "(555) 123-4567", "555) 123 4567", "٥٥٥ ١٢٣ ٤٥٦٧", "۵۵۵-۱۲۳-۴۵۶۷", "7 5/8", "7½", ".040", "$1,000",
+  ];
+
+  for (const [name, word] of [["محمد علي", "مساء"], ["דוד לוי", "בערב"]]) {
+    const [eman, drow] = [backward(name), backward(word)];
+    for (const number of numbers) {
+      await expect_everywhere(`${name} ${number}`, `${number} ${eman}`);
+      await expect_everywhere(`${number} ${name}`, `${eman} ${number}`);
+
+      // Each line of a note has its own direction.
+      const lines = [
+        [`${name}: ${number}, ${word}.`, `.${drow} ,${number} :${eman}`],
+        [`Call ${name} ${number} today.`, `Call ${eman} ${number} today.`],
+        [`${name} ${number} ext. 12`, `${eman} ${number} ext. 12`],
+        [`Ann Lee ${number}`, `Ann Lee ${number}`],
+      ];
+
+      const note = (await drawn(name, lines.map(([typed]) => typed).join("\n"))).at(-1);
+      assert.deepEqual(note, lines.map(([, from_the_left]) => from_the_left));
+    }
+
+    // A bracket is drawn mirrored where it goes with the words, and as typed where it doesn't.
+    await expect_everywhere(`${name} 555 123 (2 ${word})`, `)${drow} 2( 555 123 ${eman}`);
+    await expect_everywhere(`${name} (555 123)`, `(555 123) ${eman}`);
+
+    // Wherever a line ends, it doesn't part a number's groups.
+    for (let count = 20; count < 58; count++) {
+      const notes = await drawn(name, `${`${word} `.repeat(count)}555 123 4567`);
+      assert([notes[3], notes[7]].every((lines) => lines.at(-1).startsWith("555 123 4567")), notes);
+    }
+  }
 });
