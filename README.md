@@ -6,10 +6,10 @@ Type lengths as they come off a tape: `7 5/8`, `7.625`, `8 ft 6` or `194 mm`. Th
 
 It's written in Stet, whose pages are experimental, and it has only been tried in Chromium. There's no server. These commands need Node 22.15 or later.
 
-    stet run --watch    # serves the page, and prints its address
-    stet test           # runs the tests, some of them in Chromium
-    stet prove          # proves the claims
-    stet release        # writes the site to site/dist
+    stet run --watch       # serves the page, and prints its address
+    stet test --scripts    # runs the tests, some of them in Chromium
+    stet prove             # proves the claims
+    stet release           # writes the site to site/dist
 
 ## A question for the owner
 
@@ -93,6 +93,7 @@ The rest is only tested: the bend allowances and setbacks (against the usual for
 - Caps and liners have a Joints step, and each remembers its own answers. Both ends start open. Joints are only asked about when the metal's run is over 120 in, and until the customer picks, they're strapped outdoors and butted otherwise. Tapping the one that's already marked picks it, and pressing Next doesn't. Answers that an earlier version saved get these defaults.
 - With butted joints outdoors, the Joints step and the sheet say that they let water in.
 - A cap's or a liner's sheet opens with a list of its parts, counted for the whole quantity. In print, no part is split across pages, and each carries the customer's name.
+- In the name and the note, a number reads left to right as it was typed, even among Arabic or Hebrew words, where it also stays on one line if it fits. A line with only such words runs from right to left, and one that has other letters too runs from left to right.
 - Where a run's last section differs from the others, the sheet gives both lengths, and how many to cut of each for the whole quantity. They share one Hold line, one profile and one table of bends.
 - A section's length is written as the customer's own sizes are: `96 in`, `95 1/2 in`, or a decimal if it falls between a tape's marks. The shop's other figures, a strap's length among them, have four decimals.
 - A plate's bends are each marked from their own tab's edge.
@@ -103,6 +104,6 @@ The rest is only tested: the bend allowances and setbacks (against the usual for
 
 ## The code
 
-In site/src, `rules/` has the shop, the arithmetic and the claims, with no vars or views. Its `fit.stet`, `seals.stet`, `branches.stet`, `sizes.stet`, `depths.stet` and `trims.stet` have the main promises, and `formulas.stet` is only for proofs. `visit.stet` has the state, `form/` the steps, `drawing/` the cross-section and `sheet/` the job sheet.
+In site/src, `rules/` has the shop, the arithmetic and the claims, with no vars or views. Its `fit.stet`, `seals.stet`, `branches.stet`, `sizes.stet`, `depths.stet` and `trims.stet` have the main promises, and `formulas.stet` is only for proofs. `visit.stet` has the state, `form/` the steps, `drawing/` the cross-section and `sheet/` the job sheet. The script in test/ checks where Chromium draws each character of a name or a note.
 
 The page uses Stet's look, icons, dialog and data table. It leaves out tabs, since the steps are a sequence that's unlocked in order and kept in the address. It leaves out tooltips, since a tablet has no hover, and toasts, since a problem has to stay in view until it's solved. It leaves out zoomable, since the drawings already enlarge their small parts and have to read on paper.

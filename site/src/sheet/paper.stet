@@ -9,6 +9,7 @@ import ../rules/shop { strap_length }
 import ./blank_drawing { BlankDrawing, PlateBlankDrawing }
 import ./profile_drawing { ProfileDrawing }
 import ./tables { BendTable, FlangeTable, PartTable, bend_rows, tab_rows }
+import ./typed_text { TypedText }
 import ./wording
 import ../rules/job { Job }
 
@@ -18,7 +19,7 @@ pub view Paper(sheet: JobSheet) {
     <StrapPart sheet={sheet}/>
     <PlatePart sheet={sheet}/>
     if not sheet.job.note.is_blank() {
-      <p class="note"><strong>"Note: "</strong>{sheet.job.note.trim()}</p>
+      <p class="note"><strong>"Note: "</strong><TypedText text={sheet.job.note.trim()}/></p>
     }
     <p class="small-print">
       "Sizes are in inches, and the drawings aren't to scale. The profile's lines are outside sizes. "
@@ -38,7 +39,7 @@ view PiecePart(sheet: JobSheet) {
   <section class="part piece">
     <header>
       <h2>{wording.title(sheet.job.piece)}</h2>
-      <p class="customer">{sheet.job.customer.trim()}</p>
+      <p class="customer"><TypedText text={sheet.job.customer.trim()}/></p>
       if @today is some(day) { <p>{locale.date(day)}</p> }
     </header>
     if sheet.job.piece is not :guard(_) {
@@ -68,7 +69,9 @@ view StrapPart(sheet: JobSheet) {
   strap = sheet.strap else return
 
   <section class="part strap">
-    <header><h2>"Joint strap"</h2><p class="customer">{sheet.job.customer.trim()}</p></header>
+    <header>
+      <h2>"Joint strap"</h2><p class="customer"><TypedText text={sheet.job.customer.trim()}/></p>
+    </header>
     <Facts
       job={sheet.job}
       across={strap.blank_length}
@@ -88,7 +91,9 @@ view PlatePart(sheet: JobSheet) {
   plate = sheet.plate else return
 
   <section class="part plate">
-    <header><h2>"End plate"</h2><p class="customer">{sheet.job.customer.trim()}</p></header>
+    <header>
+      <h2>"End plate"</h2><p class="customer"><TypedText text={sheet.job.customer.trim()}/></p>
+    </header>
     <Facts
       job={sheet.job}
       across={plate.across.blank_length}
