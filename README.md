@@ -11,10 +11,6 @@ It's written in Stet, whose pages are experimental, and it has only been tried i
     stet prove             # proves the claims
     stet release           # writes the site to site/dist
 
-## A question for the owner
-
-**Is rounding up right when the last section wouldn't fit the brake?** A butted run of 358 1/4 in has an equal length of 119.4166 in. The nearest inch is 119, which would leave a last section of 120 1/4 in, and the brake takes 120. In just such cases the sheet rounds up instead, and here gives 2 of 120 in and a last of 118 1/4 in.
-
 ## The rules that it keeps
 
 **Thickness never changes the fit.** A piece is laid out by the face that touches the customer's object, and the thickness is added on the other side. These are proved of every sheet, for every size and stock, measuring to where the bends' corners would be if they were sharp:
@@ -68,9 +64,10 @@ The rest is only tested: the bend allowances and setbacks (against the usual for
 - A channel is at most twice as deep as it's wide, on the face that touches the object: a cap's legs against its top, and a liner's sides against its floor. Drip edges and lips add nothing to the depth, and guards have no such limit.
 - A blank is never turned on the sheet. One that's over 48 in across its bends is refused, however short its run.
 - A run over 10 ft is made in the fewest sections that fit the brake. Butted sections have nothing added for a lap, and strapped ones have a 1/4 in gap between them. A guard's are always butted.
-- Every section but the last is cut to a whole inch: the nearest to an equal share of the run less its gaps, with a half going up. The last takes what's left. If that would be over 120 in, the others are rounded up instead. A run of one section keeps its length.
+- Every section but the last is cut to a whole inch: the nearest to an equal share of the run less its gaps, with a half going up. The last takes what's left. If that would be over 120 in, the others are rounded up instead, so a butted run of 358 1/4 in is 2 of 120 in and a last of 118 1/4 in. A run of one section keeps its length.
 - A **strap** covers each gap. It's 6 in long, has the piece's bends, and lies over a cap or inside a liner, 1/16 in off the piece's showing face. Its edges end level with the piece's, except that its drip edges are as long as the cap's.
 - An **end plate** closes an end, and changes no section. It's a rectangle with three square tabs, each 1 in outside, which lie 1/16 in off the top and legs, or the floor and sides. Its fourth edge is level with the foot of the cover, or the rim of the recess. Its blank's two corners between tabs are notched out to the bend marks.
+- A cap with closed ends gets no extra length. Its plates go on last, and their tabs let them sit out a little.
 - Straps and plates have the job's stock and finish. A strap has to meet the limits on flanges, depth and blank width by its own sizes, and a plate's rectangle has to be at least 2 in each way, outside. One that doesn't blocks the sheet, but a problem that the piece has too isn't repeated for its strap.
 - No advice says that a size works when a strap or a plate would then block the sheet, unless it says that too.
 
@@ -79,8 +76,10 @@ The rest is only tested: the bend allowances and setbacks (against the usual for
 - The object's own sizes start blank and the kind of corner starts unchosen, so that no default is taken for a fact. The picture shows a sample meanwhile. How much of it to cover has a default.
 - Answers that an earlier version of the page saved keep their corner, even if it was that version's default.
 - The name is optional, and the row of steps can skip any step that has defaults.
+- The quantity and the note follow a change of purpose.
 - A bare number is in inches. `75/8` is refused, since it's probably `7 5/8` with the space missed. `8ft.6` is 102 in, but `8'.6` is refused, since its point could be a period.
 - A problem shows as soon as the object is measured, but only blocks the last step, since a later choice of metal may solve it.
+- Each red box speaks of its own problem, so a job with several may need a change for each.
 - The advice for a short flange gives the least size and the greatest that suit both a sheet of metal and the limit on depth. If even the least doesn't fit a sheet, it says how much is over, and which cover or edges to cut, or that those wouldn't be enough. If the channel's depth rules out every size of a flange or a run, it says that.
 - Cuts are never said to be too little when one gets a sheet for the object as it was measured. If only a cover between two sixteenths would do, the least that can be bent is advised, as a decimal. If a shallow recess only has room to go flush, its box adds that it then needn't be any deeper.
 - A red box that advises another wall width, opening, recess depth or length of run also says, once, "We make it to the sizes that you give, so only change a measurement if it was wrong." Advice on cover, lips or drip edges doesn't, and nor does the limit on a deep recess.
@@ -88,11 +87,11 @@ The rest is only tested: the bend allowances and setbacks (against the usual for
 - Advised sizes suit the job's strap and plate too. Where one of them changes the advice, it says so, and that butted joints or open ends don't need it. Where one would still block the sheet after that change alone, it says that instead.
 - A strap or a plate that can't be made offers "Butt the joints" or "Leave the ends open" and, where they're enough, the nearest cover, a tighter clearance, and the nearest thickness, in the same metal if that can be. No button is offered that would pass a problem from the piece to its strap.
 - "Tighten the clearance" offers the nearest clearance that works, of those that are smaller than the one chosen.
-- A deep cap has a button for its most cover. A deep liner is told the deepest recess that the shop can line, and is only offered a tighter clearance. Either depth is less than twice the width where a sheet of metal runs out first. If another problem rules out every depth, the tools' limit is given, and isn't said to work.
+- A deep cap has a button for its most cover. A deep liner is told the deepest recess that the shop can line with the lips as chosen, and is only offered a tighter clearance. Either depth is less than twice the width where a sheet of metal runs out first. If another problem rules out every depth, the tools' limit is given, and isn't said to work.
 - A liner has its clearance at each end too, whether that's open or closed.
 - Caps and liners have a Joints step, and each remembers its own answers. Both ends start open. Joints are only asked about when the metal's run is over 120 in, and until the customer picks, they're strapped outdoors and butted otherwise. Tapping the one that's already marked picks it, and pressing Next doesn't. Answers that an earlier version saved get these defaults.
 - With butted joints outdoors, the Joints step and the sheet say that they let water in.
-- A cap's or a liner's sheet opens with a list of its parts, counted for the whole quantity. In print, no part is split across pages, and each carries the customer's name.
+- A cap's or a liner's sheet opens with a list of its parts, counted for the whole quantity. Sheets are printed in portrait, where no part is split across pages, and each carries the customer's name.
 - In the name and the note, a number reads left to right as it was typed, even among Arabic or Hebrew words, where it also stays on one line if it fits. A line with only such words runs from right to left, and one that has other letters too runs from left to right.
 - Where a run's last section differs from the others, the sheet gives both lengths, and how many to cut of each for the whole quantity. They share one Hold line, one profile and one table of bends.
 - A section's length is written as the customer's own sizes are: `96 in`, `95 1/2 in`, or a decimal if it falls between a tape's marks. The shop's other figures, a strap's length among them, have four decimals.
