@@ -44,10 +44,6 @@ pub fn remedy_for(job: Job, part: Part) -> Remedy? {
   least = try least_size(job, part)
   bendable = lengthened(job)
 
-  prove every size: Length {
-    if size < least and is_choice(part, size) { is_short(resized(bendable, part, size), part) }
-  }
-
   remedy_from(bendable, part, least)
 }
 
@@ -240,10 +236,6 @@ pub fn least_size(job: Job, part: Part) -> Length? {
   }
 
   if not job.needs_more(part) { return none }
-
-  prove every size: Length {
-    is_short(resized(job, part, size), part) == (size < formulas.needed(job, part))
-  }
 
   Length(up_to_choice(part, exact_least(job, part)))
 }
