@@ -6,7 +6,7 @@ import { createServer } from "node:http";
 import { tmpdir } from "node:os";
 import { extname, join } from "node:path";
 
-const { CHROME, CHROME_PATH, PORT, SITE, SKIP_FILE, STET_NO_BROWSER_SANDBOX } = process.env;
+const { CHROME, CHROME_PATH, SITE, SKIP_FILE, STET_NO_BROWSER_SANDBOX } = process.env;
 const types = { ".html": "text/html", ".js": "text/javascript", ".css": "text/css" };
 
 function serve(request, response) {
@@ -37,7 +37,7 @@ function connect(browser) {
   });
 }
 
-async function open_tab(send_to_browser) {
+async function open_tab(send_to_browser, url) {
   const { targetId } = await send_to_browser("Target.createTarget", { url: "about:blank" });
   const { sessionId } = await send_to_browser("Target.attachToTarget", { targetId, flatten: true });
   const send = (method, params) => send_to_browser(method, params, sessionId);
@@ -71,7 +71,7 @@ async function open_tab(send_to_browser) {
     await send("Input.insertText", { text });
   }
 
-  await send("Page.navigate", { url: `http://127.0.0.1:${PORT}/` });
+  await send("Page.navigate", { url });
   await wait_for("h1");
   return { send, run, wait_for, click, type };
 }
@@ -81,7 +81,9 @@ export async function with_tab(steps) {
     .find((name) => name && spawnSync(name, ["--version"]).status === 0);
   if (!program) return writeFileSync(SKIP_FILE, "Chromium wasn't found.");
 
-  const server = createServer(serve).listen(PORT, "127.0.0.1");
+  const server = createServer(serve).listen(0, "127.0.0.1");
+  await once(server, "listening");
+  const url = `http://127.0.0.1:${server.address().port}/`;
   const profile = mkdtempSync(join(tmpdir(), "profile-"));
   const flags = ["--headless", "--remote-debugging-pipe", `--user-data-dir=${profile}`];
   if (STET_NO_BROWSER_SANDBOX || process.getuid() === 0) flags.push("--no-sandbox");
@@ -92,7 +94,7 @@ export async function with_tab(steps) {
   });
 
   try {
-    await Promise.race([open_tab(send).then(steps), out_of_time]);
+    await Promise.race([open_tab(send, url).then(steps), out_of_time]);
   } finally {
     send("Browser.close");
     await once(browser, "exit");
