@@ -1,6 +1,7 @@
 import test_tabs { css, open_tab, role }
 import ./customer { click_each, finish_indoors, question, with_corner, with_recess, with_wall }
 import ./rules/pieces { Corner }
+import ./sheet/reading { fact }
 
 with test_tabs
 
@@ -15,6 +16,19 @@ test "Next stays put, and points at what's missing" {
   expect question(tab) == "How big is the wall?"
   expect tab.texts(role(:alert)) == ["We need this measurement."]
   expect tab.is_focused("Wall length") and tab.is_disabled("Edges")
+}
+
+test "a length under 1/16 in or over 100 ft is refused, and one at either limit isn't" {
+  tab = with_wall(width: "1/32", length: "100 ft 1")
+  expect question(tab) == "How big is the wall?"
+  expect tab.texts(css("#reading-wall_width")) == ["It has to be at least 1/16 in."]
+  expect tab.texts(css("#reading-wall_length"))
+    == ["That's over 100 ft. Please ask at the counter."]
+
+  tab.type("Wall width", "1/16")
+  tab.type("Wall length", "100 ft")
+  tab.click("Next")
+  expect question(tab) == "How should the edges go?"
 }
 
 test "half a fraction isn't a mistake until the field is left" {
@@ -92,6 +106,26 @@ test "the quantity stops at one" {
   expect tab.is_disabled("One fewer")
 }
 
+test "the quantity stops at 99" {
+  set_time_limit(120s)
+  tab = with_wall(length: "30")
+  click_each(tab, ["Place", "Indoors", "Name"])
+  for _ in 1..99 { tab.click("One more") }
+  expect tab.texts(css("output")) == ["99"] and tab.is_disabled("One more")
+}
+
+test "the quantity and the note follow a change of purpose" {
+  tab = with_wall(length: "30")
+  click_each(tab, ["Place", "Indoors", "Name", "One more", "One more"])
+  tab.type("Anything else the shop should know?", "By Friday")
+  click_each(tab, ["Job", "Guard a corner", "Sticks out, square"])
+  tab.type("Corner height", "30")
+  tab.click("Sheet")
+  expect tab.texts(css("h2, .note")) == ["Corner guard", "Note: By Friday"]
+  expect fact(tab, "Make") == ["3 pieces"]
+  expect fact(tab, "Flat blank length") == ["4.0053 in", "by 30 in along the bends"]
+}
+
 test "going back in the history to a step that's been abandoned goes to the one before it" {
   tab = with_wall()
   click_each(tab, ["Place", "Outdoors", "Next", "Place", "Indoors"])
@@ -127,12 +161,31 @@ test "the form still works if nothing can be saved" {
   expect tab.has_text(css(".measured"), "Covers 4 in of each face")
 }
 
+test "a change that can't be saved gets a notice, and a reload goes back to what was" {
+  notice = "Your changes couldn't be saved on this device."
+  tab = with_wall(length: "30")
+  tab.set_storage_full(true)
+  expect not tab.is_visible(notice)
+  tab.type("Cover down each face", "4")
+  expect tab.is_visible(notice)
+
+  tab.reload()
+  expect tab.value("Cover down each face") == "3"
+}
+
 test "two tabs keep their customers apart" {
   (first, second) = (with_wall(width: "6"), with_wall(width: "9"))
   finish_indoors(first)
   finish_indoors(second)
   expect first.is_visible("Hold C at 6.1250 in INSIDE")
   expect second.is_visible("Hold C at 9.1250 in INSIDE")
+}
+
+test "New job is disabled until there's something to clear" {
+  tab = open_tab("/")
+  expect tab.is_disabled("New job")
+  tab.click("Cap a wall")
+  expect tab.is_enabled("New job")
 }
 
 test "a new job asks first, and then leaves nothing of the last customer" {

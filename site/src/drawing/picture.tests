@@ -13,6 +13,11 @@ test "the picture shows no size that the customer hasn't given" {
   expect labels(tab) == ["Inside 7 3/4 in", "Outside 7.8052 in", "Wall 7 5/8 in", "Cover 3 in"]
 }
 
+test "a screen reader is told the picture's sizes" {
+  expect with_wall(length: "30").name_of(css(".picture"))
+    == "Cross-section of your cap. Inside 7 3/4 in. Outside 7.8052 in. Wall 7 5/8 in. Cover 3 in"
+}
+
 test "a liner's picture follows its clearance and lips" {
   tab = with_recess()
   click_each(tab, ["Roomy", "With lips"])

@@ -24,6 +24,13 @@ test "the picture of the run follows its joints and ends" {
   expect tab.texts(css(".key text")) == ["3 sections", "1 end plate"]
 }
 
+test "a screen reader is told the run's parts" {
+  tab = with_wall(length: "24 ft")
+  open_joints_outdoors(tab)
+  tab.click("One closed")
+  expect tab.name_of(css(".run")) == "Your cap from the side: 3 sections, 2 straps, 1 end plate"
+}
+
 test "a recess that its clearance uses up is still drawn" {
   tab = with_recess(length: "1/8")
   open_joints_outdoors(tab)

@@ -95,6 +95,30 @@ test "short legs on a thin wall are only advised as far as the tools reach" {
     == ["Cover down each face: 3/8 in or more would work, up to 1 3/4 in."]
 }
 
+test "a recess that's too narrow and too shallow has a box for each, and only one has a button" {
+  tab = with_recess(opening: "1/2", depth: "1/4")
+  expect tab.texts(css(".snag h2"))
+    == ["The floor is too narrow to bend", "The sides are too short to bend"]
+  expect tab.texts(css(".snag:first-child button")) == ["Tighten the clearance to 1/16 in"]
+  expect tab.texts(css(".snag:last-child :is(p, button)")) == [
+    "To bend 24 gauge galvanized steel, we need 3/8 in to grip.",
+    "Recess depth: 3/8 in or more would work, up to 3/4 in. "
+      + "That's only if the opening is 5/8 in wide.",
+    caution,
+    "Check your sizes, or ask at the counter about another way.",
+  ]
+}
+
+test "the deepest recess is for the lips as they're chosen" {
+  deepest = "At this opening and fit, the deepest recess that we can line is"
+  tab = with_recess(opening: "16", depth: "32")
+  tab.click("With lips")
+  tab.type("Cover past each edge", "6")
+  expect tab.is_visible("{deepest} 10 1/8 in.")
+  tab.click("Flush")
+  expect tab.is_visible("{deepest} 16 1/8 in.")
+}
+
 const caution =
   "We make it to the sizes that you give, so only change a measurement if it was wrong."
 

@@ -168,6 +168,24 @@ test "two closed caps have their parts counted together, and their plates hold t
   ]
 }
 
+test "a closed cap gets no extra length, and the sheet says how its plates are marked" {
+  tab = with_wall(length: "8 ft")
+  click_each(tab, ["Place", "Indoors", "Joints", "Both closed", "Sheet"])
+  expect parts(tab) == [
+    "Cap section", "1", "14.7304 in by 96 in",
+    "End plate", "2", "9.8856 in by 4.0678 in",
+  ]
+
+  expect tab.texts(css(".plate .hold + p")) == [
+    "Its tabs lie over the cap, with 1/16 in for sealant. Mark each bend from its own tab's edge, "
+      + "and notch out the two corners between tabs to the marks.",
+  ]
+
+  expect tab.has_text(css(".small-print"), "middle of each bend, except on an end plate. Radii")
+  click_each(tab, ["Joints", "Both open", "Sheet"])
+  expect tab.has_text(css(".small-print"), "middle of each bend. Radii")
+}
+
 test "a liner's plate holds its outside, and stops at the rim" {
   tab = with_recess(length: "15 ft")
   open_joints_outdoors(tab)
