@@ -1,33 +1,15 @@
 import ./advice { advise }
-import ./answers { Answers, CapAnswers, GuardAnswers, LinerAnswers }
-import ./inches { on_tape, read_length }
+import ./answers { Answers }
+import ./inches { on_tape }
 import ./questions { Measure, Purpose }
+import ./reading { buttons, remedies }
+import ./samples { corner, of_length, recess, strapped, wall, with_lips }
 import ./shop { Stock }
-
-fn wall(wall_width: Str, cover: Str) -> Answers {
-  cap = CapAnswers { wall_width, wall_length: "30", cover, drips: :neither }
-  Answers { purpose: :cap, cap, place: :indoors }
-}
-
-fn recess(opening: Str, depth: Str) -> Answers {
-  liner = LinerAnswers { opening, depth, recess_length: "30" }
-  Answers { purpose: :liner, liner, place: :indoors }
-}
-
-fn with_lips(answers: Answers, size: Str) -> Answers {
-  answers.after(:rim(:lips)).after(:measure(:lip, size))
-}
-
-fn remedies(answers: Answers) -> List<Text> { advise(answers).map(it => it.remedy) }
-
-fn buttons(answers: Answers) -> List<Text> {
-  advise(answers).flat_map(it => it.fixes.map(fix => fix.label))
-}
 
 test "twice as deep as wide is allowed and a hair more isn't, whatever the stock and edges" {
   (at_limit, measure, deeper) = each(
     (wall("3/4", "1 3/4"), Measure.cover, "1.7501"),
-    (wall("3/4", "1 3/4").after(:drips(:both)).after(:drip_size(:bold)), Measure.cover, "1.7501"),
+    (wall("3/4", "1 3/4", drips: :both).after(:drip_size(:bold)), Measure.cover, "1.7501"),
     (recess("2", "3 1/2"), Measure.depth, "3.5001"),
     (with_lips(recess("2", "3 5/8"), "1"), Measure.depth, "3.6251"),
   )
@@ -37,14 +19,7 @@ test "twice as deep as wide is allowed and a hair more isn't, whatever the stock
 }
 
 test "a guard has no limit on depth" {
-  guard = GuardAnswers {
-    corner: :inside_square,
-    corner_height: "30",
-    left_cover: "1/2",
-    right_cover: "40",
-  }
-
-  expect Answers { purpose: :guard, guard, place: :indoors }.sheet() is not none
+  expect corner(:inside_square, "1/2", "40").sheet() is not none
 }
 
 test "a narrow floor is only said to work from an opening that's wide enough for its depth" {
@@ -64,10 +39,9 @@ test "the other problems say where no size would do" {
   // Sides of 20 need a floor of 10, and together they're more than a sheet.
   expect remedies(recess("1/2", "20"))[0] == "Opening width: 5/8 in {ending}"
   expect remedies(with_lips(recess("2", "4"), "1/8"))[0] == "Cover past each edge: 1/4 in {ending}"
-  expect remedies(wall("3/4", "3").after(:drips(:front)).after(:stock(:galvanized_16)))[0]
+  expect remedies(wall("3/4", "3", drips: :front).after(:stock(:galvanized_16)))[0]
     == "Drip edge size: 3/4 in {ending}"
-  expect remedies(wall("3/4", "3").after(:measure(:wall_length, "1")))[1]
-    == "A run of 2 in or more {ending}"
+  expect remedies(of_length(wall("3/4", "3"), "1"))[1] == "A run of 2 in or more {ending}"
 }
 
 test "a cut for a wide blank leaves the channel within reach" {
@@ -79,12 +53,12 @@ test "a cut for a wide blank leaves the channel within reach" {
   hung = with_lips(recess("9 3/4", "19 1/8"), "1")
   expect remedies(hung)
     == ["1 11/16 in has to come off. Less cover or plainer edges wouldn't be enough."]
-  expect buttons(hung) == []
+  expect buttons(hung) == [[]]
 }
 
 test "the greatest depth also has to come out of one sheet" {
   // The tools reach 24 1/4 and 39 1/2. The rest of these blanks is 12.1356 and 19.6502.
-  expect buttons(wall("12", "30")) == ["Cover 17 7/8 in"]
+  expect buttons(wall("12", "30")) == [["Cover 17 7/8 in"], []]
   expect remedies(recess("20", "45"))[0].ends_with("we can line is 14 1/8 in.")
 }
 
@@ -101,8 +75,7 @@ test "a size that's too deep for the customer's own wall says which wall it's fo
 }
 
 test "the tools' limit is the strap's, when a narrow plate rules out every depth" {
-  long = recess("2", "3 3/8").after(:measure(:recess_length, "15 ft"))
-  expect remedies(long.after(:joints(:strapped)).after(:ends(:one_closed)))[0]
+  expect remedies(strapped(recess("2", "3 3/8")).after(:ends(:one_closed)))[0]
     .starts_with("At this opening and fit, our limit is 3 3/16 in deep, and another problem")
 }
 
@@ -124,7 +97,7 @@ fn measured(chosen: Answers, purpose: Channel, drawn: [Drawn; 4]) -> Answers {
     answers.give(:measure(measure, typed))
   }
 
-  answers.after(:measure(:wall_length, "30")).after(:measure(:recess_length, "30"))
+  of_length(answers, "30")
 }
 
 test "the depth that's advised is the greatest that gets a sheet, as found by trying each" (

@@ -1,22 +1,9 @@
 import ./advice { advise }
-import ./answers { CapAnswers, LinerAnswers }
 import ./inches { read_length }
 import ./orders { Order }
 import ./questions { Measure, Purpose }
-
-fn wall(wall_width: Str, cover: Str) -> Answers {
-  cap = CapAnswers { wall_width, wall_length: "24 ft", cover, drips: :neither }
-  Answers { purpose: :cap, cap, place: :outdoors }
-}
-
-fn recess(opening: Str, depth: Str) -> Answers {
-  liner = LinerAnswers { opening, depth, recess_length: "15 ft" }
-  Answers { purpose: :liner, liner, place: :outdoors }
-}
-
-fn offered(answers: Answers) -> List<Text> {
-  advise(answers).flat_map(it => [it.title] + it.fixes.map(fix => fix.label))
-}
+import ./reading { buttons, reasons, titles }
+import ./samples { recess, strapped, wall }
 
 fn each_button_unblocks(answers: Answers) -> Bool {
   fixes = advise(answers).flat_map(it => it.fixes)
@@ -24,87 +11,89 @@ fn each_button_unblocks(answers: Answers) -> Bool {
 }
 
 test "a liner's strap can be too deep where the liner isn't" {
-  title = "The strap is too deep to bend"
-  expect offered(recess("2", "3 3/8"))
-    == [title, "Tighten the clearance to 1/16 in", "Butt the joints"]
-  expect offered(recess("2", "3 1/2")) == [title, "Butt the joints"]
-  expect each_button_unblocks(recess("2", each("3 3/8", "3 1/2")))
+  (deep, deeper) = (strapped(recess("2", "3 3/8")), strapped(recess("2", "3 1/2")))
+  expect buttons(deep) == [["Tighten the clearance to 1/16 in", "Butt the joints"]]
+  expect buttons(deeper) == [["Butt the joints"]]
+  for answers in [deep, deeper] {
+    expect titles(answers) == ["The strap is too deep to bend"] and each_button_unblocks(answers)
+  }
 
   // The strap's floor is 1.5698, and its sides are 0.0901 less than the depth.
-  expect recess("2", "3.2297").snags() == []
-  expect offered(recess("2", "3.2298"))[2] == "Switch to 26 gauge galvanized steel"
+  expect strapped(recess("2", "3.2297")).snags() == []
+  expect buttons(strapped(recess("2", "3.2298")))[0][1] == "Switch to 26 gauge galvanized steel"
 }
 
 test "a liner's strap can be too small to grip where the liner isn't" {
-  expect recess("0.8052", "0.4651").snags() == []
-  expect offered(recess("0.8051", "1/2")) == [
-    "The strap's floor is too narrow to bend",
-    "Tighten the clearance to 1/16 in",
-    "Switch to 26 gauge galvanized steel",
-    "Butt the joints",
+  expect strapped(recess("0.8052", "0.4651")).snags() == []
+
+  narrow = strapped(recess("0.8051", "1/2"))
+  expect titles(narrow) == ["The strap's floor is too narrow to bend"]
+  expect buttons(narrow) == [
+    ["Tighten the clearance to 1/16 in", "Switch to 26 gauge galvanized steel", "Butt the joints"],
   ]
 
-  expect offered(recess("4", "3/8"))
-    == ["The strap's sides are too short to bend", "Butt the joints"]
-  expect each_button_unblocks(recess("0.8051", "0.465").after(:clearance(:snug)))
+  shallow = strapped(recess("4", "3/8"))
+  expect titles(shallow) == ["The strap's sides are too short to bend"]
+  expect buttons(shallow) == [["Butt the joints"]]
+  expect each_button_unblocks(strapped(recess("0.8051", "0.465")).after(:clearance(:snug)))
 }
 
 test "a cap's strap can be wider than a sheet where the cap isn't" {
-  expect offered(wall("41 3/4", "3"))
-    == ["The strap is more than one sheet of metal", "Cover 2 7/8 in", "Butt the joints"]
-  expect advise(wall("41 3/4", "3"))[0].reason == "Flat, it's 48.246 in across. A sheet is 48 in."
-  expect each_button_unblocks(wall("41 3/4", each("3", "2 15/16")))
+  wide = strapped(wall("41 3/4", "3"))
+  expect titles(wide) == ["The strap is more than one sheet of metal"]
+  expect reasons(wide) == ["Flat, it's 48.246 in across. A sheet is 48 in."]
+  expect buttons(wide) == [["Cover 2 7/8 in", "Butt the joints"]]
+  expect each_button_unblocks(strapped(wall("41 3/4", each("3", "2 15/16"))))
 }
 
 test "a cap's plate needs enough cover, or thicker metal" {
-  low = wall("7 5/8", "1 1/2").after(:ends(:one_closed))
-  expect offered(low)
-    == ["The end plate is too small to bend", "Cover 1 15/16 in", "Leave the ends open"]
-  expect advise(low)[0].reason == "An end plate has to be at least 2 in each way, outside."
+  low = strapped(wall("7 5/8", "1 1/2")).after(:ends(:one_closed))
+  expect titles(low) == ["The end plate is too small to bend"]
+  expect reasons(low) == ["An end plate has to be at least 2 in each way, outside."]
+  expect buttons(low) == [["Cover 1 15/16 in", "Leave the ends open"]]
 
   // 16 gauge would do too, but it's the larger change.
   nearly = low.after(:measure(:cover, "1 7/8"))
-  expect offered(nearly)[2] == "Switch to 20 gauge galvanized steel"
+  expect buttons(nearly)[0][1] == "Switch to 20 gauge galvanized steel"
   expect each_button_unblocks(each(low, nearly).after(:drips(:both)))
   expect low.after(:measure(:cover, "1.8823")).snags() == []
 }
 
 test "no button widens the object for its plate" {
-  expect offered(wall("1 1/2", "3").after(:ends(:both_closed)))[1..]
-    == ["Switch to 16 gauge galvanized steel", "Leave the ends open"]
-  expect offered(recess("2 3/8", "3").after(:ends(:both_closed)))[1..]
-    == ["Tighten the clearance to 1/16 in", "Leave the ends open"]
+  expect buttons(strapped(wall("1 1/2", "3")).after(:ends(:both_closed)))
+    == [["Switch to 16 gauge galvanized steel", "Leave the ends open"]]
+  expect buttons(strapped(recess("2 3/8", "3")).after(:ends(:both_closed)))
+    == [["Tighten the clearance to 1/16 in", "Leave the ends open"]]
 }
 
 test "a problem that the piece has isn't repeated for its strap, but another one is given" {
-  expect recess("2", "4").snags() == [:deep_channel]
-  expect recess("4", "1/4").snags() == [:short_flange(:side)]
-  expect wall("44", "3").snags() == [:wide_blank]
-  expect recess("3/4", "1/4").snags() == [:short_flange(:side), :short_strap_flange(:floor)]
+  expect strapped(recess("2", "4")).snags() == [:deep_channel]
+  expect strapped(recess("4", "1/4")).snags() == [:short_flange(:side)]
+  expect strapped(wall("44", "3")).snags() == [:wide_blank]
+  expect strapped(recess("3/4", "1/4")).snags()
+    == [:short_flange(:side), :short_strap_flange(:floor)]
 }
 
 test "no button passes a problem from the piece to its strap" {
-  deep = recess("2", "3 5/8")
-  expect offered(deep) == ["The channel is too deep to bend"]
-  expect offered(deep.after(:joints(:butted)))[1..] == ["Tighten the clearance to 1/16 in"]
-}
-
-fn of_length(answers: Answers, length: Str) -> Answers {
-  answers.after(:measure(:recess_length, length))
+  deep = strapped(recess("2", "3 5/8"))
+  expect titles(deep) == ["The channel is too deep to bend"] and buttons(deep) == [[]]
+  expect buttons(deep.after(:joints(:butted))) == [["Tighten the clearance to 1/16 in"]]
 }
 
 test "a looser fit isn't offered, though it would shorten the run until it had no joints" {
-  shallow = of_length(recess("10", "7/16"), "10 ft 1/2")
-  expect offered(shallow) == ["The strap's sides are too short to bend", "Butt the joints"]
+  shallow = strapped(recess("10", "7/16"), length: "10 ft 1/2")
+  expect titles(shallow) == ["The strap's sides are too short to bend"]
+  expect buttons(shallow) == [["Butt the joints"]]
 
-  deep = of_length(recess("2", "3 1/2"), "10 ft 1/4").after(:clearance(:snug))
-  expect offered(deep) == ["The strap is too deep to bend", "Butt the joints"]
+  deep = strapped(recess("2", "3 1/2"), length: "10 ft 1/4").after(:clearance(:snug))
+  expect titles(deep) == ["The strap is too deep to bend"]
+  expect buttons(deep) == [["Butt the joints"]]
 }
 
 test "a looser fit isn't offered, though it would leave no channel to be too deep" {
-  slot = of_length(recess("1/4", "1/4"), "30").after(:place(:indoors)).after(:rim(:lips))
-  expect offered(slot)[2..]
-    == ["The channel is too deep to bend", "Tighten the clearance to 1/16 in"]
+  slot = recess("1/4", "1/4").after(:rim(:lips))
+  expect titles(slot)[2..] == ["The channel is too deep to bend"]
+  expect buttons(slot) == [[], [], ["Tighten the clearance to 1/16 in"]]
 }
 
 fn clears(before: Answers, after: Answers, snag: Snag) -> Bool {
