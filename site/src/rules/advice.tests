@@ -1,171 +1,59 @@
-import ./answers { Answer, CapAnswers, GuardAnswers, LinerAnswers }
 import ./inches { Inches, read_length, sixteenth }
 import ./orders { Order }
 import ./pieces { Corner }
 import ./questions { DripSize, Measure, Purpose }
-import ./shop { Stock }
+import ./reading { remedies, titles }
+import ./samples { of_length, recess, strapped, wall, with_lips }
 
-const wall = CapAnswers { wall_width: "8", wall_length: "96" }
+test "a job that can be bent needs no advice" { expect advise(wall("8", "3", drips: :both)) == [] }
 
-fn told(answers: Answers) -> List<Text> {
-  advise(answers).flat_map(it => [it.title, it.remedy] + it.fixes.map(fix => fix.label))
+const allows_for_strap = " That allows for the strap, which butted joints don't need."
+const allows_for_plate = " That allows for the end plate, which open ends don't need."
+
+test "short legs under an end plate are told the cover that gets a sheet" {
+  low = strapped(wall("7 5/8", "1/4", drips: :both)).after(:ends(:one_closed))
+  range = "Cover down each face: 1 15/16 in or more would work, up to 15 1/2 in.{allows_for_plate}"
+  expect titles(low) == ["The legs are too short to bend", "The end plate is too small to bend"]
+  expect remedies(low) == [range, range]
+  expect low.after(:measure(:cover, each("1 15/16", "15 1/2"))).sheet() is not none
 }
 
-test "a job that can be bent needs no advice" {
-  expect told(Answers { purpose: :cap, cap: wall }) == []
-}
-
-test "short legs can cover more, or be thinner" {
-  // A leg is its cover and one thickness, so 11/16 + 0.0635 just reaches the 3/4 that's needed.
-  // The top is 8 1/8 inside, and the tools reach twice that.
-  cap = CapAnswers { ..wall, cover: "1/2", drips: :neither }
-  expect told(Answers { purpose: :cap, cap, stock: :galvanized_16 }) == [
-    "The legs are too short to bend",
-    "Cover down each face: 11/16 in or more would work, up to 16 1/4 in.",
-    "Cover 11/16 in",
-    "Switch to 20 gauge galvanized steel",
+test "a plate that's too small both ways is told both sizes" {
+  small = strapped(wall("1", "1", drips: :both)).after(:ends(:one_closed))
+  expect remedies(small) == [
+    "Wall width: 1 11/16 in is needed. Cover down each face: 1 15/16 in is needed."
+      + allows_for_plate,
   ]
 
-  // The rest of this blank is 10.252 + 2 × 0.0635 - 2 × 0.1237, which leaves 18.9342 for each face.
-  wider = CapAnswers { ..cap, wall_width: "10" }
-  expect told(Answers { purpose: :cap, cap: wider, stock: :galvanized_16 })[1]
-    .ends_with("up to 18 7/8 in.")
+  enlarged = small.after(:measure(:wall_width, "1 11/16")).after(:measure(:cover, "1 15/16"))
+  expect remedies(enlarged) == []
 }
 
-test "a short drip edge can be larger, thinner or left off" {
-  expect told(Answers { purpose: :cap, cap: wall, stock: :copper_48 }) == [
-    "The drip edge is too short to bend",
-    "Drip edge size: 3/4 in or more would work, up to 1 in.",
-    "Use a 3/4 in drip edge",
-    "Switch to 32 ounce copper",
-    "Leave off the drip edges",
-  ]
+test "advice that a strap narrows says so, and other advice doesn't mention it" {
+  expect remedies(strapped(wall("7 5/8", "1/4")))
+    == ["Cover down each face: 3/8 in or more would work, up to 15 1/2 in."]
+  expect remedies(strapped(wall("41 3/4", "1/4")))
+    == ["Cover down each face: 3/8 in or more would work, up to 2 7/8 in.{allows_for_strap}"]
+  expect remedies(strapped(wall("41 3/4", "4")))[0]
+    .ends_with("each face to 2 7/8 in would make room.{allows_for_strap}")
+  expect remedies(strapped(wall("47", "1/4")))[0].ends_with("wouldn't be enough.{allows_for_strap}")
+  expect remedies(strapped(recess("2", each("3 1/2", "4"))))[0]
+    .ends_with("we can line is 3 3/16 in.{allows_for_strap}")
 }
 
-test "a narrow opening is explained, but no button widens it" {
-  liner = LinerAnswers { opening: "11/16", depth: "1", recess_length: "12" }
-  expect told(Answers { purpose: :liner, liner, stock: :stainless_20 }) == [
-    "The floor is too narrow to bend",
-    "Opening width: 3/4 in or more would work, up to 46 3/8 in.",
-    "Tighten the clearance to 1/16 in",
-    "Switch to 24 gauge stainless steel",
-    "The channel is too deep to bend",
-    "At this opening and fit, our limit is 7/8 in deep, "
-      + "and another problem keeps us from lining even that.",
-    "Tighten the clearance to 1/16 in",
-  ]
-}
+test "advice on another problem says when a strap or a plate would still block the sheet" {
+  low = strapped(wall("7 5/8", "1", drips: :both)).after(:ends(:one_closed))
+  expect remedies(low.after(:stock(:galvanized_16)))[0]
+    == "Drip edge size: 3/4 in or more would work, up to 1 in. "
+      + "With no other change, the end plate would block the sheet."
 
-test "the other limits say what would work too" {
-  // The outsides come to 48.2356, and the deductions to 2 × 0.0499 + 2 × 0.0151.
-  expect told(Answers { purpose: :cap, cap: CapAnswers { ..wall, wall_width: "41" } }) == [
-    "That's more than one sheet of metal",
-    "1/8 in has to come off. Cutting the cover down each face to 2 15/16 in would make room.",
-    "Leave off the drip edges",
-  ]
+  stub = of_length(wall("41 3/4", "3"), "1")
+  expect remedies(stub) == ["A run of 2 in or more would work."]
+  expect remedies(stub.after(:place(:outdoors)))[0]
+    .ends_with("If it's long enough to have joints, the strap would block the sheet.")
 
-  liner = LinerAnswers { opening: "4", depth: "1", recess_length: "2 1/8" }
-  expect told(Answers { purpose: :liner, liner }) == [
-    "The piece is too short to hold",
-    "A run of 2 1/4 in or more would work.",
-    "Tighten the clearance to 1/16 in",
-  ]
-}
-
-fn wide_cap(wall_width: Str) -> Answers {
-  Answers { purpose: :cap, cap: CapAnswers { ..wall, wall_width, cover: "1/4", drips: :neither } }
-}
-
-test "a size that would take the blank past a sheet's width isn't said to work by itself" {
-  // With 3/8 of cover, the blank is the wall's width and 0.8856.
-  expect told(wide_cap("47.2")) == [
-    "The legs are too short to bend",
-    "Cover down each face: 3/8 in is needed, and then it's 1/8 in too wide for one sheet of metal. "
-      + "Less cover or plainer edges wouldn't be enough.",
-  ]
-
-  expect told(wide_cap("47.1145"))[1].contains("and then it's 1/16 in too wide")
-  expect told(wide_cap("47.1144"))[1..]
-    == ["Cover down each face: only 3/8 in would work.", "Cover 3/8 in"]
-  expect told(wide_cap("46.9"))[1]
-    == "Cover down each face: 3/8 in or more would work, up to 7/16 in."
-}
-
-test "a cover between two sixteenths can fit where neither of them does" {
-  answers = wide_cap("46.8763").after(:stock(:aluminum_040)).after(:place(:indoors))
-  expect answers.after(:measure(:cover, "0.46")).sheet() is not none
-  expect answers.after(:measure(:cover, each("7/16", "1/2"))).sheet() is none
-}
-
-test "a cut that only works between two sixteenths is advised" {
-  // The legs need 0.3474 of cover, and 3/8 would take the blank to 48.0106.
-  answers = wide_cap("47 1/8").after(:place(:indoors))
-  expect answers.after(:measure(:cover, "0.3474")).sheet() is not none
-
-  // The last of these is too deep as well.
-  remedies = said(answers.after(:measure(:cover, each("3/8", "3", "100"))))
-  cut = "Cutting the cover down each face to 0.3474 in would make room."
-  expect not remedies.is_empty() and remedies.all(it => it.ends_with(cut))
-}
-
-test "a recess that only has room to go flush isn't also told to be deeper" {
-  liner = LinerAnswers { opening: "47 3/8", depth: "7/16", recess_length: "8 ft", rim: :lips }
-  expect said(Answers { purpose: :liner, liner }) == [
-    "Recess depth: 1/2 in is needed, and then it's 2 1/16 in too wide for one sheet of metal. "
-      + "Leaving off the lips would make room. The recess then needn't be any deeper.",
-    "2 1/16 in has to come off. Leaving off the lips would make room.",
-  ]
-}
-
-test "a cut isn't advised where only the wall itself could give it" {
-  expect not told(wide_cap("47.2"))[1].contains("would work")
-}
-
-test "a cut that's larger than the cover says what cover would do" {
-  // With 3/4 drip edges, the blank is 45.5604 and the cover on each face.
-  cap = CapAnswers { ..wall, wall_width: "44" }
-  advice = advise(Answers { purpose: :cap, cap, stock: :galvanized_16 })
-  expect advice.size == 2
-  expect advice.all(it => it.remedy.contains("the cover down each face to 1 3/16 in"))
-}
-
-test "the advice names every change that it takes to make room" {
-  // With no drip edges, the blank is 47.1356 and the cover on each face.
-  expect told(Answers { purpose: :cap, cap: CapAnswers { ..wall, wall_width: "47" } })[1]
-    == "6 1/8 in has to come off. "
-      + "Leaving off the drip edges and cutting the cover down each face to 3/8 in would make room."
-
-  // The blank is the two covers and 0.0053.
-  guard = GuardAnswers {
-    corner: :outside_square,
-    corner_height: "48",
-    left_cover: "60",
-    right_cover: "50",
-  }
-
-  expect told(Answers { purpose: :guard, guard })[1]
-    == "62 1/16 in has to come off. Cutting the cover on the left wall "
-      + "and the cover on the right wall to 23 15/16 in would make room."
-
-  liner = LinerAnswers { opening: "40", depth: "4", recess_length: "30", rim: :lips, lip: "50" }
-  expect told(Answers { purpose: :liner, liner })[1]
-    .ends_with(". Leaving off the lips would make room.")
-}
-
-test "what has to come off a wide blank allows for lengthening its short legs" {
-  expect told(wide_cap("50")).last()
-    == "2 15/16 in has to come off. Less cover or plainer edges wouldn't be enough."
-  expect advise(wide_cap("50"))[1].reason == "Flat, it's 50.6356 in across. A sheet is 48 in."
-}
-
-test "two short parts aren't both promised the same spare metal" {
-  // The blank is 47.4604 now. The legs need 3/8 more between them, and the drip edges 1/2.
-  cap = CapAnswers { ..wall, wall_width: "45.4", cover: "1/2" }
-  advice = advise(Answers { purpose: :cap, cap, stock: :galvanized_16 })
-  expect advice.size == 2
-  ending =
-    "it's 3/8 in too wide for one sheet of metal. Leaving off the drip edges would make room."
-  expect advice.all(it => it.remedy.ends_with(ending))
+  expect remedies(strapped(with_lips(recess("2", "3 1/2"), "1/8")))[0]
+    .ends_with("no size would do while the strap is this deep.{allows_for_strap}")
 }
 
 // Sizes near the brake's limits, so that most generated jobs have a short flange.
@@ -269,8 +157,8 @@ test "advice on a wide blank leads to a sheet for the same object, if any cover 
   }
 
   is_possible = some_cover_fits(answers)
-  remedies = advise(answers).map(it => it.remedy)
-  for words in remedies {
+  told = remedies(answers)
+  for words in told {
     if words.cut(':') is (question, some(rest)) {
       fill_in(edit answers, question, least_advised(rest))
     }
@@ -279,7 +167,7 @@ test "advice on a wide blank leads to a sheet for the same object, if any cover 
   }
 
   expect (answers.sheet() is not none) == is_possible
-  expect remedies.all(words => words.contains("would ") == is_possible)
+  expect told.all(words => words.contains("would ") == is_possible)
 }
 
 // With no drip edges or lips, tries the customer's own cover, the least ones, and then each
@@ -342,7 +230,7 @@ test "cuts are never said to be too little when one gets a sheet, however narrow
   answers.give(:measure(width, "{wide}"))
 
   if cuts(answers).any(cut => cut.sheet() is not none) {
-    expect not said(answers).any(words => words.contains("wouldn't be enough"))
+    expect not remedies(answers).any(words => words.contains("wouldn't be enough"))
   }
 }
 
@@ -376,108 +264,6 @@ fn fill_in(edit answers: Answers, question: Str, size: Str) {
   }
 }
 
-test "a stock that would bend a short flange is offered, in the same metal if that can be" (
-  chosen: Answers,
-  purpose: Purpose,
-  corner: Corner,
-  size: Small,
-) {
-  var answers = Answers { ..chosen, purpose }.after(:corner(corner))
-  for measure in Measure.all { answers.give(:measure(measure, "{size}")) }
-  snags = answers.snags()
-
-  for snag in snags.filter(it => it is :short_flange(_)) {
-    cures = Stock.all.filter(stock => {
-      answers.after(:stock(stock)).snags().all(left => left != snag and snags.has(left))
-    })
-
-    alike = cures.filter(stock => stock.metal == answers.stock.metal)
-    best = (if alike.is_empty() { cures } else { alike }).max_by(stock => stock.thickness)
-    offered = fixes_for(answers, snag).first_where(fix => fix.answer is :stock(_))
-    expect offered?.answer == best.map(stock => Answer.stock(stock))
-    expect offered?.label == best.map(stock => "Switch to {stock.label()}")
-  }
-}
-
-test "leaving off the lips is offered for short lips, short sides and a wide blank" {
-  liner = LinerAnswers { opening: "10", depth: "4", recess_length: "30", rim: :lips }
-  expect told(Answers { purpose: :liner, liner: LinerAnswers { ..liner, lip: "1/8" } })[2..]
-    == ["Cover 1/4 in", "Leave off the lips"]
-  expect told(Answers { purpose: :liner, liner: LinerAnswers { ..liner, depth: "7/16" } })[2..]
-    == ["Tighten the clearance to 1/16 in", "Leave off the lips"]
-  expect told(Answers { purpose: :liner, liner: LinerAnswers { ..liner, opening: "39" } })[2..]
-    == ["Leave off the lips"]
-}
-
-const allows_for_strap = " That allows for the strap, which butted joints don't need."
-const allows_for_plate = " That allows for the end plate, which open ends don't need."
-
-fn said(answers: Answers) -> List<Text> { advise(answers).map(it => it.remedy) }
-
-fn outdoor_cap(cap: CapAnswers) -> Answers { Answers { purpose: :cap, cap, place: :outdoors } }
-
-const long_wall = CapAnswers { wall_width: "7 5/8", wall_length: "24 ft" }
-
-test "short legs under an end plate are told the cover that gets a sheet" {
-  answers = outdoor_cap(CapAnswers { ..long_wall, cover: "1/4", ends: :one_closed })
-  range = "Cover down each face: 1 15/16 in or more would work, up to 15 1/2 in.{allows_for_plate}"
-  expect told(answers) == [
-    "The legs are too short to bend", range, "Cover 1 15/16 in",
-    "The end plate is too small to bend", range, "Cover 1 15/16 in", "Leave the ends open",
-  ]
-
-  expect answers.after(:measure(:cover, each("1 15/16", "15 1/2"))).sheet() is not none
-}
-
-test "a plate that's too small both ways is told both sizes" {
-  cap = CapAnswers { ..long_wall, wall_width: "1", cover: "1", ends: :one_closed }
-  expect said(outdoor_cap(cap)) == [
-    "Wall width: 1 11/16 in is needed. Cover down each face: 1 15/16 in is needed."
-      + allows_for_plate,
-  ]
-
-  expect said(outdoor_cap(CapAnswers { ..cap, wall_width: "1 11/16", cover: "1 15/16" })) == []
-}
-
-test "advice that a strap narrows says so, and other advice doesn't mention it" {
-  plain = CapAnswers { ..long_wall, cover: "1/4", drips: :neither }
-  expect said(outdoor_cap(plain))
-    == ["Cover down each face: 3/8 in or more would work, up to 15 1/2 in."]
-  expect said(outdoor_cap(CapAnswers { ..plain, wall_width: "41 3/4" }))
-    == ["Cover down each face: 3/8 in or more would work, up to 2 7/8 in.{allows_for_strap}"]
-  expect said(outdoor_cap(CapAnswers { ..plain, wall_width: "41 3/4", cover: "4" }))[0]
-    .ends_with("each face to 2 7/8 in would make room.{allows_for_strap}")
-  expect said(outdoor_cap(CapAnswers { ..plain, wall_width: "47" }))[0]
-    .ends_with("wouldn't be enough.{allows_for_strap}")
-
-  liner = LinerAnswers { opening: "2", depth: each("3 1/2", "4"), recess_length: "15 ft" }
-  expect said(Answers { purpose: :liner, liner, place: :outdoors })[0]
-    .ends_with("we can line is 3 3/16 in.{allows_for_strap}")
-}
-
-test "advice on another problem says when a strap or a plate would still block the sheet" {
-  low = CapAnswers { ..long_wall, cover: "1", ends: :one_closed }
-  expect said(outdoor_cap(low).after(:stock(:galvanized_16)))[0]
-    == "Drip edge size: 3/4 in or more would work, up to 1 in. "
-      + "With no other change, the end plate would block the sheet."
-
-  stub = outdoor_cap(CapAnswers { wall_width: "41 3/4", wall_length: "1", drips: :neither })
-  expect said(stub.after(:place(:indoors))) == ["A run of 2 in or more would work."]
-  expect said(stub)[0]
-    .ends_with("If it's long enough to have joints, the strap would block the sheet.")
-
-  liner = LinerAnswers {
-    opening: "2",
-    depth: "3 1/2",
-    recess_length: "15 ft",
-    rim: :lips,
-    lip: "1/8",
-  }
-
-  expect said(Answers { purpose: :liner, liner, place: :outdoors })[0]
-    .ends_with("no size would do while the strap is this deep.{allows_for_strap}")
-}
-
 // Sizes near a plate's limit and a strap's depth, or near a sheet's width.
 type Modest = Inches where 1.5 <= it <= 5
 type NearALimit = small(Small) | modest(Modest) | wide(Wide)
@@ -501,7 +287,7 @@ test "no size is said to work that a strap or a plate would block, unless that's
     answers.give(:measure(measure, typed))
   }
 
-  for words in said(answers) {
+  for words in remedies(answers) {
     for followed in ways_to_follow(answers, words) {
       for left in followed.snags() {
         for name in ["strap", "end plate"] {

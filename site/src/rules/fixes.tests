@@ -1,13 +1,48 @@
 import ./advice { advise }
 import ./inches { read_length }
-import ./orders { Order }
+import ./orders { Order, Small }
+import ./pieces { Corner }
 import ./questions { Measure, Purpose }
 import ./reading { buttons, reasons, titles }
-import ./samples { recess, strapped, wall }
+import ./samples { of_length, recess, strapped, wall, with_lips }
 
 fn each_button_unblocks(answers: Answers) -> Bool {
   fixes = advise(answers).flat_map(it => it.fixes)
   answers.sheet() is none and fixes.all(fix => answers.after(fix.answer).sheet() is not none)
+}
+
+test "short legs can cover more, or be thinner" {
+  expect buttons(wall("8", "1/2").after(:stock(:galvanized_16)))
+    == [["Cover 11/16 in", "Switch to 20 gauge galvanized steel"]]
+}
+
+test "more cover is only offered where a sheet of metal has room for it" {
+  expect buttons(wall("47.1144", "1/4")) == [["Cover 3/8 in"]]
+  expect buttons(wall("47.2", "1/4")) == [[]]
+  expect buttons(wall("50", "1/4")) == [["Cover 3/8 in"], []]
+}
+
+test "a short drip edge can be larger, thinner or left off" {
+  expect buttons(wall("8", "3", drips: :both).after(:stock(:copper_48)))
+    == [["Use a 3/4 in drip edge", "Switch to 32 ounce copper", "Leave off the drip edges"]]
+}
+
+test "a narrow opening or a short run can have a tighter fit, and no button enlarges the recess" {
+  tighten = "Tighten the clearance to 1/16 in"
+  expect buttons(recess("11/16", "1").after(:stock(:stainless_20)))
+    == [[tighten, "Switch to 24 gauge stainless steel"], [tighten]]
+  expect buttons(of_length(recess("4", "1"), "2 1/8")) == [[tighten]]
+}
+
+test "a wide cap can do without its drip edges" {
+  expect buttons(wall("41", "3", drips: :both)) == [["Leave off the drip edges"]]
+}
+
+test "leaving off the lips is offered for short lips, short sides and a wide blank" {
+  expect buttons(with_lips(recess("10", "4"), "1/8")) == [["Cover 1/4 in", "Leave off the lips"]]
+  expect buttons(with_lips(recess("10", "7/16"), "1"))
+    == [["Tighten the clearance to 1/16 in", "Leave off the lips"]]
+  expect buttons(with_lips(recess("39", "4"), "1")) == [["Leave off the lips"]]
 }
 
 test "a liner's strap can be too deep where the liner isn't" {
@@ -57,6 +92,11 @@ test "a cap's plate needs enough cover, or thicker metal" {
   expect buttons(nearly)[0][1] == "Switch to 20 gauge galvanized steel"
   expect each_button_unblocks(each(low, nearly).after(:drips(:both)))
   expect low.after(:measure(:cover, "1.8823")).snags() == []
+}
+
+test "short legs under an end plate are offered the cover that suits both" {
+  low = strapped(wall("7 5/8", "1/4", drips: :both)).after(:ends(:one_closed))
+  expect buttons(low) == [["Cover 1 15/16 in"], ["Cover 1 15/16 in", "Leave the ends open"]]
 }
 
 test "no button widens the object for its plate" {
@@ -138,5 +178,28 @@ test "the clearance on offer is the nearest smaller one that works" (order: Orde
       .max_by(fit => fit.gap)
     offer = fixes_for(answers, snag).first_where(fix => fix.answer is :clearance(_))
     expect offer?.answer == nearest.map(fit => Answer.clearance(fit))
+  }
+}
+
+test "a stock that would bend a short flange is offered, in the same metal if that can be" (
+  chosen: Answers,
+  purpose: Purpose,
+  corner: Corner,
+  size: Small,
+) {
+  var answers = Answers { ..chosen, purpose }.after(:corner(corner))
+  for measure in Measure.all { answers.give(:measure(measure, "{size}")) }
+  snags = answers.snags()
+
+  for snag in snags.filter(it => it is :short_flange(_)) {
+    cures = Stock.all.filter(stock => {
+      answers.after(:stock(stock)).snags().all(left => left != snag and snags.has(left))
+    })
+
+    alike = cures.filter(stock => stock.metal == answers.stock.metal)
+    best = (if alike.is_empty() { cures } else { alike }).max_by(stock => stock.thickness)
+    offered = fixes_for(answers, snag).first_where(fix => fix.answer is :stock(_))
+    expect offered?.answer == best.map(stock => Answer.stock(stock))
+    expect offered?.label == best.map(stock => "Switch to {stock.label()}")
   }
 }

@@ -6,7 +6,7 @@ import ./questions { Measure, Purpose }
 
 // Sizes near the brake's grip, a plate's least size or a sheet's width, and runs near the brake's
 // least length or its greatest.
-pub type Small = Inches where 0.0625 <= it <= 1
+pub type Small = Inches where 0.0625 <= it <= 1.5
 pub type Modest = Inches where 1.75 <= it <= 4
 pub type Wide = Inches where 40 <= it <= 48
 pub type NearALimit = small(Small) | modest(Modest) | wide(Wide)
