@@ -1,6 +1,5 @@
 import ./inches { Inches, read_length, sixteenth }
-import ./orders { Order }
-import ./pieces { Corner }
+import ./orders { AnySize, Order, Small, Wide, run_of, width_of, with_every_size }
 import ./questions { DripSize, Measure, Purpose }
 import ./reading { remedies, titles }
 import ./samples { of_length, recess, strapped, wall, with_lips }
@@ -56,58 +55,17 @@ test "advice on another problem says when a strap or a plate would still block t
     .ends_with("no size would do while the strap is this deep.{allows_for_strap}")
 }
 
-// Sizes near the brake's limits, so that most generated jobs have a short flange.
-type Small = Inches where 0.0625 <= it <= 1.5
-
-test "the size that's advised works, and a sixteenth less doesn't" (
-  chosen: Answers,
-  purpose: Purpose,
-  corner: Corner,
-  size: Small,
-) {
-  var answers = Answers { ..chosen, purpose }.after(:corner(corner))
-  for measure in Measure.all { answers.give(:measure(measure, "{size}")) }
-  job = answers.job() else panic("everything has been measured")
-
-  for snag in job.snags() {
-    :short_flange(part) = snag else continue
-    if part == :drip {
-      expect fixes_for(answers, snag).any(fix => fix.answer is :drip_size(_))
-      continue
-    }
-
-    measure = measure_for(part) else panic("only a drip edge has no measure")
-    least = sizes.least_size(job, part) else panic("a short flange has no advice")
-    expect not is_short(answers.after(:measure(measure, on_tape(least))), part)
-    expect is_short(answers.after(:measure(measure, on_tape(least - sixteenth))), part)
-  }
-}
-
-fn is_short(answers: Answers, part: Part) -> Bool {
-  job = answers.job() else panic("the advice can't be typed in")
-  job.snags().has(:short_flange(part)) or job.has_small_plate(part)
-}
-
-// For each purpose, the question about the object's length, and one that sizes just one flange.
-table run_and_width(purpose: Purpose) -> (Measure, Measure) {
-  :cap   => (:wall_length, :wall_width)
-  :liner => (:recess_length, :opening)
-  :guard => (:corner_height, :left_cover)
-}
-
 // How far the blank is from a sheet's width, to either side.
 type Spare = Inches where -1 <= it <= 4
 
 test "a customer who does just what the advice says gets a sheet" (
-  chosen: Answers,
+  order: Order,
   purpose: Purpose,
-  corner: Corner,
   size: Small,
   spare: Spare,
 ) {
-  var answers = Answers { ..chosen, purpose, place: :indoors }.after(:corner(corner))
-  for measure in Measure.all { answers.give(:measure(measure, "{size}")) }
-  (run, width) = run_and_width(purpose)
+  var answers = with_every_size(order.answers(purpose), size).after(:place(:indoors))
+  (run, width) = (run_of(purpose), width_of(purpose))
   blank = answers.job()?.blank_length() else panic("everything has been measured")
   wide = 48 - spare - blank + size
   answers.give(:measure(width, "{wide}"))
@@ -134,18 +92,14 @@ test "a customer who does just what the advice says gets a sheet" (
   expect answers.sheet() is not none
 }
 
-type Wide = Inches where 38 <= it <= 48
-type Cover = Inches where 0.0625 <= it <= 50
-
 test "advice on a wide blank leads to a sheet for the same object, if any cover would" (
-  chosen: Answers,
+  order: Order,
   purpose: Purpose,
-  corner: Corner,
   width: Wide,
   small: Small,
-  large: Cover,
+  large: AnySize,
 ) {
-  var answers = Answers { ..chosen, purpose, place: :indoors }.after(:corner(corner))
+  var answers = order.answers(purpose).after(:place(:indoors))
   cover = each(Inches(small), Inches(large))
   for measure in Measure.all {
     size: Inches = match measure {
@@ -222,7 +176,7 @@ test "cuts are never said to be too little when one gets a sheet, however narrow
   answers.give(:measure(:depth, "{least_depths[Int(answers.ends() != :both_open)] + slack}"))
 
   // Widen the object until one of the cuts only just fits a sheet.
-  width = run_and_width(purpose).1
+  width = width_of(purpose)
   job = cuts(answers)[each(0..8)].job() else panic("everything has been measured")
   given = answers.length(width) else panic("everything has been measured")
   wide = given + 48 - job.widest_blank() - spare
@@ -264,29 +218,12 @@ fn fill_in(edit answers: Answers, question: Str, size: Str) {
   }
 }
 
-// Sizes near a plate's limit and a strap's depth, or near a sheet's width.
-type Modest = Inches where 1.5 <= it <= 5
-type NearALimit = small(Small) | modest(Modest) | wide(Wide)
-
 test "no size is said to work that a strap or a plate would block, unless that's said too" (
-  chosen: Answers,
-  drawn: [NearALimit; 3],
+  order: Order,
 ) {
   set_time_limit(120s)
-  purpose = each(Purpose.cap, Purpose.liner)
-  run = run_and_width(purpose).0
-  var answers =
-    Answers { ..chosen, purpose }.after(:joints(:strapped)).after(:measure(run, "15 ft"))
-  for i, measure in Measure.all.filter(it => it.purpose == purpose and it != run) {
-    typed = match drawn[i] {
-      :small(size) => "{size}"
-      :modest(size) => "{size}"
-      :wide(size) => "{size}"
-    }
-
-    answers.give(:measure(measure, typed))
-  }
-
+  answers =
+    of_length(order.answers(each(Purpose.cap, Purpose.liner)), "15 ft").after(:joints(:strapped))
   for words in remedies(answers) {
     for followed in ways_to_follow(answers, words) {
       for left in followed.snags() {

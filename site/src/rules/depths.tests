@@ -1,6 +1,7 @@
 import ./advice { advise }
 import ./answers { Answers }
 import ./inches { on_tape }
+import ./orders { Order }
 import ./questions { Measure, Purpose }
 import ./reading { buttons, remedies }
 import ./samples { corner, of_length, recess, strapped, wall, with_lips }
@@ -80,33 +81,18 @@ test "the tools' limit is the strap's, when a narrow plate rules out every depth
 }
 
 type Channel = Purpose where it != :guard
-type Narrow = Inches where 0.0625 <= it <= 2
-type Broad = Inches where 2 <= it <= 50
 
-// Half of all sizes are near the brake's limits.
-type Drawn = narrow(Narrow) | broad(Broad)
-
-fn measured(chosen: Answers, purpose: Channel, drawn: [Drawn; 4]) -> Answers {
-  var answers = Answers { ..chosen, purpose, place: :indoors }
-  for i, measure in Measure.all.filter(it => it.purpose == purpose) {
-    typed = match drawn[i] {
-      :narrow(size) => "{size}"
-      :broad(size) => "{size}"
-    }
-
-    answers.give(:measure(measure, typed))
-  }
-
-  of_length(answers, "30")
+fn indoors_and_30_long(answers: Answers) -> Answers {
+  of_length(answers, "30").after(:place(:indoors))
 }
 
 test "the depth that's advised is the greatest that gets a sheet, as found by trying each" (
-  chosen: Answers,
+  order: Order,
   purpose: Channel,
-  drawn: [Drawn; 4],
 ) {
   // These edges suit any stock, so only the depth is left to change.
-  answers = measured(chosen, purpose, drawn).after(:drip_size(:bold)).after(:measure(:lip, "1"))
+  answers =
+    indoors_and_30_long(order.answers(purpose)).after(:drip_size(:bold)).after(:measure(:lip, "1"))
   told = advise(answers).first_where(it => it.title.contains("too deep")) else return
 
   measure = if purpose == :cap { Measure.cover } else { Measure.depth }
@@ -124,11 +110,10 @@ test "the depth that's advised is the greatest that gets a sheet, as found by tr
 }
 
 test "neither end of a range is too deep, unless the words ask for a wider object" (
-  chosen: Answers,
+  order: Order,
   purpose: Channel,
-  drawn: [Drawn; 4],
 ) {
-  answers = measured(chosen, purpose, drawn)
+  answers = indoors_and_30_long(order.answers(purpose))
   for words in remedies(answers) {
     measure = Measure.all.first_where(it => words.starts_with("{it.label}: ")) else continue
     (least, some(rest)) =

@@ -1,7 +1,6 @@
 import ./advice { advise }
 import ./inches { read_length }
-import ./orders { Order, Small }
-import ./pieces { Corner }
+import ./orders { Order, Small, with_every_size }
 import ./questions { Measure, Purpose }
 import ./reading { buttons, reasons, titles }
 import ./samples { of_length, recess, strapped, wall, with_lips }
@@ -182,13 +181,11 @@ test "the clearance on offer is the nearest smaller one that works" (order: Orde
 }
 
 test "a stock that would bend a short flange is offered, in the same metal if that can be" (
-  chosen: Answers,
+  order: Order,
   purpose: Purpose,
-  corner: Corner,
   size: Small,
 ) {
-  var answers = Answers { ..chosen, purpose }.after(:corner(corner))
-  for measure in Measure.all { answers.give(:measure(measure, "{size}")) }
+  answers = with_every_size(order.answers(purpose), size)
   snags = answers.snags()
 
   for snag in snags.filter(it => it is :short_flange(_)) {

@@ -1,4 +1,8 @@
 // Advice on a flange or a run that's too short.
+import ./fixes { fixes_for }
+import ./inches { on_tape, sixteenth }
+import ./orders { Order, Small, with_every_size }
+import ./questions { Purpose }
 import ./reading { remedies, titles }
 import ./samples { of_length, recess, wall }
 
@@ -55,4 +59,31 @@ test "two short parts aren't both promised the same spare metal" {
   ending =
     "it's 3/8 in too wide for one sheet of metal. Leaving off the drip edges would make room."
   expect told.size == 2 and told.all(it => it.ends_with(ending))
+}
+
+test "the size that's advised works, and a sixteenth less doesn't" (
+  order: Order,
+  purpose: Purpose,
+  size: Small,
+) {
+  answers = with_every_size(order.answers(purpose), size)
+  job = answers.job() else panic("everything has been measured")
+
+  for snag in job.snags() {
+    :short_flange(part) = snag else continue
+    if part == :drip {
+      expect fixes_for(answers, snag).any(fix => fix.answer is :drip_size(_))
+      continue
+    }
+
+    measure = measure_for(part) else panic("only a drip edge has no measure")
+    least = least_size(job, part) else panic("a short flange has no advice")
+    expect not is_told_short(answers.after(:measure(measure, on_tape(least))), part)
+    expect is_told_short(answers.after(:measure(measure, on_tape(least - sixteenth))), part)
+  }
+}
+
+fn is_told_short(answers: Answers, part: Part) -> Bool {
+  job = answers.job() else panic("the advice can't be typed in")
+  job.snags().has(:short_flange(part)) or job.has_small_plate(part)
 }
