@@ -1,5 +1,6 @@
 import ./advice { advise }
 import ./answers { Answers }
+import ./directions { directions_in, following }
 import ./inches { on_tape }
 import ./orders { Order }
 import ./questions { Measure, Purpose }
@@ -109,23 +110,19 @@ test "the depth that's advised is the greatest that gets a sheet, as found by tr
   }
 }
 
-test "neither end of a range is too deep, unless the words ask for a wider object" (
+test "no size or cut that's said to work is too deep, unless the words ask for a wider object" (
   order: Order,
   purpose: Channel,
 ) {
   answers = indoors_and_30_long(order.answers(purpose))
   for words in remedies(answers) {
-    measure = Measure.all.first_where(it => words.starts_with("{it.label}: ")) else continue
-    (least, some(rest)) =
-      words[measure.label.size + 2..].cut_text(" or more would work, up to ") else continue
-    (most, proviso) = rest.cut('.')
-
-    var followed = answers.after(:measure(measure, each(least, most)))
-    if proviso?.cut_text(" is ") is some((_, some(width))) {
-      object = if purpose == :cap { Measure.wall_width } else { Measure.opening }
-      followed.give(:measure(object, width.cut_text(" wide").0))
+    directions = directions_in(words, purpose)
+    if not directions.is_said_to_work { continue }
+    for sizes in [directions.least, directions.most] {
+      // A size that comes with a cut is only said to be needed. It's the cut that's said to work.
+      changes = if directions.cuts.is_empty() { sizes } else { directions.cuts }
+      followed = following(answers, changes + directions.widening)
+      expect followed.job() is some(job) and not job.snags().has(:deep_channel)
     }
-
-    expect followed.job() is some(job) and not job.snags().has(:deep_channel)
   }
 }

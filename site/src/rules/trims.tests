@@ -1,4 +1,9 @@
 // Advice on a blank that's wider than a sheet of metal.
+import ./answers { Answers }
+import ./directions { directions_in, following }
+import ./inches { Inches }
+import ./orders { AnySize, Order, Small, Wide, width_of }
+import ./questions { Measure, Purpose }
 import ./reading { reasons, remedies, titles }
 import ./samples { corner, recess, wall, with_lips }
 
@@ -59,4 +64,97 @@ test "a recess that only has room to go flush isn't also told to be deeper" {
       + "Leaving off the lips would make room. The recess then needn't be any deeper.",
     "2 1/16 in has to come off. Leaving off the lips would make room.",
   ]
+}
+
+test "advice on a wide blank leads to a sheet for the same object, if any cover would" (
+  order: Order,
+  purpose: Purpose,
+  width: Wide,
+  small: Small,
+  large: AnySize,
+) {
+  var answers = order.answers(purpose).after(:place(:indoors))
+  cover = each(Inches(small), Inches(large))
+  for measure in Measure.all {
+    size: Inches = match measure {
+      :wall_width | :opening | :left_cover => width
+      else => if measure.is_fact { 3 } else { cover }
+    }
+
+    answers.give(:measure(measure, "{size}"))
+  }
+
+  is_possible = some_cover_fits(answers)
+  told = remedies(answers)
+  for words in told {
+    directions = directions_in(words, purpose)
+    answers = following(answers, directions.least + directions.cuts)
+  }
+
+  expect (answers.sheet() is not none) == is_possible
+  expect told.all(words => words.contains("would ") == is_possible)
+}
+
+// With no drip edges or lips, tries the customer's own cover, the least ones, and then each
+// sixteenth up to 2 in, which suits any stock and end plate.
+fn some_cover_fits(answers: Answers) -> Bool {
+  var plain = answers.after(:drips(:neither)).after(:rim(:flush))
+  if cuts(plain).any(cut => cut.sheet() is not none) { return true }
+  for marks in 1..=32 {
+    for measure in Measure.all.filter(it => not it.is_fact) {
+      plain.give(:measure(measure, "{sixteenth * marks}"))
+    }
+
+    if plain.sheet() is not none { return true }
+  }
+
+  false
+}
+
+// The least cover that a cap's legs, its plate or a liner's lips can have, by the shop's rules.
+fn least_covers(answers: Answers) -> List<Inches> {
+  (grip, thickness) = (answers.stock.least_flange, answers.stock.thickness)
+  [grip - thickness, 1.9375 - thickness * 2, grip - thickness - answers.liner.clearance.gap]
+}
+
+// The answers with their own cover or less, each with and without their edges.
+fn cuts(answers: Answers) -> List<Answers> {
+  covered = least_covers(answers).map(size => {
+    var cut = answers
+    for measure in Measure.all.filter(it => not it.is_fact) {
+      if answers.length(measure) is some(own) and own > size {
+        cut.give(:measure(measure, "{size}"))
+      }
+    }
+
+    cut
+  })
+
+  ([answers] + covered).flat_map(it => [it, it.after(:drips(:neither)).after(:rim(:flush))])
+}
+
+// How much a size is over a limit.
+type Slack = Inches where 0 <= it <= 0.125
+
+test "cuts are never said to be too little when one gets a sheet, however narrowly" (
+  order: Order,
+  slack: Slack,
+  spare: Slack,
+) {
+  purpose = each(Purpose.cap, Purpose.liner)
+  var answers = order.answers(purpose).after(:place(:indoors))
+  least_depths = [answers.stock.least_flange, answers.stock.thickness + 2.0625]
+  answers.give(:measure(:depth, "{least_depths[Int(answers.ends() != :both_open)] + slack}"))
+
+  // Widen the object until one of the cuts only just fits a sheet.
+  width = width_of(purpose)
+  job = cuts(answers)[each(0..8)].job() else panic("everything has been measured")
+  given = answers.length(width) else panic("everything has been measured")
+  wide = given + 48 - job.widest_blank() - spare
+  if wide < sixteenth { return }
+  answers.give(:measure(width, "{wide}"))
+
+  if cuts(answers).any(cut => cut.sheet() is not none) {
+    expect not remedies(answers).any(words => words.contains("wouldn't be enough"))
+  }
 }
