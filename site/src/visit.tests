@@ -1,5 +1,6 @@
 import test_tabs { BrowserTab, TabStorageArea, css, open_tab, wait }
 import ./customer { click_each, finish_indoors, with_wall }
+import ./sheet/reading { fact }
 
 with test_tabs
 
@@ -14,9 +15,7 @@ fn all_saved(tab: BrowserTab) -> List<Text> {
 
 fn has_saved(tab: BrowserTab, text: Str) -> Bool { all_saved(tab).any(it => it.contains(text)) }
 
-fn order(tab: BrowserTab) -> List<Text> {
-  tab.texts(css(".customer, .note")) + [tab.texts(css("dd"))[4]]
-}
+fn order(tab: BrowserTab) -> List<Text> { tab.texts(css(".customer, .note")) + fact(tab, "Make") }
 
 const without_name: List<Text> = ["", "Note: drip edge to the street", "3 pieces"]
 

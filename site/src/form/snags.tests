@@ -3,6 +3,7 @@ import test_tabs { BrowserTab, css, open_blank_tab }
 import ../customer { click_each, finish_indoors, question, with_corner, with_recess, with_wall }
 import ../rules/orders { Order }
 import ../rules/questions { Purpose }
+import ../sheet/reading { fact }
 
 with test_tabs
 
@@ -179,7 +180,7 @@ test "a liner that only fits a sheet flush is told so in both boxes, each with t
   expect not boxes.any(it => it.contains("wouldn't be enough"))
 
   tab.click(css(each(".snag:first-child button", ".snag:last-child button"), text: no_lips))
-  expect tab.texts(css(".piece dd"))[2] == "47.9002 in"
+  expect fact(tab, "Flat blank length") == ["47.9002 in", "by 95 3/4 in along the bends"]
 }
 
 const no_lips = "Leave off the lips"
@@ -196,6 +197,6 @@ test "a small plate offers to leave off the lips, if that's enough" {
   tab = lipped("10", "2 1/8", "One closed")
   expect tab.texts(css(".snag button")) == [no_lips, "Leave the ends open"]
   tab.click(no_lips)
-  expect tab.texts(css(".piece dd"))[2] == "13.9002 in"
-  expect tab.texts(css(".plate dd"))[2..4] == ["11.4700 in", "by 2.9850 in"]
+  expect fact(tab, "Flat blank length") == ["13.9002 in", "by 95 3/4 in along the bends"]
+  expect fact(tab, "Flat blank length", part: ".plate") == ["11.4700 in", "by 2.9850 in"]
 }

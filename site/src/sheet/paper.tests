@@ -2,56 +2,50 @@ import test_tabs { BrowserTab, css }
 import ../customer {
   click_each, finish_indoors, open_joints_outdoors, with_corner, with_recess, with_wall,
 }
+import ./reading { bends, column, fact, flanges, parts }
 
 with test_tabs
-
-fn parts(tab: BrowserTab) -> List<Text> { tab.texts(css(".parts td")) }
 
 test "a long outdoor cap is strapped, unless it's moved indoors or butted" {
   tab = with_wall(length: "24 ft")
   click_each(tab, ["Place", "Outdoors", "Sheet"])
   expect parts(tab) == [
-    "Cap section", "2", "14.7304 in by 96 in",
-    "Last cap section", "1", "14.7304 in by 95 1/2 in",
-    "Joint strap", "2", "15.0162 in by 6.0000 in",
+    "Cap section | 2 | 14.7304 in by 96 in",
+    "Last cap section | 1 | 14.7304 in by 95 1/2 in",
+    "Joint strap | 2 | 15.0162 in by 6.0000 in",
   ]
 
   expect tab.texts(css(".summary > p"))
     == ["Leave a 1/4 in gap between sections. Both ends are open."]
-  expect tab.texts(css(".piece dd"))[2..7] == [
-    "14.7304 in",
-    "by 96 in (last 95 1/2 in) along the bends",
-    "2 pieces of 96 in",
-    "and 1 of 95 1/2 in",
-    "3 are strapped together for each run",
-  ]
-
+  expect fact(tab, "Flat blank length")
+    == ["14.7304 in", "by 96 in (last 95 1/2 in) along the bends"]
+  expect fact(tab, "Make")
+    == ["2 pieces of 96 in", "and 1 of 95 1/2 in", "3 are strapped together for each run"]
   expect tab.texts(css(".piece .blank .size")) == ["14.7304 flat", "96 in (last 95 1/2 in)"]
   expect [".profile", ".blank", ".bends"].all(figure => tab.count(css(".piece {figure}")) == 1)
   expect not tab.screen().contains("95.8333")
   expect tab.texts(css(".hold")) == ["Hold C at 7.7500 in INSIDE", "Hold C at 7.9302 in INSIDE"]
-  expect tab.texts(css(".strap .flanges td"))[..9] == [
-    "A · Front drip", "0.4886", "0.5000",
-    "B · Front leg", "3.0414", "3.0804",
-    "C · Top", "7.9302", "7.9854",
+  expect flanges(tab, part: ".strap")[..3] == [
+    "A · Front drip | 0.4886 | 0.5000",
+    "B · Front leg | 3.0414 | 3.0804",
+    "C · Top | 7.9302 | 7.9854",
   ]
 
-  expect tab.texts(css(".strap .bends td:last-child")) == ["0.4925", "3.5404", "11.4759", "14.5238"]
+  expect column(tab, ".strap .bends", "Mark at") == ["0.4925", "3.5404", "11.4759", "14.5238"]
   expect tab.texts(css(".strap .blank .size")) == ["15.0162 flat", "6.0000"]
-  expect tab.texts(css(".strap dd")) == [
-    "24 gauge galvanized steel", "0.0276 in thick",
-    "15.0162 in", "by 6.0000 in along the bends",
-    "2 straps", "1 for each gap",
-    "Outdoors, bare metal",
-  ]
+  expect fact(tab, "Material", part: ".strap") == ["24 gauge galvanized steel", "0.0276 in thick"]
+  expect fact(tab, "Flat blank length", part: ".strap")
+    == ["15.0162 in", "by 6.0000 in along the bends"]
+  expect fact(tab, "Make", part: ".strap") == ["2 straps", "1 for each gap"]
+  expect fact(tab, "Use", part: ".strap") == ["Outdoors, bare metal"]
 
   finish_indoors(tab)
-  expect parts(tab) == ["Cap section", "3", "14.7304 in by 96 in"]
+  expect parts(tab) == ["Cap section | 3 | 14.7304 in by 96 in"]
   expect tab.texts(css(".summary > p, .strap")) == ["Both ends are open."]
 
   open_joints_outdoors(tab)
   click_each(tab, ["Butted", "Sheet"])
-  expect parts(tab) == ["Cap section", "3", "14.7304 in by 96 in"]
+  expect parts(tab) == ["Cap section | 3 | 14.7304 in by 96 in"]
   expect tab.texts(css(".summary > p")) == ["Both ends are open.", "Butted joints let water in."]
   expect not tab.screen().lower_ascii().contains("last")
 }
@@ -60,9 +54,10 @@ test "a run of one section keeps its length, which is written as it's read off a
   (typed, length) = each(("95 5/8", "95 5/8 in"), ("10 ft", "120 in"), ("2000 mm", "78.7402 in"))
   tab = with_wall(length: typed)
   finish_indoors(tab)
-  expect parts(tab) == ["Cap section", "1", "14.7304 in by {length}"]
-  expect tab.texts(css("dd"))[2..]
-    == ["14.7304 in", "by {length} along the bends", "1 piece", "Indoors"]
+  expect parts(tab) == ["Cap section | 1 | 14.7304 in by {length}"]
+  expect fact(tab, "Flat blank length") == ["14.7304 in", "by {length} along the bends"]
+  expect fact(tab, "Make") == ["1 piece"]
+  expect fact(tab, "Use") == ["Indoors"]
   expect tab.texts(css(".blank .size")) == ["14.7304 flat", length]
 }
 
@@ -77,18 +72,18 @@ test "a cap's last section has a row of its own, whether it's longer or shorter"
   tab = with_wall(length: typed)
   open_joints_outdoors(tab)
   click_each(tab, [joints, "Sheet"])
-  expect parts(tab)[..6] == [
-    "Cap section", "{count}", "14.7304 in by {length}",
-    "Last cap section", "1", "14.7304 in by {last}",
+  expect parts(tab)[..2] == [
+    "Cap section | {count} | 14.7304 in by {length}",
+    "Last cap section | 1 | 14.7304 in by {last}",
   ]
 
   strap_row: List<Text> = if straps == 0 {
     []
   } else {
-    ["Joint strap", "{straps}", "15.0162 in by 6.0000 in"]
+    ["Joint strap | {straps} | 15.0162 in by 6.0000 in"]
   }
 
-  expect parts(tab)[6..] == strap_row
+  expect parts(tab)[2..] == strap_row
 }
 
 test "tall guards are counted by length, with no list of parts" {
@@ -96,14 +91,10 @@ test "tall guards are counted by length, with no list of parts" {
   tab.click("Corner")
   tab.type("Corner height", "121")
   click_each(tab, ["Place", "Outdoors", "Name", "One more", "One more", "Next"])
-  expect tab.texts(css("dd"))[3..7] == [
-    "by 61 in (last 60 in) along the bends",
-    "3 pieces of 61 in",
-    "and 3 of 60 in",
-    "2 butt together for each run",
-  ]
-
-  expect tab.texts(css(".blank .size"))[1] == "61 in (last 60 in)"
+  expect fact(tab, "Flat blank length") == ["4.0053 in", "by 61 in (last 60 in) along the bends"]
+  expect fact(tab, "Make")
+    == ["3 pieces of 61 in", "and 3 of 60 in", "2 butt together for each run"]
+  expect tab.texts(css(".blank .size")) == ["4.0053 flat", "61 in (last 60 in)"]
   expect tab.count(css(".parts")) == 0
 }
 
@@ -112,11 +103,11 @@ test "a liner's strap holds its outside" {
   click_each(tab, ["Place", "Outdoors", "Sheet"])
   expect tab.texts(css(".strap .fit p"))
     == ["Hold B at 9.5698 in OUTSIDE", "It lies inside the liner, with 1/16 in for sealant."]
-  expect tab.texts(css(".strap .flanges td:last-child")) == ["3.9099", "9.5698", "3.9099"]
+  expect column(tab, ".strap .flanges", "Outside") == ["3.9099", "9.5698", "3.9099"]
 
   click_each(tab, ["Clearance", "With lips", "Sheet"])
   expect tab.texts(css(".strap .hold")) == ["Hold C at 9.5698 in OUTSIDE"]
-  expect tab.texts(css(".strap .flanges td:last-child"))
+  expect column(tab, ".strap .flanges", "Outside")
     == ["1.2427", "3.9026", "9.5698", "3.9026", "1.2427"]
 }
 
@@ -130,28 +121,30 @@ fn two_closed_caps() -> BrowserTab {
 test "two closed caps have their parts counted together, and their plates hold their inside" {
   tab = two_closed_caps()
   expect parts(tab) == [
-    "Cap section", "4", "14.7304 in by 96 in",
-    "Last cap section", "2", "14.7304 in by 95 1/2 in",
-    "Joint strap", "4", "15.0162 in by 6.0000 in",
-    "End plate", "4", "9.8856 in by 4.0678 in",
+    "Cap section | 4 | 14.7304 in by 96 in",
+    "Last cap section | 2 | 14.7304 in by 95 1/2 in",
+    "Joint strap | 4 | 15.0162 in by 6.0000 in",
+    "End plate | 4 | 9.8856 in by 4.0678 in",
   ]
 
   expect tab.is_visible("Leave a 1/4 in gap between sections. Both ends are closed.")
-  expect tab.texts(css(".piece dd"))[4..6] == ["4 pieces of 96 in", "and 2 of 95 1/2 in"]
-  expect tab.texts(css(".plate dd"))[2..5] == ["9.8856 in", "by 4.0678 in", "4 plates"]
+  expect fact(tab, "Make")
+    == ["4 pieces of 96 in", "and 2 of 95 1/2 in", "3 are strapped together for each run"]
+  expect fact(tab, "Flat blank length", part: ".plate") == ["9.8856 in", "by 4.0678 in"]
+  expect fact(tab, "Make", part: ".plate") == ["4 plates", "1 for each closed end"]
   expect tab.texts(css(".plate .hold")) == ["Hold B by E at 7.9302 in by 3.0901 in INSIDE"]
-  expect tab.texts(css(".plate .flanges td")) == [
-    "A · Front tab", "0.9724", "1.0000",
-    "B · Width", "7.9302", "7.9854",
-    "C · Back tab", "0.9724", "1.0000",
-    "D · Top tab", "0.9724", "1.0000",
-    "E · Height", "3.0901", "3.1177",
+  expect flanges(tab, part: ".plate") == [
+    "A · Front tab | 0.9724 | 1.0000",
+    "B · Width | 7.9302 | 7.9854",
+    "C · Back tab | 0.9724 | 1.0000",
+    "D · Top tab | 0.9724 | 1.0000",
+    "E · Height | 3.0901 | 3.1177",
   ]
 
-  expect tab.texts(css(".plate .bends td")) == [
-    "A–B", "90° down", "0.0300", "0.0499", "0.9751",
-    "B–C", "90° down", "0.0300", "0.0499", "0.9751",
-    "D–E", "90° down", "0.0300", "0.0499", "0.9751",
+  expect bends(tab, part: ".plate") == [
+    "A–B | 90° down | 0.0300 | 0.0499 | 0.9751",
+    "B–C | 90° down | 0.0300 | 0.0499 | 0.9751",
+    "D–E | 90° down | 0.0300 | 0.0499 | 0.9751",
   ]
 
   expect tab.texts(css(".plate .profile .letter")) == ["A", "B", "C", "D", "E"]
@@ -171,10 +164,8 @@ test "two closed caps have their parts counted together, and their plates hold t
 test "a closed cap gets no extra length, and the sheet says how its plates are marked" {
   tab = with_wall(length: "8 ft")
   click_each(tab, ["Place", "Indoors", "Joints", "Both closed", "Sheet"])
-  expect parts(tab) == [
-    "Cap section", "1", "14.7304 in by 96 in",
-    "End plate", "2", "9.8856 in by 4.0678 in",
-  ]
+  expect parts(tab)
+    == ["Cap section | 1 | 14.7304 in by 96 in", "End plate | 2 | 9.8856 in by 4.0678 in"]
 
   expect tab.texts(css(".plate .hold + p")) == [
     "Its tabs lie over the cap, with 1/16 in for sealant. Mark each bend from its own tab's edge, "
@@ -191,15 +182,15 @@ test "a liner's plate holds its outside, and stops at the rim" {
   open_joints_outdoors(tab)
   click_each(tab, ["One closed", "Sheet"])
   expect parts(tab) == [
-    "Liner section", "1", "17.6502 in by 90 in",
-    "Last liner section", "1", "17.6502 in by 89 1/2 in",
-    "Joint strap", "1", "17.2898 in by 6.0000 in",
-    "End plate", "1", "11.4700 in by 4.8600 in",
+    "Liner section | 1 | 17.6502 in by 90 in",
+    "Last liner section | 1 | 17.6502 in by 89 1/2 in",
+    "Joint strap | 1 | 17.2898 in by 6.0000 in",
+    "End plate | 1 | 11.4700 in by 4.8600 in",
   ]
 
   expect tab.has_text(css(".joints"), "One end is closed.")
   expect tab.texts(css(".plate .hold")) == ["Hold B by E at 9.5698 in by 3.9099 in OUTSIDE"]
-  expect tab.texts(css(".plate .bends td"))[1] == "90° up"
+  expect column(tab, ".plate .bends", "From flat") == ["90° up", "90° up", "90° up"]
 
   click_each(tab, ["Clearance", "With lips", "Sheet"])
   expect tab.texts(css(".plate .hold")) == ["Hold B by E at 9.5698 in by 3.7849 in OUTSIDE"]
@@ -210,7 +201,8 @@ test "straps and plates stay off a sheet that they don't apply to, and come back
   click_each(tab, ["Place", "Indoors", "Next", "Strapped", "Both closed", "Wall"])
   tab.type("Wall length", "8 ft")
   tab.click("Sheet")
-  expect parts(tab)[3..] == ["End plate", "2", "9.8856 in by 4.0678 in"]
+  expect parts(tab)
+    == ["Cap section | 1 | 14.7304 in by 96 in", "End plate | 2 | 9.8856 in by 4.0678 in"]
   expect ["strap", "gap"].all(word => not tab.screen().lower_ascii().contains(word))
 
   click_each(tab, ["Job", "Line a recess"])
@@ -219,21 +211,22 @@ test "straps and plates stay off a sheet that they don't apply to, and come back
   tab.type("Recess length", "15 ft")
   tab.click("Sheet")
   expect parts(tab) == [
-    "Liner section", "1", "17.6502 in by 90 in",
-    "Last liner section", "1", "17.6502 in by 89 3/4 in",
+    "Liner section | 1 | 17.6502 in by 90 in",
+    "Last liner section | 1 | 17.6502 in by 89 3/4 in",
   ]
 
   click_each(tab, ["Job", "Guard a corner", "Sticks out, square"])
   tab.type("Corner height", "12 ft")
   click_each(tab, ["Place", "Outdoors", "Sheet"])
-  expect tab.texts(css("dd"))[3..5] == ["by 72 in along the bends", "2 pieces"]
+  expect fact(tab, "Flat blank length") == ["4.0053 in", "by 72 in along the bends"]
+  expect fact(tab, "Make") == ["2 pieces", "2 butt together for each run"]
   expect not tab.is_visible("Joints") and tab.count(css(".summary, .water-note")) == 0
 
   click_each(tab, ["Job", "Cap a wall"])
   tab.type("Wall length", "24 ft")
   finish_indoors(tab)
   tab.reload()
-  expect tab.texts(css(".parts td:nth-child(2)")) == ["2", "1", "2", "2"]
+  expect column(tab, ".parts", "Make") == ["2", "1", "2", "2"]
 }
 
 test "a plate that can't be made shows at once, and blocks the sheet until it's sorted out" {
@@ -269,7 +262,7 @@ test "the longest run's two lengths fit a phone, and print on one page with room
   open_joints_outdoors(tab)
   click_each(tab, ["Butted", "Sheet"])
   tab.resize(390, 800)
-  expect tab.texts(css(".blank .size"))[1] == "120 in (last 119 11/16 in)"
+  expect tab.texts(css(".blank .size")).last() == "120 in (last 119 11/16 in)"
   expect not tab.overflows_horizontally(css(".parts"))
 
   (drawing, label) = (tab.bounding_box(css(".blank")), tab.bounding_boxes(css(".blank .size"))[1])

@@ -1,16 +1,9 @@
 import test_tabs { BrowserTab, css }
 import ../customer { click_each, finish_indoors, question, with_corner, with_recess, with_wall }
 import ../rules/shop { Stock }
+import ./reading { bends, column, fact, flanges }
 
 with test_tabs
-
-fn flanges(tab: BrowserTab) -> List<Text> { rows(tab.texts(css(".flanges td")), 3) }
-
-fn bends(tab: BrowserTab) -> List<Text> { rows(tab.texts(css(".bends td")), 5) }
-
-fn rows(cells: [Text], width: Int) -> List<Text> {
-  List.filled_by(cells.size / width, row => cells[row * width..(row + 1) * width].join(" | "))
-}
 
 test "a painted cap for two long walls, from the first step to the last" {
   tab = with_wall(length: "15 ft")
@@ -37,13 +30,11 @@ test "a painted cap for two long walls, from the first step to the last" {
     "D–E | 45° up | 0.0300 | 0.0151 | 14.2380",
   ]
 
-  expect tab.texts(css("dd")) == [
-    "24 gauge galvanized steel", "0.0276 in thick",
-    "14.7304 in", "by 90 in along the bends",
-    "4 pieces", "2 butt together for each run",
-    "Outdoors, forest green powder coat",
-  ]
-
+  expect fact(tab, "Material") == ["24 gauge galvanized steel", "0.0276 in thick"]
+  expect fact(tab, "Flat blank length") == ["14.7304 in", "by 90 in along the bends"]
+  expect fact(tab, "Make") == ["4 pieces", "2 butt together for each run"]
+  expect fact(tab, "Use") == ["Outdoors, forest green powder coat"]
+  expect tab.count(css(".part")) == 1 and tab.count(css("dt")) == 4
   expect tab.texts(css("h2, .customer, .hold, .measured, .note")) == [
     "Wall cap",
     "Rosa 555-0142",
@@ -67,8 +58,9 @@ test "a liner's sheet holds its outside" {
 
   expect bends(tab)
     == ["A–B | 90° up | 0.1900 | 0.2530 | 3.8735", "B–C | 90° up | 0.1900 | 0.2530 | 13.4955"]
-  expect tab.texts(css("dd"))[2..]
-    == ["17.3690 in", "by 29 7/8 in along the bends", "1 piece", "Indoors"]
+  expect fact(tab, "Flat blank length") == ["17.3690 in", "by 29 7/8 in along the bends"]
+  expect fact(tab, "Make") == ["1 piece"]
+  expect fact(tab, "Use") == ["Indoors"]
   expect tab.texts(css("h2, .fit p")) == [
     "Recess liner",
     "Hold B at 9.8750 in OUTSIDE",
@@ -103,7 +95,7 @@ test "a corner's angle doesn't decide which way it's bent" {
   finish_indoors(tab)
   expect tab.has_text(css(".measured"), corner)
   expect tab.texts(css(".hold")) == ["Hold A at 2.0000 in {face} and B at 2.0000 in {face}"]
-  expect tab.texts(css(".bends td"))[1] == fold
+  expect column(tab, ".bends", "From flat") == [fold]
 }
 
 test "the blank for four long, lipped liners is one section, with each of its own folds" {
@@ -113,8 +105,8 @@ test "the blank for four long, lipped liners is one section, with each of its ow
   click_each(tab, ["Place", "Indoors", "Name", "One more", "One more", "One more", "Next"])
 
   // The outsides are 1.1526, 3.9026 and 9.75 and then the same back, and each bend takes 0.0499.
-  expect tab.texts(css("dd"))[2..6]
-    == ["19.6608 in", "by 100 in along the bends", "12 pieces", "3 butt together for each run"]
+  expect fact(tab, "Flat blank length") == ["19.6608 in", "by 100 in along the bends"]
+  expect fact(tab, "Make") == ["12 pieces", "3 butt together for each run"]
   expect tab.texts(css(".blank .size")) == ["19.6608 flat", "100 in"]
   expect tab.texts(css(".blank .bend text"))
     == ["1.1277", "90° down", "4.9804", "90° up", "14.6805", "90° up", "18.5332", "90° down"]
@@ -129,9 +121,9 @@ test "every metal and thickness reaches the sheet, and leaves the size to hold a
   finish_indoors(tab)
   for stock in Stock.all {
     click_each(tab, ["Metal", stock.metal.label, stock.gauge, "Sheet"])
-    expect tab.texts(css("dd"))[..2] == [stock.label(), "{stock.thickness} in thick"]
+    expect fact(tab, "Material") == [stock.label(), "{stock.thickness} in thick"]
     expect tab.texts(css(".hold")) == ["Hold B at 7.7500 in INSIDE"]
-    expect flanges(tab)[1] == "B · Top | 7.7500 | {stock.thickness * 2 + 7.75}"
+    expect flanges(tab).has("B · Top | 7.7500 | {stock.thickness * 2 + 7.75}")
   }
 }
 
@@ -145,7 +137,7 @@ test "a short flange blocks the sheet until it's fixed" {
 
   tab.click("Cover 3/8 in")
   expect tab.is_visible("Print")
-  expect flanges(tab)[1] == "B · Front leg | 0.3636 | 0.4026"
+  expect flanges(tab).has("B · Front leg | 0.3636 | 0.4026")
 }
 
 test "wandering down other branches leaves no trace on the sheet" {
@@ -226,7 +218,7 @@ test "a thick guard isn't said to sit flat, and its customer is warned of a shar
   finish_indoors(tab)
   tab.set_printing(true)
   expect tab.is_visible(edge_note("1/4"))
-  expect tab.texts(css("dd"))[2] == "3.9970 in"
+  expect fact(tab, "Flat blank length") == ["3.9970 in", "by 48 in along the bends"]
 }
 
 // The stocks whose bend radius is over a sixteenth.
