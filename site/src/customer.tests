@@ -29,6 +29,13 @@ pub fn with_corner(shape: Str) -> BrowserTab {
   tab
 }
 
+pub fn two_closed_caps() -> BrowserTab {
+  tab = with_wall(length: "24 ft")
+  open_joints_outdoors(tab)
+  click_each(tab, ["Both closed", "Next", "One more", "Next"])
+  tab
+}
+
 pub fn click_each(tab: BrowserTab, labels: [Str]) {
   for label in labels { tab.click(label) }
 }

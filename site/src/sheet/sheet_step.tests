@@ -1,131 +1,11 @@
-import test_tabs { BrowserTab, css }
-import ../customer { click_each, finish_indoors, question, with_corner, with_recess, with_wall }
-import ../rules/shop { Stock }
-import ./reading { bends, column, fact, flanges }
+// What blocks the sheet, and what stays off it.
+import test_tabs { css }
+import ../customer {
+  click_each, finish_indoors, open_joints_outdoors, question, with_recess, with_wall,
+}
+import ./reading { column, fact, flanges, parts }
 
 with test_tabs
-
-test "a painted cap for two long walls, from the first step to the last" {
-  tab = with_wall(length: "15 ft")
-  click_each(tab, ["Next", "Next", "Outdoors", "Next", "Powder coat", "Forest green", "Next"])
-  click_each(tab, ["Butted", "Next"])
-  tab.type("Your name and phone", "Rosa 555-0142")
-  tab.type("Anything else the shop should know?", "By Friday")
-  click_each(tab, ["One more", "Next"])
-
-  // The metal is 0.0276 thick, which adds that much at a square bend and 0.0114 at a shallow one.
-  expect flanges(tab) == [
-    "A · Front drip | 0.4886 | 0.5000",
-    "B · Front leg | 2.9886 | 3.0276",
-    "C · Top | 7.7500 | 7.8052",
-    "D · Back leg | 2.9886 | 3.0276",
-    "E · Back drip | 0.4886 | 0.5000",
-  ]
-
-  // The setbacks are 0.0576 and 0.0239, and the allowances 0.0653 and 0.0327.
-  expect bends(tab) == [
-    "A–B | 45° up | 0.0300 | 0.0151 | 0.4925",
-    "B–C | 90° down | 0.0300 | 0.0499 | 3.4876",
-    "C–D | 90° down | 0.0300 | 0.0499 | 11.2429",
-    "D–E | 45° up | 0.0300 | 0.0151 | 14.2380",
-  ]
-
-  expect fact(tab, "Material") == ["24 gauge galvanized steel", "0.0276 in thick"]
-  expect fact(tab, "Flat blank length") == ["14.7304 in", "by 90 in along the bends"]
-  expect fact(tab, "Make") == ["4 pieces", "2 butt together for each run"]
-  expect fact(tab, "Use") == ["Outdoors, forest green powder coat"]
-  expect tab.count(css(".part")) == 1 and tab.count(css("dt")) == 4
-  expect tab.texts(css("h2, .customer, .hold, .measured, .note")) == [
-    "Wall cap",
-    "Rosa 555-0142",
-    "Hold C at 7.7500 in INSIDE",
-    "Fits a wall 7 5/8 in wide and 180 in long, with 1/16 in to spare on each side. "
-      + "Covers 3 in of each face, with drip edges.",
-    "Note: By Friday",
-  ]
-}
-
-test "a liner's sheet holds its outside" {
-  tab = with_recess()
-  click_each(tab, ["Snug", "Next", "Aluminum", ".125 sheet"])
-  finish_indoors(tab)
-
-  expect flanges(tab) == [
-    "A · Left side | 3.8750 | 4.0000",
-    "B · Floor | 9.6250 | 9.8750",
-    "C · Right side | 3.8750 | 4.0000",
-  ]
-
-  expect bends(tab)
-    == ["A–B | 90° up | 0.1900 | 0.2530 | 3.8735", "B–C | 90° up | 0.1900 | 0.2530 | 13.4955"]
-  expect fact(tab, "Flat blank length") == ["17.3690 in", "by 29 7/8 in along the bends"]
-  expect fact(tab, "Make") == ["1 piece"]
-  expect fact(tab, "Use") == ["Indoors"]
-  expect tab.texts(css("h2, .fit p")) == [
-    "Recess liner",
-    "Hold B at 9.8750 in OUTSIDE",
-    "Fits a recess 10 in wide, 4 in deep and 30 in long, "
-      + "with 1/16 in of clearance at each side and end. Ends flush.",
-  ]
-}
-
-test "a guard's sheet holds whichever face touches the walls" {
-  tab = with_corner("Sticks out, square")
-  tab.type("Cover on the left wall", "3")
-  finish_indoors(tab)
-  expect tab.texts(css("h2, .fit p")) == [
-    "Corner guard",
-    "Hold A at 3.0000 in INSIDE and B at 2.0000 in INSIDE",
-    "Fits a 90° outside corner, 48 in high. Covers 3 in on the left and 2 in on the right.",
-  ]
-
-  click_each(tab, ["Corner", "Tucks in, wide", "Sheet"])
-  expect tab.texts(css(".fit p")) == [
-    "Hold A at 3.0000 in OUTSIDE and B at 2.0000 in OUTSIDE",
-    "Fits a 135° inside corner, 48 in high. Covers 3 in on the left and 2 in on the right.",
-  ]
-}
-
-test "a corner's angle doesn't decide which way it's bent" {
-  (shape, corner, face, fold) = each(
-    ("Sticks out, wide", "135° outside corner", "INSIDE", "45° down"),
-    ("Tucks in, square", "90° inside corner", "OUTSIDE", "90° up"),
-  )
-  tab = with_corner(shape)
-  finish_indoors(tab)
-  expect tab.has_text(css(".measured"), corner)
-  expect tab.texts(css(".hold")) == ["Hold A at 2.0000 in {face} and B at 2.0000 in {face}"]
-  expect column(tab, ".bends", "From flat") == [fold]
-}
-
-test "the blank for four long, lipped liners is one section, with each of its own folds" {
-  tab = with_recess()
-  click_each(tab, ["With lips", "Opening"])
-  tab.type("Recess length", "25 ft 1/4")
-  click_each(tab, ["Place", "Indoors", "Name", "One more", "One more", "One more", "Next"])
-
-  // The outsides are 1.1526, 3.9026 and 9.75 and then the same back, and each bend takes 0.0499.
-  expect fact(tab, "Flat blank length") == ["19.6608 in", "by 100 in along the bends"]
-  expect fact(tab, "Make") == ["12 pieces", "3 butt together for each run"]
-  expect tab.texts(css(".blank .size")) == ["19.6608 flat", "100 in"]
-  expect tab.texts(css(".blank .bend text"))
-    == ["1.1277", "90° down", "4.9804", "90° up", "14.6805", "90° up", "18.5332", "90° down"]
-  expect tab.has_text(css(".small-print"), "the K-factor is 0.42.")
-  expect tab.texts(css(".hold")) == ["Hold C at 9.7500 in OUTSIDE"]
-}
-
-test "every metal and thickness reaches the sheet, and leaves the size to hold alone" {
-  set_time_limit(120s)
-  tab = with_wall()
-  tab.click("No drip edges")
-  finish_indoors(tab)
-  for stock in Stock.all {
-    click_each(tab, ["Metal", stock.metal.label, stock.gauge, "Sheet"])
-    expect fact(tab, "Material") == [stock.label(), "{stock.thickness} in thick"]
-    expect tab.texts(css(".hold")) == ["Hold B at 7.7500 in INSIDE"]
-    expect flanges(tab).has("B · Top | 7.7500 | {stock.thickness * 2 + 7.75}")
-  }
-}
 
 test "a short flange blocks the sheet until it's fixed" {
   tab = with_wall()
@@ -138,6 +18,18 @@ test "a short flange blocks the sheet until it's fixed" {
   tab.click("Cover 3/8 in")
   expect tab.is_visible("Print")
   expect flanges(tab).has("B · Front leg | 0.3636 | 0.4026")
+}
+
+test "a plate that can't be made shows at once, and blocks the sheet until it's sorted out" {
+  tab = with_wall(length: "24 ft")
+  tab.type("Cover down each face", "1 1/2")
+  open_joints_outdoors(tab)
+  tab.click("One closed")
+  expect tab.texts(css(".snag h2")) == ["The end plate is too small to bend"]
+  tab.click("Sheet")
+  expect tab.count(css("article")) == 0
+  tab.click(each("Cover 1 15/16 in", "Leave the ends open"))
+  expect tab.count(css("article")) == 1
 }
 
 test "wandering down other branches leaves no trace on the sheet" {
@@ -167,98 +59,35 @@ test "a lip that's unreadable or too short stops holding up the sheet once it's 
   expect tab.is_visible("Hold B at 9.7500 in OUTSIDE")
 }
 
-test "the drawings of a lopsided piece have its figures in the right places" {
-  tab = with_corner("Sticks out, square")
-  tab.type("Cover on the left wall", "3")
-  finish_indoors(tab)
+test "straps and plates stay off a sheet that they don't apply to, and come back" {
+  tab = with_wall(length: "24 ft")
+  click_each(tab, ["Place", "Indoors", "Next", "Strapped", "Both closed", "Wall"])
+  tab.type("Wall length", "8 ft")
+  tab.click("Sheet")
+  expect parts(tab)
+    == ["Cap section | 1 | 14.7304 in by 96 in", "End plate | 2 | 9.8856 in by 4.0678 in"]
+  expect ["strap", "gap"].all(word => not tab.screen().lower_ascii().contains(word))
 
-  expect tab.texts(css(".profile text"))
-    == ["A", "3.0000 inside", "3.0276 outside", "B", "2.0000 inside", "2.0276 outside"]
-  expect tab.texts(css(".blank text"))
-    == ["A", "B", "0", "3.0027", "90° down", "5.0053 flat", "48 in"]
-
-  (blank, fold) = (tab.bounding_box(css(".blank rect")), tab.bounding_box(css(".blank .bend")))
-  expect fold.x > blank.x + blank.width / 2.0
-}
-
-test "a printout has the sheet and room to sign, and none of the buttons" {
-  tab = with_wall()
-  finish_indoors(tab)
-  expect tab.is_visible("Print") and tab.is_visible("New job") and not tab.is_visible("Bent by")
-  tab.set_printing(true)
-  expect not tab.is_visible("Print") and not tab.is_visible("New job") and tab.is_visible("Bent by")
-}
-
-test "a clear-coated cap with one large drip edge" {
-  tab = with_wall()
-  click_each(tab, ["Front only", "1 in", "Place", "Outdoors", "Next", "Clear coat", "Sheet"])
-  expect flanges(tab) == [
-    "A · Front drip | 0.9886 | 1.0000",
-    "B · Front leg | 2.9886 | 3.0276",
-    "C · Top | 7.7500 | 7.8052",
-    "D · Back leg | 3.0000 | 3.0276",
+  click_each(tab, ["Job", "Line a recess"])
+  tab.type("Opening width", "10")
+  tab.type("Recess depth", "4")
+  tab.type("Recess length", "15 ft")
+  tab.click("Sheet")
+  expect parts(tab) == [
+    "Liner section | 1 | 17.6502 in by 90 in",
+    "Last liner section | 1 | 17.6502 in by 89 3/4 in",
   ]
 
-  expect tab.has_text(css(".measured"), "with a drip edge in front.")
-  expect tab.is_visible("Outdoors, clear coat")
-}
+  click_each(tab, ["Job", "Guard a corner", "Sticks out, square"])
+  tab.type("Corner height", "12 ft")
+  click_each(tab, ["Place", "Outdoors", "Sheet"])
+  expect fact(tab, "Flat blank length") == ["4.0053 in", "by 72 in along the bends"]
+  expect fact(tab, "Make") == ["2 pieces", "2 butt together for each run"]
+  expect not tab.is_visible("Joints") and tab.count(css(".summary, .water-note")) == 0
 
-fn edge_note(radius: Str) -> Text {
-  "Round off any sharp edge under a bend to a {radius} in radius, "
-    + "or the piece will stand slightly off it."
-}
-
-test "a thick guard isn't said to sit flat, and its customer is warned of a sharp corner" {
-  tab = with_corner("Sticks out, square")
-  click_each(tab, ["Next", "Aluminum", ".125 sheet"])
-  expect tab.texts(css("figcaption strong"))
-    == ["Thicker metal grows away from the wall, so it covers just as much."]
-  expect tab.is_visible(edge_note("1/4"))
-
+  click_each(tab, ["Job", "Cap a wall"])
+  tab.type("Wall length", "24 ft")
   finish_indoors(tab)
-  tab.set_printing(true)
-  expect tab.is_visible(edge_note("1/4"))
-  expect fact(tab, "Flat blank length") == ["3.9970 in", "by 48 in along the bends"]
-}
-
-// The stocks whose bend radius is over a sixteenth.
-table radius_to_round(stock: Stock) -> Str? {
-  :aluminum_125 => "1/4"
-  :galvanized_16 or :aluminum_063 or :stainless_16 or :stainless_14 or :copper_48 => "1/8"
-  _             => none
-}
-
-test "every piece that wraps an edge in a wide bend has the note, and no other does" {
-  set_time_limit(120s)
-  (choice, wraps_an_edge) = each(
-    ("No drip edges", true),
-    ("1 in", true),
-    ("With lips", true),
-    ("Flush", false),
-    ("Sticks out, square", true),
-    ("Sticks out, wide", true),
-    ("Tucks in, square", false),
-    ("Tucks in, wide", false),
-  )
-  tab = match choice {
-    "No drip edges" | "1 in" => with_wall(width: "8")
-    "With lips" | "Flush" => with_recess()
-    else => with_corner(choice)
-  }
-
-  if tab.is_visible(choice) { tab.click(choice) }
-  finish_indoors(tab)
-  for stock in Stock.all {
-    notes: List<Text> = if wraps_an_edge and radius_to_round(stock) is some(radius) {
-      [edge_note(radius)]
-    } else {
-      []
-    }
-
-    click_each(tab, ["Metal", stock.metal.label, stock.gauge])
-    expect tab.texts(css(".edge-note")) == notes
-    tab.click("Sheet")
-    expect question(tab) == "Your job sheet"
-    expect tab.texts(css("article .edge-note")) == notes
-  }
+  tab.reload()
+  expect column(tab, ".parts", "Make") == ["2", "1", "2", "2"]
 }

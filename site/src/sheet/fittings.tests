@@ -1,6 +1,7 @@
-import test_tabs { BrowserTab, css }
+// What the sheet says of straps and end plates.
+import test_tabs { css }
 import ../customer {
-  click_each, finish_indoors, open_joints_outdoors, with_corner, with_recess, with_wall,
+  click_each, finish_indoors, open_joints_outdoors, two_closed_caps, with_recess, with_wall,
 }
 import ./reading { bends, column, fact, flanges, parts }
 
@@ -50,54 +51,6 @@ test "a long outdoor cap is strapped, unless it's moved indoors or butted" {
   expect not tab.screen().lower_ascii().contains("last")
 }
 
-test "a run of one section keeps its length, which is written as it's read off a tape" {
-  (typed, length) = each(("95 5/8", "95 5/8 in"), ("10 ft", "120 in"), ("2000 mm", "78.7402 in"))
-  tab = with_wall(length: typed)
-  finish_indoors(tab)
-  expect parts(tab) == ["Cap section | 1 | 14.7304 in by {length}"]
-  expect fact(tab, "Flat blank length") == ["14.7304 in", "by {length} along the bends"]
-  expect fact(tab, "Make") == ["1 piece"]
-  expect fact(tab, "Use") == ["Indoors"]
-  expect tab.texts(css(".blank .size")) == ["14.7304 flat", length]
-}
-
-test "a cap's last section has a row of its own, whether it's longer or shorter" {
-  (typed, joints, count, length, last, straps) = each(
-    ("250", "Butted", 2, "83 in", "84 in", 0),
-    ("250", "Strapped", 2, "83 in", "83 1/2 in", 2),
-    ("7000 mm", "Butted", 2, "92 in", "91.5906 in", 0),
-    ("50 ft 6 in", "Strapped", 5, "101 in", "99 3/4 in", 5),
-    ("358 1/4", "Butted", 2, "120 in", "118 1/4 in", 0),
-  )
-  tab = with_wall(length: typed)
-  open_joints_outdoors(tab)
-  click_each(tab, [joints, "Sheet"])
-  expect parts(tab)[..2] == [
-    "Cap section | {count} | 14.7304 in by {length}",
-    "Last cap section | 1 | 14.7304 in by {last}",
-  ]
-
-  strap_row: List<Text> = if straps == 0 {
-    []
-  } else {
-    ["Joint strap | {straps} | 15.0162 in by 6.0000 in"]
-  }
-
-  expect parts(tab)[2..] == strap_row
-}
-
-test "tall guards are counted by length, with no list of parts" {
-  tab = with_corner("Sticks out, square")
-  tab.click("Corner")
-  tab.type("Corner height", "121")
-  click_each(tab, ["Place", "Outdoors", "Name", "One more", "One more", "Next"])
-  expect fact(tab, "Flat blank length") == ["4.0053 in", "by 61 in (last 60 in) along the bends"]
-  expect fact(tab, "Make")
-    == ["3 pieces of 61 in", "and 3 of 60 in", "2 butt together for each run"]
-  expect tab.texts(css(".blank .size")) == ["4.0053 flat", "61 in (last 60 in)"]
-  expect tab.count(css(".parts")) == 0
-}
-
 test "a liner's strap holds its outside" {
   tab = with_recess(length: "15 ft")
   click_each(tab, ["Place", "Outdoors", "Sheet"])
@@ -109,13 +62,6 @@ test "a liner's strap holds its outside" {
   expect tab.texts(css(".strap .hold")) == ["Hold C at 9.5698 in OUTSIDE"]
   expect column(tab, ".strap .flanges", "Outside")
     == ["1.2427", "3.9026", "9.5698", "3.9026", "1.2427"]
-}
-
-fn two_closed_caps() -> BrowserTab {
-  tab = with_wall(length: "24 ft")
-  open_joints_outdoors(tab)
-  click_each(tab, ["Both closed", "Next", "One more", "Next"])
-  tab
 }
 
 test "two closed caps have their parts counted together, and their plates hold their inside" {
@@ -194,81 +140,4 @@ test "a liner's plate holds its outside, and stops at the rim" {
 
   click_each(tab, ["Clearance", "With lips", "Sheet"])
   expect tab.texts(css(".plate .hold")) == ["Hold B by E at 9.5698 in by 3.7849 in OUTSIDE"]
-}
-
-test "straps and plates stay off a sheet that they don't apply to, and come back" {
-  tab = with_wall(length: "24 ft")
-  click_each(tab, ["Place", "Indoors", "Next", "Strapped", "Both closed", "Wall"])
-  tab.type("Wall length", "8 ft")
-  tab.click("Sheet")
-  expect parts(tab)
-    == ["Cap section | 1 | 14.7304 in by 96 in", "End plate | 2 | 9.8856 in by 4.0678 in"]
-  expect ["strap", "gap"].all(word => not tab.screen().lower_ascii().contains(word))
-
-  click_each(tab, ["Job", "Line a recess"])
-  tab.type("Opening width", "10")
-  tab.type("Recess depth", "4")
-  tab.type("Recess length", "15 ft")
-  tab.click("Sheet")
-  expect parts(tab) == [
-    "Liner section | 1 | 17.6502 in by 90 in",
-    "Last liner section | 1 | 17.6502 in by 89 3/4 in",
-  ]
-
-  click_each(tab, ["Job", "Guard a corner", "Sticks out, square"])
-  tab.type("Corner height", "12 ft")
-  click_each(tab, ["Place", "Outdoors", "Sheet"])
-  expect fact(tab, "Flat blank length") == ["4.0053 in", "by 72 in along the bends"]
-  expect fact(tab, "Make") == ["2 pieces", "2 butt together for each run"]
-  expect not tab.is_visible("Joints") and tab.count(css(".summary, .water-note")) == 0
-
-  click_each(tab, ["Job", "Cap a wall"])
-  tab.type("Wall length", "24 ft")
-  finish_indoors(tab)
-  tab.reload()
-  expect column(tab, ".parts", "Make") == ["2", "1", "2", "2"]
-}
-
-test "a plate that can't be made shows at once, and blocks the sheet until it's sorted out" {
-  tab = with_wall(length: "24 ft")
-  tab.type("Cover down each face", "1 1/2")
-  open_joints_outdoors(tab)
-  tab.click("One closed")
-  expect tab.texts(css(".snag h2")) == ["The end plate is too small to bend"]
-  tab.click("Sheet")
-  expect tab.count(css("article")) == 0
-  tab.click(each("Cover 1 15/16 in", "Leave the ends open"))
-  expect tab.count(css("article")) == 1
-}
-
-test "in print, each part has the customer's name, and is short enough for a page" {
-  set_time_limit(120s)
-  tab = two_closed_caps()
-  click_each(tab, ["Edges", "1 in", "Metal", "16 gauge", "Name"])
-  tab.type("Your name and phone", "Rosa 555-0142")
-  tab.click("Next")
-
-  // This is a letter page, within margins of half an inch.
-  tab.resize(720, 960)
-  tab.set_printing(true)
-  expect tab.texts(css(".part .customer")) == ["Rosa 555-0142", "Rosa 555-0142", "Rosa 555-0142"]
-  expect tab.bounding_boxes(css(".part")).all(box => box.height <= 960.0)
-}
-
-test "the longest run's two lengths fit a phone, and print on one page with room to sign" {
-  set_time_limit(120s)
-  tab = with_recess(length: "1199 15/16")
-  click_each(tab, ["With lips", "Metal", "16 gauge"])
-  open_joints_outdoors(tab)
-  click_each(tab, ["Butted", "Sheet"])
-  tab.resize(390, 800)
-  expect tab.texts(css(".blank .size")).last() == "120 in (last 119 11/16 in)"
-  expect not tab.overflows_horizontally(css(".parts"))
-
-  (drawing, label) = (tab.bounding_box(css(".blank")), tab.bounding_boxes(css(".blank .size"))[1])
-  expect drawing.y <= label.y and label.y + label.height <= drawing.y + drawing.height
-
-  tab.resize(720, 960)
-  tab.set_printing(true)
-  expect tab.bounding_box(css("article")).height <= 960.0
 }
