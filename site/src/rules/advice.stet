@@ -214,7 +214,7 @@ fn way_to_trim(job: Job, trim: Trim) -> Way {
 // Advice allows for a narrow top or floor being widened. It has to say so where the advised job
 // would otherwise be too deep.
 fn proviso(advised: Job) -> Text {
-  if advised.is_within_reach() { return "" }
+  if not advised.has_deep_channel_anywhere() { return "" }
   (part, object) = if advised.piece is :cap(_) {
     (Part.top, "wall")
   } else {

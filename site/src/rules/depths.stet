@@ -1,6 +1,6 @@
 // The cover or the recess that would work in place of one that's too deep for the shop's tools.
 import ./bending { Part }
-import ./formulas { is_short }
+import ./formulas { is_too_short_anywhere }
 import ./inches { Inches, Length, down_to_tape, sixteenth }
 import ./job { Job }
 import ./sizes { has_workable_profile, is_ruled_out, lengthened, remedy_for, resized }
@@ -28,7 +28,8 @@ pub fn greatest_depth(job: Job) -> Inches? {
   require job.piece is not :guard(_)
 
   spec shallow = with_depth(job, sixteenth)
-  spec is_too_narrow = is_short(shallow, :top) or is_short(shallow, :floor)
+  spec is_too_narrow =
+    is_too_short_anywhere(shallow, :top) or is_too_short_anywhere(shallow, :floor)
   claim every size: Length {
     if result == size {
       has_workable_profile(resized(lengthened(shallow), deep_part(job), size))
@@ -46,7 +47,9 @@ pub fn greatest_depth(job: Job) -> Inches? {
 
   // No stock can bend a sixteenth, so its remedy has all the depths that would work.
   shallowest = with_depth(job, sixteenth)
-  if shallowest.needs_more(:top) or shallowest.needs_more(:floor) { return none }
+  if shallowest.has_short_flange_anywhere(:top) or shallowest.has_short_flange_anywhere(:floor) {
+    return none
+  }
 
   prove if lengthened(shallowest) returns bendable {
     formulas.sizes(bendable.piece, :top) == formulas.sizes(job.piece, :top)
@@ -57,7 +60,7 @@ pub fn greatest_depth(job: Job) -> Inches? {
 }
 
 fn most_advised(job: Job, part: Part) -> Inches? {
-  proved require is_short(job, part) and part != :drip
+  proved require is_too_short_anywhere(job, part) and part != :drip
 
   claim every size: Length {
     if result == size { has_workable_profile(resized(lengthened(job), part, size)) }

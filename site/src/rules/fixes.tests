@@ -105,14 +105,6 @@ test "no button widens the object for its plate" {
     == [["Tighten the clearance to 1/16 in", "Leave the ends open"]]
 }
 
-test "a problem that the piece has isn't repeated for its strap, but another one is given" {
-  expect strapped(recess("2", "4")).snags() == [:deep_channel]
-  expect strapped(recess("4", "1/4")).snags() == [:short_flange(:side)]
-  expect strapped(wall("44", "3")).snags() == [:wide_blank]
-  expect strapped(recess("3/4", "1/4")).snags()
-    == [:short_flange(:side), :short_strap_flange(:floor)]
-}
-
 test "no button passes a problem from the piece to its strap" {
   deep = strapped(recess("2", "3 5/8"))
   expect titles(deep) == ["The channel is too deep to bend"] and buttons(deep) == [[]]

@@ -1,5 +1,5 @@
 // A job's limits as plain formulas over its sizes. They're only for claims and proofs, which can
-// then compare two jobs without going through the lists of their flanges.
+// then compare two jobs without going through the lists of their flanges. A formula that has the name of one of Job's methods is proved to equal it.
 import ./bending { Bend, Flange, Part, blank_length, total_deduction }
 import ./fittings { strap_for }
 import ./inches { Inches, Length }
@@ -8,9 +8,9 @@ import ./pieces { Piece, spare_depth_of }
 import ./shop { Stock }
 
 pub proof fn agree_with(job: Job) {
-  claim every part: Part { job.is_too_short_anywhere(part) == is_short(job, part) }
+  claim every part: Part { job.is_too_short_anywhere(part) == is_too_short_anywhere(job, part) }
 
-  prove every part: Part { job.is_too_short_anywhere(part) == is_short(job, part) } by {
+  prove every part: Part { job.is_too_short_anywhere(part) == is_too_short_anywhere(job, part) } by {
     shortness_agrees(job, part)
   }
 }
@@ -37,7 +37,7 @@ pub proof fn copies_agree(piece: Piece, part: Part) {
 }
 
 pub proof fn shortness_agrees(job: Job, part: Part) {
-  claim job.is_too_short_anywhere(part) == is_short(job, part)
+  claim job.is_too_short_anywhere(part) == is_too_short_anywhere(job, part)
 
   prove job.is_too_short(part)
       == is_under(job.piece, part, job.stock.least_flange - margin(job, part)) by {
@@ -156,7 +156,7 @@ spec fn wrapping(end: Bend?, stock: Stock) -> Inches {
   if end is some(bend) and bend.turn == :toward { bend.growth(stock) } else { 0 }
 }
 
-pub spec fn is_short(job: Job, part: Part) -> Bool { is_under(job.piece, part, needed(job, part)) }
+pub spec fn is_too_short_anywhere(job: Job, part: Part) -> Bool { is_under(job.piece, part, needed(job, part)) }
 
 spec fn is_under(piece: Piece, part: Part, least: Inches) -> Bool {
   (one, other) = sizes(piece, part)
@@ -218,7 +218,7 @@ pub spec fn copies(piece: Piece, part: Part) -> Int {
   }
 }
 
-pub spec fn blank(job: Job) -> Inches {
+pub spec fn widest_blank(job: Job) -> Inches {
   piece_blank(job) + (if job.has_straps() { max(strap_gain(job), 0) } else { 0 })
 }
 

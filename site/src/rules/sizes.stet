@@ -2,7 +2,7 @@
 // suits the job's strap and end plate as well as its piece.
 import ./answers { Answers }
 import ./bending { Flange, Part }
-import ./formulas { is_short }
+import ./formulas { is_too_short_anywhere }
 import ./inches { Inches, Length, down_to_tape, up_to_tape }
 import ./job { Job }
 import ./pieces { Cap, Guard, Liner, Piece }
@@ -18,7 +18,7 @@ pub type Remedy =
 
 // Each remedy leaves room for the job's other short parts to be lengthened too.
 pub fn remedy_for(job: Job, part: Part) -> Remedy? {
-  claim (result is not none) == is_short(job, part)
+  claim (result is not none) == is_too_short_anywhere(job, part)
   claim if result is some(:too_wide(least) | :too_deep(least)) { least_size(job, part) == least }
 
   // Whoever follows the advice isn't then told that a flange is too short, the channel too deep or
@@ -38,7 +38,7 @@ pub fn remedy_for(job: Job, part: Part) -> Remedy? {
     }
   }
 
-  claim if result is some(:too_wide(_)) { formulas.blank(lengthened(job)) > 48 }
+  claim if result is some(:too_wide(_)) { formulas.widest_blank(lengthened(job)) > 48 }
   claim if result is some(:too_deep(_)) { lengthened(job).is_too_deep_anywhere() }
 
   least = try least_size(job, part)
@@ -49,7 +49,7 @@ pub fn remedy_for(job: Job, part: Part) -> Remedy? {
 
 // Which sizes would work, from the least that the brake can grip upward.
 fn remedy_from(job: Job, part: Part, least: Length) -> Remedy {
-  proved require every other: Part { not is_short(job, other) }
+  proved require every other: Part { not is_too_short_anywhere(job, other) }
   proved require resized(job, part, least) == job
   proved require formulas.copies(job.piece, part) > 0 and is_choice(part, least)
 
@@ -57,7 +57,7 @@ fn remedy_from(job: Job, part: Part, least: Length) -> Remedy {
     :between(from, most) => from <= most and every size: Length {
       if from <= size <= most { has_workable_profile(resized(job, part, size)) }
     }
-    :too_wide(needed) => needed == least and formulas.blank(job) > 48
+    :too_wide(needed) => needed == least and formulas.widest_blank(job) > 48
     :too_deep(needed) => needed == least and job.is_too_deep_anywhere()
   }
 
@@ -81,7 +81,7 @@ fn remedy_from(job: Job, part: Part, least: Length) -> Remedy {
 
 // The least that a part can grow to for the tools to reach in. Only a top or a floor can help.
 fn size_to_reach_in(job: Job, part: Part, given: Length) -> Length? {
-  proved require not is_short(job, part) and resized(job, part, given) == job
+  proved require not is_too_short_anywhere(job, part) and resized(job, part, given) == job
   proved require formulas.copies(job.piece, part) > 0 and is_choice(part, given)
 
   claim if result is some(least) {
@@ -158,8 +158,9 @@ proof fn growing_lengthens(job: Job, part: Part, given: Length) {
 }
 
 spec fn is_no_shorter(grown: Job, job: Job) -> Bool {
-  formulas.blank(grown) >= formulas.blank(job)
-    and every part: Part { is_short(job, part) or not is_short(grown, part) }
+  formulas.widest_blank(grown) >= formulas.widest_blank(job) and every part: Part {
+    is_too_short_anywhere(job, part) or not is_too_short_anywhere(grown, part)
+  }
 }
 
 proof fn growing_uses_spare_depth(job: Job, part: Part, given: Length, size: Length) {
@@ -175,18 +176,21 @@ proof fn growing_uses_spare_metal(job: Job, part: Part, given: Length, size: Len
   spec grown = resized(job, part, size)
   spec is_growing = resized(job, part, given) == job and size >= given
   claim if is_growing {
-    every other: Part { is_short(job, other) or not is_short(grown, other) }
+    every other: Part {
+      is_too_short_anywhere(job, other) or not is_too_short_anywhere(grown, other)
+    }
   }
 
   claim if is_growing {
-    formulas.blank(grown) == formulas.blank(job) + (size - given) * formulas.copies(job.piece, part)
+    formulas.widest_blank(grown)
+      == formulas.widest_blank(job) + (size - given) * formulas.copies(job.piece, part)
   }
 }
 
 pub spec fn has_workable_profile(job: Job) -> Bool {
-  formulas.blank(job) <= 48
+  formulas.widest_blank(job) <= 48
     and not job.is_too_deep_anywhere()
-    and every part: Part { not is_short(job, part) }
+    and every part: Part { not is_too_short_anywhere(job, part) }
 }
 
 // So advice that leads to such a profile leads to a sheet.
@@ -198,9 +202,13 @@ pub proof fn a_workable_profile_can_be_made(job: Job) {
   formulas.agree_with(job)
 }
 
-pub spec fn is_ruled_out(job: Job, part: Part) -> Bool { is_short(job, part) or is_too_large(job) }
+pub spec fn is_ruled_out(job: Job, part: Part) -> Bool {
+  is_too_short_anywhere(job, part) or is_too_large(job)
+}
 
-spec fn is_too_large(job: Job) -> Bool { formulas.blank(job) > 48 or job.is_too_deep_anywhere() }
+spec fn is_too_large(job: Job) -> Bool {
+  formulas.widest_blank(job) > 48 or job.is_too_deep_anywhere()
+}
 
 // How much has to come off the blank, once every part is long enough, for it to fit a sheet.
 pub fn excess_width(job: Job) -> Inches {
@@ -224,18 +232,18 @@ pub fn least_run(job: Job) -> Inches {
 
 // For a part that's too short, returns the least answer that makes it long enough.
 pub fn least_size(job: Job, part: Part) -> Length? {
-  claim (result is not none) == is_short(job, part)
+  claim (result is not none) == is_too_short_anywhere(job, part)
   claim if result is some(least) {
     is_choice(part, least) and every size: Length {
       if size >= least {
-        not is_short(resized(job, part, size), part)
+        not is_too_short_anywhere(resized(job, part, size), part)
       } else {
-        not is_choice(part, size) or is_short(resized(job, part, size), part)
+        not is_choice(part, size) or is_too_short_anywhere(resized(job, part, size), part)
       }
     }
   }
 
-  if not job.needs_more(part) { return none }
+  if not job.has_short_flange_anywhere(part) { return none }
 
   Length(up_to_choice(part, exact_least(job, part)))
 }
@@ -299,7 +307,7 @@ fn down_to_choice(part: Part, size: Inches) -> Inches {
 
 // The job with each short part at its least size.
 pub fn lengthened(job: Job) -> Job {
-  claim every part: Part { not is_short(result, part) }
+  claim every part: Part { not is_too_short_anywhere(result, part) }
   claim every part: Part {
     if least_size(job, part) is some(least) { resized(result, part, least) == result }
   }
@@ -307,7 +315,8 @@ pub fn lengthened(job: Job) -> Job {
   // A part that was long enough is left as it was.
   claim result == Job { ..job, piece: result.piece }
   claim every part: Part {
-    formulas.sizes(result.piece, part) == formulas.sizes(job.piece, part) or is_short(job, part)
+    formulas.sizes(result.piece, part) == formulas.sizes(job.piece, part)
+      or is_too_short_anywhere(job, part)
   }
 
   claim match (job.piece, result.piece) {

@@ -98,8 +98,8 @@ fn works(job: Job, trim: Trim) -> Bool {
 
   cut = trimmed(job, trim)
   cut.widest_blank() <= sheet_width
-    and cut.is_within_reach()
-    and Part.all.all(part => not cut.needs_more(part))
+    and not cut.has_deep_channel_anywhere()
+    and Part.all.all(part => not cut.has_short_flange_anywhere(part))
 }
 
 pub fn trimmed(job: Job, trim: Trim) -> Job {
