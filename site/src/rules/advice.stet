@@ -7,9 +7,11 @@ import ./inches { Length, longest_length, on_tape }
 import ./job { Job, Joints, Snag }
 import ./pieces { Piece }
 import ./questions { Measure }
+import ./ranges { range_for }
+import ./resizing { measure_for, resized }
 import ./shop { least_length, least_plate, sheet_width }
-import ./sizes { excess_width, least_run, lengthened, measure_for, remedy_for, least_size, resized }
-import ./trims { Trim, trim_to_advise, trim_to_least, trimmed }
+import ./sizes { least_run, least_size, lengthened }
+import ./trims { Trim, excess_width, trim_to_advise, trim_to_least, trimmed }
 
 pub data Advice {
   key title: Text,
@@ -108,7 +110,7 @@ fn is_measured_on_object(part: Part) -> Bool { measure_for(part)?.is_fact else f
 
 fn flange_remedy(job: Job, part: Part) -> Way {
   question = measure_for(part)?.label else "Drip edge size"
-  match remedy_for(job, part) else panic("a short flange has a remedy") {
+  match range_for(job, part) else panic("a short flange has a remedy") {
     :between(least, most) => {
       range = if least == most {
         "only {on_tape(least)} would work"

@@ -1,15 +1,17 @@
 // The cover or the recess that would work in place of one that's too deep for the shop's tools.
 import ./bending { Part }
-import ./formulas { is_too_short_anywhere }
-import ./inches { Inches, Length, down_to_tape, sixteenth }
+import ./formulas { has_workable_profile, is_ruled_out, is_too_short_anywhere }
+import ./inches { Inches, Length, down_to_tape, is_on_a_mark, sixteenth }
 import ./job { Job }
-import ./sizes { has_workable_profile, is_ruled_out, lengthened, remedy_for, resized }
+import ./ranges { range_for }
+import ./resizing { resized }
+import ./sizes { lengthened }
 
 // The most cover, or the deepest recess, that the tools reach into at this wall or opening.
 pub fn depth_limit(job: Job) -> Inches {
   require job.piece is not :guard(_)
 
-  claim result.units % 625 == 0
+  claim is_on_a_mark(result)
   claim every size: Length {
     if size <= result { not with_depth(job, size).is_too_deep_anywhere() }
   }
@@ -39,13 +41,13 @@ pub fn greatest_depth(job: Job) -> Inches? {
   }
 
   claim every size: Length {
-    if size.units % 625 == 0
+    if is_on_a_mark(size)
         and not is_ruled_out(resized(lengthened(shallow), deep_part(job), size), deep_part(job)) {
       is_too_narrow or (result is some(most) and size <= most)
     }
   }
 
-  // No stock can bend a sixteenth, so its remedy has all the depths that would work.
+  // No stock can bend a sixteenth, so its range has all the depths that would work.
   shallowest = with_depth(job, sixteenth)
   if shallowest.has_short_flange_anywhere(:top) or shallowest.has_short_flange_anywhere(:floor) {
     return none
@@ -67,12 +69,12 @@ fn most_advised(job: Job, part: Part) -> Inches? {
   }
 
   claim every size: Length {
-    if size.units % 625 == 0 and not is_ruled_out(resized(lengthened(job), part, size), part) {
+    if is_on_a_mark(size) and not is_ruled_out(resized(lengthened(job), part, size), part) {
       result is some(most) and size <= most
     }
   }
 
-  :between(_, most) = try remedy_for(job, part) else return none
+  :between(_, most) = try range_for(job, part) else return none
   most
 }
 

@@ -6,8 +6,9 @@ import ./depths { depth_limit, greatest_depth }
 import ./inches { Inches, down_to_tape, on_tape, up_to_tape }
 import ./job { Job, Snag }
 import ./questions { Clearance, DripSize }
+import ./resizing { measure_for }
 import ./shop { Stock, least_plate, sheet_width }
-import ./sizes { least_size, measure_for }
+import ./sizes { least_size }
 
 pub data Fix { key label: Text, answer: Answer }
 

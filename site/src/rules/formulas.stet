@@ -1,5 +1,6 @@
 // A job's limits as plain formulas over its sizes. They're only for claims and proofs, which can
-// then compare two jobs without going through the lists of their flanges. A formula that has the name of one of Job's methods is proved to equal it.
+// then compare two jobs without going through the lists of their flanges. A formula that has the
+// name of one of Job's methods is proved to equal it.
 import ./bending { Bend, Flange, Part, blank_length, total_deduction }
 import ./fittings { strap_for }
 import ./inches { Inches, Length }
@@ -7,10 +8,36 @@ import ./job { Job }
 import ./pieces { Piece, spare_depth_of }
 import ./shop { Stock }
 
-pub proof fn agree_with(job: Job) {
-  claim every part: Part { job.is_too_short_anywhere(part) == is_too_short_anywhere(job, part) }
+// Whether a job meets every limit but the one on its run.
+pub spec fn has_workable_profile(job: Job) -> Bool {
+  widest_blank(job) <= 48
+    and not job.is_too_deep_anywhere()
+    and every part: Part { not is_too_short_anywhere(job, part) }
+}
 
-  prove every part: Part { job.is_too_short_anywhere(part) == is_too_short_anywhere(job, part) } by {
+// So advice that leads to such a profile leads to a sheet.
+pub proof fn a_workable_profile_can_be_made(job: Job) {
+  claim if job.widest_blank() returns _ {
+    job.can_be_made() == (has_workable_profile(job) and job.metal_run() >= 2)
+  }
+
+  agree_with(job)
+}
+
+pub spec fn is_ruled_out(job: Job, part: Part) -> Bool {
+  is_too_short_anywhere(job, part) or is_too_large(job)
+}
+
+pub spec fn is_too_large(job: Job) -> Bool { widest_blank(job) > 48 or job.is_too_deep_anywhere() }
+
+proof fn agree_with(job: Job) {
+  claim every part: Part {
+    job.is_too_short_anywhere(part) == is_too_short_anywhere(job, part)
+  }
+
+  prove every part: Part {
+    job.is_too_short_anywhere(part) == is_too_short_anywhere(job, part)
+  } by {
     shortness_agrees(job, part)
   }
 }
@@ -156,7 +183,9 @@ spec fn wrapping(end: Bend?, stock: Stock) -> Inches {
   if end is some(bend) and bend.turn == :toward { bend.growth(stock) } else { 0 }
 }
 
-pub spec fn is_too_short_anywhere(job: Job, part: Part) -> Bool { is_under(job.piece, part, needed(job, part)) }
+pub spec fn is_too_short_anywhere(job: Job, part: Part) -> Bool {
+  is_under(job.piece, part, needed(job, part))
+}
 
 spec fn is_under(piece: Piece, part: Part, least: Inches) -> Bool {
   (one, other) = sizes(piece, part)

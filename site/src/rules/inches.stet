@@ -12,6 +12,9 @@ pub const inch: Inches = 1
 // The finest mark on a tape measure.
 pub const sixteenth: Inches = 0.0625
 
+// Whether a length is a whole number of sixteenths. Its units are ten-thousandths of an inch.
+pub spec fn is_on_a_mark(length: Inches) -> Bool { length.units % 625 == 0 }
+
 pub fn up_to_tape(length: Inches) -> Inches { sixteenth * length.units.ceil_div(sixteenth.units) }
 
 pub fn down_to_tape(length: Inches) -> Inches {

@@ -2,7 +2,7 @@
 import ./bending { Flange, Part, blank_length }
 import ./fittings { Plate, plate_for, strap_for }
 import ./formulas
-import ./inches { Inches, Length, up_to_tape }
+import ./inches { Inches, Length, is_on_a_mark, up_to_tape }
 import ./pieces { Piece, spare_depth_of }
 import ./shop { Stock, brake_length, least_length, least_plate, sharp_enough_radius, sheet_width }
 
@@ -111,7 +111,7 @@ pub fn Job.radius_to_round(self) -> Inches? {
 
   claim (result is not none) == (wraps_an_edge and @stock.radius > 0.0625)
   claim if result is some(radius) {
-    radius.units % 625 == 0 and 0 <= radius - @stock.radius < 0.0625
+    is_on_a_mark(radius) and 0 <= radius - @stock.radius < 0.0625
   }
 
   if @stock.radius <= sharp_enough_radius { return none }

@@ -1,9 +1,11 @@
 // Advice on a flange or a run that's too short.
+import ./answers { Answers }
 import ./fixes { fixes_for }
 import ./inches { on_tape, sixteenth }
 import ./orders { Order, Small, with_every_size }
 import ./questions { Purpose }
 import ./reading { remedies, titles }
+import ./resizing { measure_for }
 import ./samples { of_length, recess, wall }
 
 test "short legs are told the least cover and the most" {

@@ -1,11 +1,12 @@
 // What a customer can give up to bring a blank within a sheet, and a channel within the tools'
 // reach. It's never any of their object.
 import ./bending { Part }
-import ./inches { Length, sixteenth }
+import ./formulas { has_workable_profile }
+import ./inches { Inches, Length, sixteenth, up_to_tape }
 import ./job { Job }
 import ./pieces { Cap, Guard, Liner, Piece }
 import ./shop { sheet_width }
-import ./sizes { exact_least, has_workable_profile, lengthened }
+import ./sizes { exact_least, lengthened }
 
 // No cover that's wider than a sheet could work.
 type Sixteenths = Int where 1 <= it <= 48 * 16
@@ -15,6 +16,13 @@ pub data Trim { keeps_edges: Bool, most_cover: Length }
 
 fn to_mark(keeps_edges: Bool, sixteenths: Sixteenths) -> Trim {
   Trim { keeps_edges, most_cover: sixteenth * sixteenths }
+}
+
+// How much has to come off the blank, once every part is long enough, for it to fit a sheet.
+pub fn excess_width(job: Job) -> Inches {
+  claim 48 - 0.0625 < lengthened(job).widest_blank() - result <= 48
+
+  up_to_tape(lengthened(job).widest_blank() - sheet_width)
 }
 
 // The cut to advise, which leaves room for any short part to be lengthened if it can.

@@ -1,7 +1,6 @@
 // Advice on a blank that's wider than a sheet of metal.
 import ./answers { Answers }
 import ./directions { directions_in, following }
-import ./inches { Inches }
 import ./orders { AnySize, Order, Small, Wide, width_of }
 import ./questions { Measure, Purpose }
 import ./reading { reasons, remedies, titles }

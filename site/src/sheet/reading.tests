@@ -25,5 +25,7 @@ pub fn column(tab: BrowserTab, table: Str, heading: Str) -> List<Text> {
 
 // Which of these headings is the one that's named, counting from 1 as a selector does.
 fn place_of(tab: BrowserTab, headings: Str, name: Str) -> Int {
-  1 + (tab.texts(css(headings)).find_where(it => it.equals_no_case_ascii(name)) else panic("there's no such heading"))
+  1
+    + (tab.texts(css(headings)).find_where(it => it.equals_no_case_ascii(name))
+      else panic("there's no such heading"))
 }
