@@ -11,7 +11,7 @@ import ./ranges { range_for }
 import ./resizing { measure_for, resized }
 import ./shop { least_length, least_plate, sheet_width }
 import ./sizes { least_run, least_size, lengthened }
-import ./trims { Trim, excess_width, trim_to_advise, trim_to_least, trimmed }
+import ./trims { Trim, excess_width, trim_to_advise, trim_to_least_cover, trimmed }
 
 pub data Advice {
   key title: Text,
@@ -173,7 +173,7 @@ fn cover_remedy(job: Job) -> Way {
     return Way { words, jobs: [resized(job, :leg, most)] }
   }
 
-  if trim_to_least(job) is some(trim) and trim.keeps_edges { return way_to_trim(job, trim) }
+  if trim_to_least_cover(job) is some(trim) and trim.keeps_edges { return way_to_trim(job, trim) }
   Way {
     words: "{question}: {on_tape(depth_limit(job))} is our limit on this wall, "
       + "but less cover alone wouldn't be enough.",
@@ -228,10 +228,11 @@ fn proviso(advised: Job) -> Text {
 }
 
 fn describe_trim(job: Job, trim: Trim) -> Text {
+  most = trim.most_cover else panic("a flush liner has nothing to trim")
   cuts = covers(job.piece)
-    .filter(((_, size)) => size > trim.most_cover)
+    .filter(((_, size)) => size > most)
     .map(((measure, _)) => "the {measure.label.lower_ascii()}")
-  cut = "{cuts.join(" and ")} to {on_tape(trim.most_cover)}"
+  cut = "{cuts.join(" and ")} to {on_tape(most)}"
   if trim.keeps_edges { return "Cutting {cut} would make room." }
   if job.piece is :liner(_) { return "Leaving off the lips would make room." }
   if cuts.is_empty() { return "Leaving off the drip edges would make room." }

@@ -11,11 +11,13 @@ import ./sizes { exact_least, lengthened }
 // No cover that's wider than a sheet could work.
 type Sixteenths = Int where 1 <= it <= 48 * 16
 
-// The edges are a cap's drip edges, or a liner's lips.
-pub data Trim { keeps_edges: Bool, most_cover: Length }
+// The edges are a cap's drip edges, or a liner's lips. With no `most_cover`, no cover is cut.
+pub data Trim { keeps_edges: Bool, most_cover: Length? }
+
+pub fn Trim.cut(self, cover: Length) -> Length { min(cover, @most_cover else cover) }
 
 fn to_mark(keeps_edges: Bool, sixteenths: Sixteenths) -> Trim {
-  Trim { keeps_edges, most_cover: sixteenth * sixteenths }
+  Trim { keeps_edges, most_cover: Length(sixteenth * sixteenths) }
 }
 
 // How much has to come off the blank, once every part is long enough, for it to fit a sheet.
@@ -37,12 +39,49 @@ pub fn trim_to_advise(job: Job) -> Trim? {
     has_workable_profile(trimmed(lengthened(job), trim)) or has_workable_profile(trimmed(job, trim))
   }
 
-  lightest_trim(lengthened(job)) else trim_to_least(job)
+  trim_to_a_mark(lengthened(job)) else trim_to_least_cover(job)
 }
 
-// Cuts the cover to the very least that can be bent, which may be between two sixteenths. Nothing
-// is lengthened, so this finds a recess that's only deep enough for a flush liner.
-pub fn trim_to_least(job: Job) -> Trim? {
+// The lightest cut that can be read off a tape. Keeping the edges matters most, and then the cover.
+fn trim_to_a_mark(job: Job) -> Trim? {
+  claim if result is some(trim) { has_workable_profile(trimmed(job, trim)) }
+  claim every keeps_edges: Bool {
+    every sixteenths: Sixteenths {
+      if has_workable_profile(trimmed(job, to_mark(keeps_edges, sixteenths))) {
+        result is some(trim)
+          and trim.most_cover is some(most)
+          and (trim.keeps_edges, most) >= (keeps_edges, sixteenth * sixteenths)
+      }
+    }
+  }
+
+  if highest_mark(job, keeps_edges: true) is some(mark) { return to_mark(true, mark) }
+  to_mark(false, try highest_mark(job, keeps_edges: false))
+}
+
+// The most cover that works, in sixteenths, with the edges kept or with them left off.
+fn highest_mark(job: Job, keeps_edges: Bool) -> Sixteenths? {
+  claim if result is some(mark) { is_workable_after(job, to_mark(keeps_edges, mark)) }
+  claim every sixteenths: Sixteenths {
+    if is_workable_after(job, to_mark(keeps_edges, sixteenths)) {
+      result is some(mark) and mark >= sixteenths
+    }
+  }
+
+  for sixteenths in reverse 1..=48 * 16 {
+    invariant every more: Sixteenths {
+      more <= sixteenths or not is_workable_after(job, to_mark(keeps_edges, more))
+    }
+
+    if is_workable_after(job, to_mark(keeps_edges, sixteenths)) { return sixteenths }
+  }
+
+  none
+}
+
+// The last resort, which cuts the cover to the very least that can be bent, even between two marks.
+// Nothing is lengthened, so this finds a recess that's only deep enough for a flush liner.
+pub fn trim_to_least_cover(job: Job) -> Trim? {
   claim if result is some(trim) { has_workable_profile(trimmed(job, trim)) }
   claim every other: Trim {
     if has_workable_profile(trimmed(job, other)) {
@@ -52,56 +91,25 @@ pub fn trim_to_least(job: Job) -> Trim? {
 
   most_cover = least_cover(job)
   with_edges = Trim { keeps_edges: true, most_cover }
-  if works(job, with_edges) { return with_edges }
+  if is_workable_after(job, with_edges) { return with_edges }
   plain = Trim { keeps_edges: false, most_cover }
-  if works(job, plain) { plain } else { none }
+  if is_workable_after(job, plain) { plain } else { none }
 }
 
-fn least_cover(job: Job) -> Length {
-  match job.piece {
-    :cap(_) => Length(exact_least(job, :leg))
-    :liner(liner) if liner.lip is none => sixteenth  // It has no cover to cut.
-    :liner(_) => Length(exact_least(job, :lip))
-    :guard(_) => Length(exact_least(job, :left_wing))
+// A flush liner has no cover.
+fn least_cover(job: Job) -> Length? {
+  part: Part = match job.piece {
+    :cap(_) => :leg
+    :liner(liner) if liner.lip is none => return none
+    :liner(_) => :lip
+    // The wings share their one bend and have no strap or plate, so both have the same least size.
+    :guard(_) => :left_wing
   }
+
+  Length(exact_least(job, part))
 }
 
-// Keeping the edges matters most, and then keeping the cover.
-fn lightest_trim(job: Job) -> Trim? {
-  claim if result is some(trim) { has_workable_profile(trimmed(job, trim)) }
-  claim every keeps_edges: Bool {
-    every sixteenths: Sixteenths {
-      if has_workable_profile(trimmed(job, to_mark(keeps_edges, sixteenths))) {
-        result is some(trim)
-          and (trim.keeps_edges, trim.most_cover) >= (keeps_edges, sixteenth * sixteenths)
-      }
-    }
-  }
-
-  widest_trim(job, keeps_edges: true) else widest_trim(job, keeps_edges: false)
-}
-
-fn widest_trim(job: Job, keeps_edges: Bool) -> Trim? {
-  claim if result is some(trim) { trim.keeps_edges == keeps_edges and works(job, trim) }
-  claim every sixteenths: Sixteenths {
-    if works(job, to_mark(keeps_edges, sixteenths)) {
-      result is some(trim) and trim.most_cover >= sixteenth * sixteenths
-    }
-  }
-
-  for sixteenths in reverse 1..=48 * 16 {
-    invariant every more: Sixteenths {
-      more <= sixteenths or not works(job, to_mark(keeps_edges, more))
-    }
-
-    trim = to_mark(keeps_edges, sixteenths)
-    if works(job, trim) { return trim }
-  }
-
-  none
-}
-
-fn works(job: Job, trim: Trim) -> Bool {
+fn is_workable_after(job: Job, trim: Trim) -> Bool {
   claim result == has_workable_profile(trimmed(job, trim))
 
   cut = trimmed(job, trim)
@@ -120,15 +128,14 @@ pub fn trimmed(job: Job, trim: Trim) -> Job {
     else => false
   }
 
-  most = trim.most_cover
   piece: Piece = match job.piece {
-    :cap(cap) if trim.keeps_edges => :cap(Cap { ..cap, cover: min(cap.cover, most) })
-    :cap(cap) => :cap(Cap { ..cap, cover: min(cap.cover, most), front_drip: none, back_drip: none })
+    :cap(cap) if trim.keeps_edges => :cap(Cap { ..cap, cover: trim.cut(cap.cover) })
+    :cap(cap) => :cap(Cap { ..cap, cover: trim.cut(cap.cover), front_drip: none, back_drip: none })
     :liner(liner) if trim.keeps_edges =>
-      :liner(Liner { ..liner, lip: liner.lip.map(lip => min(lip, most)) })
+      :liner(Liner { ..liner, lip: liner.lip.map(lip => trim.cut(lip)) })
     :liner(liner) => :liner(Liner { ..liner, lip: none })
     :guard(guard) =>
-      :guard(Guard { ..guard, left: min(guard.left, most), right: min(guard.right, most) })
+      :guard(Guard { ..guard, left: trim.cut(guard.left), right: trim.cut(guard.right) })
   }
 
   Job { ..job, piece }
