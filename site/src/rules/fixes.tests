@@ -1,7 +1,7 @@
 import ./advice { advise }
 import ./inches { read_length }
 import ./orders { Order, Small, with_every_size }
-import ./questions { Measure, Purpose }
+import ./questions { Purpose }
 import ./reading { buttons, reasons, titles }
 import ./samples { of_length, recess, strapped, wall, with_lips }
 
