@@ -12,12 +12,8 @@ pub view Snags() {
       <div class="snag">
         <h2><Icon name={icons.triangle_alert}/>{advice.title}</h2>
         <p>{advice.reason}</p>
-        <p><strong>{advice.remedy}</strong></p>
-        if advice.resizes_object {
-          <p>
-            "We make it to the sizes that you give, so only change a measurement if it was wrong."
-          </p>
-        }
+        <p><strong>{advice.what_would_work}</strong></p>
+        if advice.caution is some(caution) { <p>{caution}</p> }
         <div class="fixes">
           for fix in advice.fixes {
             <button type="button" on.click={visit.give(fix.answer)}>{fix.label}</button>

@@ -4,7 +4,7 @@ import ./directions { directions_in, following }
 import ./inches { on_tape }
 import ./orders { Order }
 import ./questions { Measure, Purpose }
-import ./reading { buttons, remedies }
+import ./reading { buttons, what_would_work }
 import ./samples { corner, of_length, recess, strapped, wall, with_lips }
 import ./shop { Stock }
 
@@ -25,13 +25,13 @@ test "a guard has no limit on depth" {
 }
 
 test "a narrow floor is only said to work from an opening that's wide enough for its depth" {
-  expect remedies(recess("1/2", "4")) == [
+  expect what_would_work(recess("1/2", "4")) == [
     "Opening width: 2 1/4 in or more would work, up to 40 5/16 in.",
     "At this opening and fit, our limit is 1/2 in deep, "
       + "and another problem keeps us from lining even that.",
   ]
 
-  expect remedies(recess("1/4", "4"))[1]
+  expect what_would_work(recess("1/4", "4"))[1]
     == "At this opening and fit, we can't line a recess of any depth."
 }
 
@@ -39,21 +39,22 @@ test "the other problems say where no size would do" {
   ending = "is needed, but no size would do while the channel is this deep."
 
   // Sides of 20 need a floor of 10, and together they're more than a sheet.
-  expect remedies(recess("1/2", "20"))[0] == "Opening width: 5/8 in {ending}"
-  expect remedies(with_lips(recess("2", "4"), "1/8"))[0] == "Cover past each edge: 1/4 in {ending}"
-  expect remedies(wall("3/4", "3", drips: :front).after(:stock(:galvanized_16)))[0]
+  expect what_would_work(recess("1/2", "20"))[0] == "Opening width: 5/8 in {ending}"
+  expect what_would_work(with_lips(recess("2", "4"), "1/8"))[0]
+    == "Cover past each edge: 1/4 in {ending}"
+  expect what_would_work(wall("3/4", "3", drips: :front).after(:stock(:galvanized_16)))[0]
     == "Drip edge size: 3/4 in {ending}"
-  expect remedies(of_length(wall("3/4", "3"), "1"))[1] == "A run of 2 in or more {ending}"
+  expect what_would_work(of_length(wall("3/4", "3"), "1"))[1] == "A run of 2 in or more {ending}"
 }
 
 test "a cut for a wide blank leaves the channel within reach" {
-  expect remedies(wall("3/4", "30"))[1].ends_with("each face to 1 3/4 in would make room.")
-  expect remedies(with_lips(recess("2", "4"), "30"))[1]
+  expect what_would_work(wall("3/4", "30"))[1].ends_with("each face to 1 3/4 in would make room.")
+  expect what_would_work(with_lips(recess("2", "4"), "30"))[1]
     .ends_with("wouldn't be enough, since the channel is too deep as well.")
 
   // Flush, this would fit a sheet, but its sides would be 19 1/8 on a floor of 9 1/2.
   hung = with_lips(recess("9 3/4", "19 1/8"), "1")
-  expect remedies(hung)
+  expect what_would_work(hung)
     == ["1 11/16 in has to come off. Less cover or plainer edges wouldn't be enough."]
   expect buttons(hung) == [[]]
 }
@@ -61,15 +62,15 @@ test "a cut for a wide blank leaves the channel within reach" {
 test "the greatest depth also has to come out of one sheet" {
   // The tools reach 24 1/4 and 39 1/2. The rest of these blanks is 12.1356 and 19.6502.
   expect buttons(wall("12", "30")) == [["Cover 17 7/8 in"], []]
-  expect remedies(recess("20", "45"))[0].ends_with("we can line is 14 1/8 in.")
+  expect what_would_work(recess("20", "45"))[0].ends_with("we can line is 14 1/8 in.")
 }
 
 test "a size that's too deep for the customer's own wall says which wall it's for" {
-  expect remedies(wall("1/8", "1/4"))[1]
+  expect what_would_work(wall("1/8", "1/4"))[1]
     == "Cover down each face: 3/8 in or more would work, up to 3/4 in. "
       + "That's only if the wall is 1/4 in wide."
 
-  told = remedies(wall("1/8", "30"))
+  told = what_would_work(wall("1/8", "30"))
   expect told[1]
     == "Cover down each face: 1/2 in is our limit on this wall, "
       + "but less cover alone wouldn't be enough."
@@ -77,7 +78,7 @@ test "a size that's too deep for the customer's own wall says which wall it's fo
 }
 
 test "the tools' limit is the strap's, when a narrow plate rules out every depth" {
-  expect remedies(strapped(recess("2", "3 3/8")).after(:ends(:one_closed)))[0]
+  expect what_would_work(strapped(recess("2", "3 3/8")).after(:ends(:one_closed)))[0]
     .starts_with("At this opening and fit, our limit is 3 3/16 in deep, and another problem")
 }
 
@@ -101,12 +102,13 @@ test "the depth that's advised is the greatest that gets a sheet, as found by tr
     .filled_by(24 * 16, marks => on_tape(sixteenth * marks))
     .last_where(depth => answers.after(:measure(measure, depth)).sheet() is not none)
   match deepest {
-    none => expect not told.remedy.contains("would work") and not told.remedy.contains("can line")
+    none => expect not told.what_would_work.contains("would work")
+      and not told.what_would_work.contains("can line")
     some(depth) if purpose == :cap => {
-      expect told.remedy.ends_with(": {depth} is the most that would work.")
+      expect told.what_would_work.ends_with(": {depth} is the most that would work.")
       expect told.fixes.map(fix => fix.label) == ["Cover {depth}"]
     }
-    some(depth) => expect told.remedy.ends_with("we can line is {depth}.")
+    some(depth) => expect told.what_would_work.ends_with("we can line is {depth}.")
   }
 }
 
@@ -115,7 +117,7 @@ test "no size or cut that's said to work is too deep, unless the words ask for a
   purpose: Channel,
 ) {
   answers = indoors_and_30_long(order.answers(purpose))
-  for words in remedies(answers) {
+  for words in what_would_work(answers) {
     directions = directions_in(words, purpose)
     if not directions.is_said_to_work { continue }
     for sizes in [directions.least, directions.most] {

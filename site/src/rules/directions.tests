@@ -1,4 +1,4 @@
-// Takes a red box's remedy apart, as a customer would, so that a test can do just what it says.
+// Takes a red box's words apart, as a customer would, so that a test can do just what it says.
 import ./answers { Answer, Answers }
 import ./inches { Length, read_length }
 import ./orders { run_of }

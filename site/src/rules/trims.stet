@@ -14,7 +14,7 @@ type Sixteenths = Int where 1 <= it <= 48 * 16
 // The edges are a cap's drip edges, or a liner's lips. With no `most_cover`, no cover is cut.
 pub data Trim { keeps_edges: Bool, most_cover: Length? }
 
-pub fn Trim.cut(self, cover: Length) -> Length { min(cover, @most_cover else cover) }
+fn Trim.cut(self, cover: Length) -> Length { min(cover, @most_cover else cover) }
 
 fn to_mark(keeps_edges: Bool, sixteenths: Sixteenths) -> Trim {
   Trim { keeps_edges, most_cover: Length(sixteenth * sixteenths) }

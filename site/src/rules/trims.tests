@@ -3,41 +3,41 @@ import ./answers { Answers }
 import ./directions { directions_in, following }
 import ./orders { AnySize, Order, Small, Wide, width_of }
 import ./questions { Measure, Purpose }
-import ./reading { reasons, remedies, titles }
+import ./reading { reasons, titles, what_would_work }
 import ./samples { corner, recess, wall, with_lips }
 
 test "a wide blank is told how much has to come off, and where" {
   // The outsides come to 48.2356, and the deductions to 2 × 0.0499 + 2 × 0.0151.
   wide = wall("41", "3", drips: :both)
   expect titles(wide) == ["That's more than one sheet of metal"]
-  expect remedies(wide)
+  expect what_would_work(wide)
     == ["1/8 in has to come off. Cutting the cover down each face to 2 15/16 in would make room."]
 }
 
 test "what has to come off allows for lengthening short legs" {
   expect reasons(wall("50", "1/4"))[1] == "Flat, it's 50.6356 in across. A sheet is 48 in."
-  expect remedies(wall("50", "1/4"))[1..]
+  expect what_would_work(wall("50", "1/4"))[1..]
     == ["2 15/16 in has to come off. Less cover or plainer edges wouldn't be enough."]
 }
 
 test "a cut that's larger than the cover says what cover would do" {
   // With 3/4 drip edges, the blank is 45.5604 and the cover on each face.
-  told = remedies(wall("44", "3", drips: :both).after(:stock(:galvanized_16)))
+  told = what_would_work(wall("44", "3", drips: :both).after(:stock(:galvanized_16)))
   expect told.size == 2 and told.all(it => it.contains("the cover down each face to 1 3/16 in"))
 }
 
 test "the advice names every change that it takes to make room" {
   // With no drip edges, the blank is 47.1356 and the cover on each face.
-  expect remedies(wall("47", "3", drips: :both))[0]
+  expect what_would_work(wall("47", "3", drips: :both))[0]
     == "6 1/8 in has to come off. "
       + "Leaving off the drip edges and cutting the cover down each face to 3/8 in would make room."
 
   // The blank is the two covers and 0.0053.
-  expect remedies(corner(:outside_square, "60", "50"))[0]
+  expect what_would_work(corner(:outside_square, "60", "50"))[0]
     == "62 1/16 in has to come off. Cutting the cover on the left wall "
       + "and the cover on the right wall to 23 15/16 in would make room."
 
-  expect remedies(with_lips(recess("40", "4"), "50"))[0]
+  expect what_would_work(with_lips(recess("40", "4"), "50"))[0]
     .ends_with(". Leaving off the lips would make room.")
 }
 
@@ -52,13 +52,13 @@ test "a cut that only works between two sixteenths is advised" {
   expect wall("47 1/8", "0.3474").sheet() is not none
 
   // The last of these is too deep as well.
-  told = remedies(wall("47 1/8", each("3/8", "3", "100")))
+  told = what_would_work(wall("47 1/8", each("3/8", "3", "100")))
   cut = "Cutting the cover down each face to 0.3474 in would make room."
   expect not told.is_empty() and told.all(it => it.ends_with(cut))
 }
 
 test "a recess that only has room to go flush isn't also told to be deeper" {
-  expect remedies(with_lips(recess("47 3/8", "7/16"), "1")) == [
+  expect what_would_work(with_lips(recess("47 3/8", "7/16"), "1")) == [
     "Recess depth: 1/2 in is needed, and then it's 2 1/16 in too wide for one sheet of metal. "
       + "Leaving off the lips would make room. The recess then needn't be any deeper.",
     "2 1/16 in has to come off. Leaving off the lips would make room.",
@@ -84,7 +84,7 @@ test "advice on a wide blank leads to a sheet for the same object, if any cover 
   }
 
   is_possible = some_cover_fits(answers)
-  told = remedies(answers)
+  told = what_would_work(answers)
   for words in told {
     directions = directions_in(words, purpose)
     answers = following(answers, directions.least + directions.cuts)
@@ -154,6 +154,6 @@ test "cuts are never said to be too little when one gets a sheet, however narrow
   answers.give(:measure(width, "{wide}"))
 
   if cuts(answers).any(cut => cut.sheet() is not none) {
-    expect not remedies(answers).any(words => words.contains("wouldn't be enough"))
+    expect not what_would_work(answers).any(words => words.contains("wouldn't be enough"))
   }
 }
