@@ -6,7 +6,9 @@ pub fn titles(answers: Answers) -> List<Text> { advise(answers).map(it => it.tit
 
 pub fn reasons(answers: Answers) -> List<Text> { advise(answers).map(it => it.reason) }
 
-pub fn what_would_work(answers: Answers) -> List<Text> { advise(answers).map(it => it.what_would_work) }
+pub fn what_would_work(answers: Answers) -> List<Text> {
+  advise(answers).map(it => it.what_would_work)
+}
 
 pub fn buttons(answers: Answers) -> List<List<Text>> {
   advise(answers).map(it => it.fixes.map(fix => fix.label))
