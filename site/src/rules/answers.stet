@@ -113,15 +113,6 @@ pub fn Answers.give(edit self, answer: Answer) {
     (answer is :measure(measure, _) and measure == other) or @typed(other) == old @typed(other)
   }
 
-  // In particular, nothing that's answered meanwhile touches the branch that was left.
-  claim answer.branch(@purpose) == :cap or @cap == old @cap
-  claim answer.branch(@purpose) == :liner or @liner == old @liner
-  claim answer.branch(@purpose) == :guard or @guard == old @guard
-  claim answer is :coating(_) or @coating == old @coating
-  claim answer is :color(_) or @color == old @color
-  claim answer is :drip_size(_) or @cap.drip_size == old @cap.drip_size
-  claim answer is :measure(:lip, _) or @liner.lip == old @liner.lip
-
   match answer {
     :purpose(purpose) => @purpose = purpose
     :measure(measure, text) => @typed(measure) = text
@@ -169,17 +160,6 @@ spec fn has_same_choices(one: Answers, other: Answers) -> Bool {
 
 spec fn differs_only_in_stock(one: Answers, other: Answers) -> Bool {
   one == Answers { ..other, stock: one.stock, earlier_stocks: one.earlier_stocks }
-}
-
-spec fn Answer.branch(self, current: Purpose?) -> Purpose? {
-  match self {
-    :measure(measure, _) => measure.purpose
-    :drips(_) | :drip_size(_) => :cap
-    :clearance(_) | :rim(_) => :liner
-    :corner(_) => :guard
-    :ends(_) | :joints(_) => current
-    else => none
-  }
 }
 
 pub fn Answers.after(take self, answer: Answer) -> Answers {

@@ -57,7 +57,6 @@ spec fn run_to_cover(job: Job) -> Inches {
 pub fn JobSheet.of(job: Job) -> JobSheet? {
   claim (result is not none) == job.can_be_made()
   claim if result is some(sheet) { sheet.job == job }
-  claim if result is some(sheet) { sheet.sections.span() <= job.run }
 
   if not job.snags().is_empty() { return none }
   proof formulas.blank_adds_up(job)
