@@ -10,8 +10,25 @@ pub Answers is Json {
   fn upgrade(take old: AnswersV1) -> Answers {
     Answers {
       purpose: old.purpose,
-      cap: old.cap,
-      liner: old.liner,
+      cap: CapAnswers {
+        wall_width: old.cap.wall_width,
+        wall_length: old.cap.wall_length,
+        cover: old.cap.cover,
+        drips: old.cap.drips,
+        drip_size: old.cap.drip_size,
+        ends: old.cap.ends,
+        joints: old.cap.joints,
+      },
+      liner: LinerAnswers {
+        opening: old.liner.opening,
+        depth: old.liner.depth,
+        recess_length: old.liner.recess_length,
+        clearance: old.liner.clearance,
+        rim: old.liner.rim,
+        lip: old.liner.lip,
+        ends: old.liner.ends,
+        joints: old.liner.joints,
+      },
       guard: GuardAnswers {
         corner: old.guard.corner,
         corner_height: old.guard.corner_height,
