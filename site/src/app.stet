@@ -14,9 +14,14 @@ import ./sheet/sheet_step { SheetStep }
 import ./visit
 
 // Answers are only cleared once the customer has agreed, and otherwise only change one at a time.
-// The exception is a name that an earlier version saved.
+// The exception is saved text that may hold a name, which is erased when the page opens.
 claim before visit.start_over() { dialog.confirm returned true }
-claim never uses Storage.set except [visit.give, visit.start_over, visit.erase_saved_name]
+
+claim never uses Storage.set except [
+  visit.give,
+  visit.start_over,
+  visit.erase_old_or_unreadable_text,
+]
 
 action ask_to_start_over() {
   skip if running

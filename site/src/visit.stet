@@ -13,11 +13,11 @@ live saved = storage.slot(saved_key, Answers {}, area: :session)
 var customer = ""
 pub live given = @saved.value.after(:customer(@customer))
 
-task on_opening { erase_saved_name() }
+task on_opening { erase_old_or_unreadable_text() }
 
 // Earlier versions saved the name. So any text that this one wouldn't have written is erased, even
 // if its answers then can't be saved again, and so are the copies that a slot keeps of such text.
-pub fn erase_saved_name() {
+pub fn erase_old_or_unreadable_text() {
   answers = copy @saved.value
   if Storage.get(:session, saved_key) is some(text) and text != json.encode(answers) {
     _ = Storage.set(:session, saved_key, none)
