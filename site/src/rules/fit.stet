@@ -1,7 +1,7 @@
 // The promise that the form exists to keep, proved for every size and every stock: the thickness
 // never changes the fit.
 import ./answers { Answer, Answers }
-import ./bending { Bend, Part }
+import ./bending { Bend, Flange, Part }
 import ./inches { Inches }
 import ./job { Job }
 import ./job_sheet { JobSheet }
@@ -91,6 +91,29 @@ spec fn is_bend_of(piece: Piece, part: Part, bend: Bend?) -> Bool {
     :leg | :side => true
     :tab => false
   }
+}
+
+// The flanges that the Hold line names, by their place in the piece and their size.
+pub proof fn a_piece_has_its_width(piece: Piece, stock: Stock) {
+  spec flanges = piece.flanges()
+  claim if piece is :cap(cap) {
+    at = if cap.front_drip is none { 1 } else { 2 }
+    is_first(flanges, at, :top) and flanges[at].inside(stock) == cap.wall_width + 0.125
+  }
+
+  claim if piece is :liner(liner) {
+    at = if liner.lip is none { 1 } else { 2 }
+    is_first(flanges, at, :floor)
+      and flanges[at].outside(stock) == liner.opening - liner.clearance * 2
+  }
+
+  claim if piece is :guard(_) {
+    is_first(flanges, 0, :left_wing) and is_first(flanges, 1, :right_wing)
+  }
+}
+
+pub spec fn is_first(flanges: [Flange], at: Int, part: Part) -> Bool {
+  at < flanges.size and every i in 0..=at { (flanges[i].part == part) == (i == at) }
 }
 
 // Every row of a sheet has the size that the customer's object calls for, on the face that meets

@@ -1,5 +1,6 @@
 // The promises about straps and end plates, proved of every sheet in every stock.
 import ./bending { Bend, Flange, Part }
+import ./fit { is_first }
 import ./fittings { plate_for, strap_for }
 import ./formulas
 import ./job { Job }
@@ -66,10 +67,6 @@ pub proof fn a_strap_has_its_width(piece: Piece, stock: Stock) {
     is_first(strap, at, :floor)
       and strap[at].outside(stock) == liner.opening - liner.clearance * 2 - room
   }
-}
-
-spec fn is_first(flanges: [Flange], at: Int, part: Part) -> Bool {
-  at < flanges.size and every i in 0..=at { (flanges[i].part == part) == (i == at) }
 }
 
 // No sheet asks the shop to reach more than twice as far into a strap as that is wide.

@@ -2,7 +2,8 @@
 import ../rules/inches { Inches, to_float }
 import ../rules/job_sheet { PlateLayout }
 import ../rules/layout { Layout }
-import ./wording { letter }
+import ./letters { PlateFlange, letter, plate_rectangle }
+import ./wording
 
 const left = 40.0
 const width = 490.0
@@ -50,15 +51,16 @@ pub view PlateBlankDrawing(plate: PlateLayout) {
   >
     <path class="notched" d="M{left},250 V124 H{first} V60 H{last} V124 h{tab_band} V250 Z"/>
     <path class="fold" d="M{first},250 V124 H{last} V250"/>
-    for i, x in [left + tab_band / 2.0, last + tab_band / 2.0] key i {
-      <text class="letter" x={x - 10.0} y="194">{letter(i * 2)}</text>
+    for tab in [PlateFlange.first_tab, :last_tab] {
+      x = (if tab == :first_tab { left } else { last }) + tab_band / 2.0
+      <text class="letter" x={x - 10.0} y="194">{tab.letter()}</text>
       <text x={x} y="114">{line.mark}</text>
       <text transform="translate({x + 23.0} 187) rotate(-90)">{fold}</text>
     }
-    <text class="letter" x={middle} y="88">"D"</text>
+    <text class="letter" x={middle} y="88">{PlateFlange.third_tab.letter()}</text>
     <text transform="translate({first + 20.0} 92) rotate(-90)">{line.mark}</text>
     <text x={middle} y="114">{fold}</text>
-    <text class="letter" x={middle} y="194">"B by E"</text>
+    <text class="letter" x={middle} y="194">{plate_rectangle()}</text>
     <Overall across={plate.across.blank_length} along="{plate.down.blank_length}"/>
   </svg>
 }

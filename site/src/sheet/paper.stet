@@ -7,6 +7,7 @@ import ../rules/job_sheet { JobSheet }
 import ../rules/layout { Layout }
 import ../rules/shop { strap_length }
 import ./blank_drawing { BlankDrawing, PlateBlankDrawing }
+import ./letters { PlateFlange }
 import ./profile_drawing { ProfileDrawing }
 import ./tables { BendTable, FlangeTable, PartTable, bend_rows, tab_rows }
 import ./typed_text { TypedText }
@@ -118,7 +119,7 @@ view PlatePart(sheet: JobSheet) {
         <ProfileDrawing
           layout={plate.down}
           label="The bent plate, seen from the side"
-          first_letter={plate.across.flanges.size}
+          first_letter={Int(PlateFlange.third_tab)}
         />
       </section>
       <section>
@@ -126,7 +127,7 @@ view PlatePart(sheet: JobSheet) {
         <PlateBlankDrawing plate={plate}/>
       </section>
       <section class="stack">
-        <FlangeTable flanges={plate.across.flanges + plate.down.flanges}/>
+        <FlangeTable flanges={PlateFlange.all.map(flange => flange.row_in(plate))}/>
         <BendTable rows={tab_rows(plate)}/>
       </section>
     </div>

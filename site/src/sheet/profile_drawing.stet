@@ -2,7 +2,7 @@
 import ../drawing/point { Point, path_through }
 import ../drawing/profile { Face, Profile }
 import ../rules/layout { Layout, SizedFlange }
-import ./wording { letter }
+import ./letters { letter }
 
 pub view ProfileDrawing(layout: Layout, label: Str, first_letter: Int = 0) {
   flanges = layout.flanges.map(row => row.flange)

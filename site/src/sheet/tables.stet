@@ -5,7 +5,8 @@ import ../rules/inches { in_decimal, on_tape }
 import ../rules/job_sheet { JobSheet, PlateLayout }
 import ../rules/layout { BendLine, Layout, SizedFlange }
 import ../rules/shop { Stock, strap_length }
-import ./wording { letter }
+import ./letters { PlateFlange, letter }
+import ./wording
 
 data PartRow { part: Text, count: Text, blank: Text }
 PartRow is fields.Fields
@@ -92,9 +93,11 @@ pub fn bend_rows(layout: Layout) -> List<BendRow> {
   List.filled_by(layout.bends.size, i => bend_after(i, layout.bends[i], layout.stock))
 }
 
-// A plate's flanges are lettered A to C across it, and D and E down it.
+// A bend is named by the flange before it and the one after.
 pub fn tab_rows(plate: PlateLayout) -> List<BendRow> {
-  [0, 1, 3].map(i => bend_after(i, plate.tab_bend(), plate.down.stock))
+  [PlateFlange.first_tab, :width, :third_tab].map(
+    before => bend_after(Int(before), plate.tab_bend(), plate.down.stock)
+  )
 }
 
 fn bend_after(index: Int, line: BendLine, stock: Stock) -> BendRow {

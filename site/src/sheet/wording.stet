@@ -1,13 +1,15 @@
 // The words on a job sheet. They come from the sheet alone, and never from the answers, so nothing
 // on an abandoned branch can get into them.
 import ../rules/bending { Bend, Part }
+import ../rules/fit
 import ../rules/inches { Inches, in_decimal, on_tape }
 import ../rules/job { Job, Setting }
 import ../rules/job_sheet { JobSheet, Sections }
-import ../rules/layout { Layout }
+import ../rules/layout { Layout, SizedFlange }
 import ../rules/pieces { Cap, Piece }
 import ../rules/seals
 import ../rules/shop { cap_slip, sealant_gap }
+import ./letters { PlateFlange, letter, plate_rectangle }
 
 pub fn title(piece: Piece) -> Str {
   match piece {
@@ -16,9 +18,6 @@ pub fn title(piece: Piece) -> Str {
     :guard(_) => "Corner guard"
   }
 }
-
-// Flanges are lettered from the blank's first edge.
-pub fn letter(index: Int) -> Text { "ABCDE"[index..index + 1] }
 
 // The blank lies with its fit face down, so a bend toward the object goes down.
 pub fn fold(bend: Bend) -> Text {
@@ -74,14 +73,13 @@ pub fn seat(piece: Piece) -> Text {
 pub fn hold(sheet: JobSheet) -> Text {
   claim result == line_to_hold(sheet.job.piece, 0)
 
-  match sheet.job.piece {
-    :cap(_) => "Hold {held(sheet.piece, :top, is_inside: true)}"
-    :liner(_) => "Hold {held(sheet.piece, :floor, is_inside: false)}"
-    :guard(guard) => {
-      is_inside = guard.corner.turn == :toward
-      "Hold {held(sheet.piece, :left_wing, is_inside)} and {held(sheet.piece, :right_wing, is_inside)}"
-    }
-  }
+  proof fit.a_piece_has_its_width(sheet.job.piece, sheet.job.stock)
+  line = hold_in(sheet.piece, sheet.job.piece)
+
+  // The prover takes one kind of piece at a time.
+  prove if sheet.job.piece is :cap(_) { line == line_to_hold(sheet.job.piece, 0) }
+  prove if sheet.job.piece is :liner(_) { line == line_to_hold(sheet.job.piece, 0) }
+  line
 }
 
 // What the line has to say follows from the customer's object, and from how far each side of the
@@ -105,11 +103,7 @@ pub fn hold_strap(sheet: JobSheet) -> Text {
 
   strap = sheet.strap else panic("the job has no strap")
   proof seals.a_strap_has_its_width(sheet.job.piece, sheet.job.stock)
-  if sheet.job.piece is :cap(_) {
-    "Hold {held(strap, :top, is_inside: true)}"
-  } else {
-    "Hold {held(strap, :floor, is_inside: false)}"
-  }
+  hold_in(strap, sheet.job.piece)
 }
 
 pub fn hold_plate(sheet: JobSheet) -> Text {
@@ -117,12 +111,10 @@ pub fn hold_plate(sheet: JobSheet) -> Text {
 
   plate = sheet.plate else panic("the job has no plate")
   proof seals.a_plate_has_its_size(sheet.job.piece, sheet.job.stock)
-  (width, height) = (plate.across.flanges[1], plate.down.flanges[1])
-  if sheet.job.piece is :cap(_) {
-    "Hold B by E at {in_decimal(width.inside)} by {in_decimal(height.inside)} INSIDE"
-  } else {
-    "Hold B by E at {in_decimal(width.outside)} by {in_decimal(height.outside)} OUTSIDE"
-  }
+  face = face_to_hold(sheet.job.piece)
+  width = face.size_of(PlateFlange.width.row_in(plate))
+  height = face.size_of(PlateFlange.height.row_in(plate))
+  "Hold {plate_rectangle()} at {in_decimal(width)} by {in_decimal(height)} {face.label}"
 }
 
 spec fn plate_line(piece: Piece, standoff: Inches) -> [u8] {
@@ -140,17 +132,38 @@ spec fn plate_line(piece: Piece, standoff: Inches) -> [u8] {
   }
 }
 
-fn held(layout: Layout, part: Part, is_inside: Bool) -> Text {
+table Face | label: Str {
+  inside   | "INSIDE"
+  outside  | "OUTSIDE"
+}
+
+// The face that's toward the customer's object, on the piece and on its strap and plate alike.
+fn face_to_hold(piece: Piece) -> Face {
+  match piece {
+    :cap(_) => :inside
+    :liner(_) => :outside
+    :guard(guard) => if guard.corner.turn == :toward { :inside } else { :outside }
+  }
+}
+
+fn Face.size_of(self, row: SizedFlange) -> Inches {
+  if self == :inside { row.inside } else { row.outside }
+}
+
+// The line for a piece or for its strap, which has the same flanges.
+fn hold_in(layout: Layout, piece: Piece) -> Text {
+  face = face_to_hold(piece)
+  match piece {
+    :cap(_) => "Hold {held(layout, :top, face)}"
+    :liner(_) => "Hold {held(layout, :floor, face)}"
+    :guard(_) => "Hold {held(layout, :left_wing, face)} and {held(layout, :right_wing, face)}"
+  }
+}
+
+fn held(layout: Layout, part: Part, face: Face) -> Text {
   index = layout.flanges.find_where(row => row.flange.part == part)
     else panic("the piece has no such part")
-  row = layout.flanges[index]
-  size = if is_inside {
-    "{in_decimal(row.inside)} INSIDE"
-  } else {
-    "{in_decimal(row.outside)} OUTSIDE"
-  }
-
-  "{letter(index)} at {size}"
+  "{letter(index)} at {in_decimal(face.size_of(layout.flanges[index]))} {face.label}"
 }
 
 // What the customer measured and chose, for them to check before they sign.
