@@ -1,8 +1,10 @@
 // The job sheet itself, as it's shown and printed.
 import locale
+import time
 import ../form/edge_note { EdgeNote }
 import ../form/water_note { WaterNote }
 import ../rules/inches { Inches, in_decimal }
+import ../rules/job { Job }
 import ../rules/job_sheet { JobSheet }
 import ../rules/layout { Layout }
 import ../rules/shop { strap_length }
@@ -12,7 +14,6 @@ import ./profile_drawing { ProfileDrawing }
 import ./tables { BendTable, FlangeTable, PartTable, bend_rows, tab_rows }
 import ./typed_text { TypedText }
 import ./wording
-import ../rules/job { Job }
 
 pub view Paper(sheet: JobSheet) {
   <article>
@@ -38,11 +39,7 @@ view PiecePart(sheet: JobSheet) {
   var today = locale.local_date(Clock.now())
 
   <section class="part piece">
-    <header>
-      <h2>{wording.title(sheet.job.piece)}</h2>
-      <p class="customer"><TypedText text={sheet.job.customer.trim()}/></p>
-      if @today is some(day) { <p>{locale.date(day)}</p> }
-    </header>
+    <Header title={wording.title(sheet.job.piece)} job={sheet.job} date={@today}/>
     if sheet.job.piece is not :guard(_) {
       <div class="summary">
         <PartTable sheet={sheet}/>
@@ -70,9 +67,7 @@ view StrapPart(sheet: JobSheet) {
   strap = sheet.strap else return
 
   <section class="part strap">
-    <header>
-      <h2>"Joint strap"</h2><p class="customer"><TypedText text={sheet.job.customer.trim()}/></p>
-    </header>
+    <Header title="Joint strap" job={sheet.job}/>
     <Facts
       job={sheet.job}
       across={strap.blank_length}
@@ -92,9 +87,7 @@ view PlatePart(sheet: JobSheet) {
   plate = sheet.plate else return
 
   <section class="part plate">
-    <header>
-      <h2>"End plate"</h2><p class="customer"><TypedText text={sheet.job.customer.trim()}/></p>
-    </header>
+    <Header title="End plate" job={sheet.job}/>
     <Facts
       job={sheet.job}
       across={plate.across.blank_length}
@@ -132,6 +125,15 @@ view PlatePart(sheet: JobSheet) {
       </section>
     </div>
   </section>
+}
+
+// Every part has the name, since each may be printed on a page of its own.
+view Header(title: Str, job: Job, date: time.Date? = none) {
+  <header>
+    <h2>{title}</h2>
+    <p class="customer"><TypedText text={job.customer.trim()}/></p>
+    if date is some(day) { <p>{locale.date(day)}</p> }
+  </header>
 }
 
 view Facts(job: Job, across: Inches, along: Str, counts: [Text], detail: Str) {
