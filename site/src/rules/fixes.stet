@@ -47,6 +47,7 @@ pub fn fixes_for(answers: Answers, snag: Snag) -> List<Fix> {
   fixes = tried.filter_map(idea => idea.first_to_work(answers, job, snag))
   prove every fix in fixes { answers.after(fix.answer).liner.clearance.gap <= chosen_gap }
 
+  // Where going flush is enough, it's among the ideas, and it meets either goal.
   proof some_snags_outlast_the_lips(answers, snag)
   prove if answers.after(:rim(:flush)).snags().is_empty() {
     every idea in tried {

@@ -1,5 +1,5 @@
 // The promises about straps and end plates, proved of every sheet in every stock.
-import ./bending { Bend, Flange, Part }
+import ./bending { Bend, Flange }
 import ./fit { is_first }
 import ./fittings { plate_for, strap_for }
 import ./formulas
