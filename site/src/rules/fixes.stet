@@ -219,7 +219,6 @@ proof fn some_snags_outlast_the_lips(answers: Answers, snag: Snag) {
   if answers.job() is some(job) and answers.after(:rim(:flush)).job() is some(flush) {
     prove job.piece is :liner(_) or flush == job
     formulas.blank_adds_up(job)
-    formulas.blank_adds_up(flush)
     formulas.shortness_agrees(job, :drip)
   }
 }
