@@ -59,6 +59,15 @@ test "advice on another problem says when a strap or a plate would still block t
     .ends_with("no size would do while the strap is this deep.{allows_for_strap}")
 }
 
+test "a strap that only blocks the top of a range is mentioned too" {
+  slot = strapped(recess("2.5938", "1/16")).after(:clearance(:roomy)).after(:ends(:one_closed))
+  expect what_would_work(slot.after(:stock(:aluminum_040)))[0]
+    == "Recess depth: 2 1/8 in or more would work, up to 4 3/16 in. "
+      + "That's only if the opening is 2 3/4 in wide. "
+      + "With no other change, the strap would block the sheet. "
+      + "With no other change, the end plate would block the sheet."
+}
+
 // How far the blank is from a sheet's width, to either side.
 type Spare = Inches where -1 <= it <= 4
 
@@ -91,7 +100,7 @@ test "no size is said to work that a strap or a plate would block, unless that's
 ) {
   set_time_limit(120s)
   purpose = each(Purpose.cap, Purpose.liner)
-  answers = of_length(order.answers(purpose), "15 ft").after(:joints(:strapped))
+  answers = of_length(order.rotated(each(0..3)).answers(purpose), "15 ft").after(:joints(:strapped))
   for words in what_would_work(answers) {
     directions = directions_in(words, purpose)
     if not directions.is_said_to_work { continue }

@@ -27,6 +27,11 @@ pub fn Order.answers(self, purpose: Purpose) -> Answers {
   answers
 }
 
+// The same sizes, each for another question, so that one draw makes several jobs.
+pub fn Order.rotated(self, by: Int) -> Order {
+  Order { ..self, sizes: [@sizes[by % 3], @sizes[(by + 1) % 3], @sizes[(by + 2) % 3]] }
+}
+
 fn DrawnSize.typed(self) -> Text {
   match self {
     :small(size) => "{size}"
